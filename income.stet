@@ -1,0 +1,98 @@
+// What one source of income counts for, and the lines that explain it.
+
+must only panic explicitly
+
+import time { Date }
+import unicode
+import ./pay { Cents, Frequency, Pay, annualize, dollars, full_year_of }
+import ./year { Period, Year, days_covered }
+
+// A job, a benefit or a business, as a member's files describe it.
+pub data Source { name: Text, income_type: Text, pay: Pay, frequency: Frequency, period: Period }
+
+// An amount, and one line that says how it was computed.
+pub data Figure { cents: Cents, explanation: Text }
+
+pub data SourceIncome {
+  source: Source,
+  is_excluded: Bool,
+  // Its pay for a whole year, before proration and exclusions.
+  full_year: Figure,
+  // What it adds to its member's total.
+  counted: Figure,
+}
+
+// Types are typed by people, so case and surrounding spaces don't count.
+pub fn is_excluded(income_type: Str, exclusions: [Text]) -> Bool {
+  exclusions.any(listed => unicode.name_key(listed) == unicode.name_key(income_type))
+}
+
+// The rules for one source's figures.
+pub spec fn SourceIncome.is_right(self, year: Year, exclusions: [Text]) -> Bool {
+  full_year = full_year_of(@source.pay, @source.frequency)
+  share = full_year * days_covered(year, @source.period) / (year.last - year.first + 1)
+
+  @is_excluded == is_excluded(@source.income_type, exclusions)
+    and @full_year.cents == full_year
+    and @counted.cents == (if @is_excluded { 0 } else { share })
+    and @counted.cents <= @full_year.cents
+}
+
+pub fn assess(source: Source, year: Year, exclusions: [Text]) -> SourceIncome {
+  claim result.source == source
+  claim result.is_right(year, exclusions)
+
+  full_year = annualized(source)
+  excluded = is_excluded(source.income_type, exclusions)
+  counted = if excluded { left_out(source) } else { prorated(full_year.cents, source.period, year) }
+  SourceIncome { source, is_excluded: excluded, full_year, counted }
+}
+
+fn annualized(source: Source) -> Figure {
+  cents = annualize(source.pay, source.frequency)
+  payments = "{dollars(source.pay)} {source.frequency.wording}"
+  Figure {
+    cents,
+    explanation: "{payments} x {source.frequency.payments_per_year} = {dollars(cents)} a year",
+  }
+}
+
+fn left_out(source: Source) -> Figure {
+  Figure {
+    cents: 0,
+    explanation: "\"{one_line(source.income_type)}\" is on the exclusion list, so it counts as $0.00",
+  }
+}
+
+fn prorated(full_year: Cents, period: Period, year: Year) -> Figure {
+  cents = year.prorate(full_year, period)
+  Figure { cents, explanation: explain_proration(full_year, cents, period, year) }
+}
+
+fn explain_proration(full_year: Cents, cents: Cents, period: Period, year: Year) -> Text {
+  whole_year = dates(year.first, year.last)
+  days = year.days_in(period)
+    else return "paid on no day of the year ({whole_year}), so it counts as {dollars(cents)}"
+
+  if days.count() == year.length() {
+    return "paid all year ({whole_year}), so it counts in full as {dollars(cents)}"
+  }
+
+  share = "{days.count()} of {year.length()} days ({dates(days.first, days.last)})"
+  is_exact = i128(full_year) * days.count() % year.length() == 0
+  "{dollars(full_year)} x {share} = {dollars(cents)}{if is_exact { "" } else { ", rounded down" }}"
+}
+
+fn dates(first: time.DayNumber, last: time.DayNumber) -> Text {
+  "{Date.from_day_number(first)} to {Date.from_day_number(last)}"
+}
+
+// A name from a file or a folder may hold a line break, which would split an explanation in two.
+pub fn one_line(name: Str) -> Text {
+  var line = ""
+  for char in name.chars {
+    line.push_char(if char.is_unsafe_to_print() { ' ' } else { char })
+  }
+
+  line
+}

@@ -1,0 +1,76 @@
+const diner = Source {
+  name: "Diner",
+  income_type: "Wages",
+  pay: 41_250,
+  frequency: :weekly,
+  period: Period {},
+}
+
+fn in_2027(source: Source, exclusions: [Text] = []) -> SourceIncome {
+  assess(source, Year.starting(Date { year: 2027, month: 1, day: 1 }), exclusions)
+}
+
+fn full_year_line(frequency: Frequency) -> Text {
+  in_2027(Source { ..diner, frequency }).full_year.explanation
+}
+
+test full_year_line {
+  :weekly      => "$412.50 weekly x 52 = $21,450.00 a year"
+  :biweekly    => "$412.50 every two weeks x 26 = $10,725.00 a year"
+  :semimonthly => "$412.50 twice a month x 24 = $9,900.00 a year"
+  :monthly     => "$412.50 monthly x 12 = $4,950.00 a year"
+  :annual      => "$412.50 once a year x 1 = $412.50 a year"
+}
+
+fn counted(started: Str, ended: Str) -> Figure {
+  period = Period { started: Date.parse(started), ended: Date.parse(ended) }
+  in_2027(Source { ..diner, period }).counted
+}
+
+test "a job that's held all year counts in full" {
+  expect counted("2020-05-04", "") == Figure {
+    cents: 2_145_000,
+    explanation: "paid all year (2027-01-01 to 2027-12-31), so it counts in full as $21,450.00",
+  }
+}
+
+test "a partial year shows its days, and whether it was rounded" {
+  expect counted("2027-07-01", "2030-01-01") == Figure {
+    cents: 1_081_315,
+    explanation: "$21,450.00 x 184 of 365 days (2027-07-01 to 2027-12-31) = $10,813.15, rounded down",
+  }
+
+  expect counted("", "2027-03-14") == Figure {
+    cents: 429_000,
+    explanation: "$21,450.00 x 73 of 365 days (2027-01-01 to 2027-03-14) = $4,290.00",
+  }
+}
+
+test "a job outside the year counts for nothing" {
+  expect counted("", "2026-12-31") == Figure {
+    cents: 0,
+    explanation: "paid on no day of the year (2027-01-01 to 2027-12-31), so it counts as $0.00",
+  }
+}
+
+test "an excluded type counts for nothing, and still shows its full year" {
+  income = in_2027(diner, ["snap", "wages"])
+  expect income.is_excluded and income.full_year.cents == 2_145_000
+  expect income.counted
+    == Figure { cents: 0, explanation: `"Wages" is on the exclusion list, so it counts as $0.00` }
+}
+
+test is_excluded {
+  "foster care", []                      => false
+  "foster care", ["snap", "foster care"] => true
+  "FOSTER Care", [" foster care\u{a0}"]  => true
+  "PENSIÓN", ["pensio\u{301}n"]          => true
+  "foster care stipend", ["foster care"] => false
+  "care", ["foster care"]                => false
+  "wages", [""]                          => false
+}
+
+test "a line break in a type doesn't split its explanation" {
+  income = in_2027(Source { ..diner, income_type: "foster\ncare" }, ["foster\ncare"])
+  expect income.counted.explanation.starts_with(`"foster care" is on`)
+}
