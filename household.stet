@@ -1,0 +1,82 @@
+// Adds up a household's sources into a total for each member, and one for them all.
+
+must only panic explicitly
+
+import maps
+import ./income { Figure, Source, SourceIncome, one_line }
+import ./pay { Cents, dollars }
+import ./problem { Place, Problem }
+import ./year { Year }
+
+pub type Sources = Map<Place, Source>
+
+// Each member's sources, by the member's name.
+pub type Household = Map<Text, Sources>
+
+pub data MemberIncome { sources: Map<Place, SourceIncome>, total: Figure }
+
+pub data HouseholdIncome {
+  // By the name of each member's folder.
+  members: Map<Text, MemberIncome>,
+  total: Figure,
+}
+
+// Each total is the sum of its parts, and each source's figures follow the rules.
+pub spec fn HouseholdIncome.is_right(self, year: Year, exclusions: [Text]) -> Bool {
+  @total.cents == maps.sum(@members, member => member.total.cents)
+    and every _, member in @members { member.is_right(year, exclusions) }
+}
+
+spec fn MemberIncome.is_right(self, year: Year, exclusions: [Text]) -> Bool {
+  @total.cents == maps.sum(@sources, each => each.counted.cents)
+    and every _, each in @sources { each.is_right(year, exclusions) }
+}
+
+// Nobody and nothing was dropped, added, changed or given to another member.
+pub spec fn HouseholdIncome.accounts_for(self, household: Household) -> Bool {
+  (every name, _ in @members { household.has(name) }) and every name, sources in household {
+    @members.get(name) is some(member) and member.accounts_for(sources)
+  }
+}
+
+spec fn MemberIncome.accounts_for(self, sources: Sources) -> Bool {
+  (every place, _ in @sources { sources.has(place) }) and every place, source in sources {
+    @sources.get(place) is some(each) and each.source == source
+  }
+}
+
+pub fn assess(household: Household, year: Year, exclusions: [Text]) -> HouseholdIncome {
+  claim if succeeds { result.is_right(year, exclusions) }
+  claim if succeeds { result.accounts_for(household) }
+
+  var members = Map<Text, MemberIncome>()
+  for name, sources in household { members[name] = assess_member(sources, year, exclusions) }
+
+  cents = fit(maps.sum(members, member => member.total.cents))
+  terms = members.map((name, member) => term(member.total, name))
+  HouseholdIncome { members, total: Figure { cents, explanation: explain_sum(terms, cents) } }
+}
+
+fn assess_member(sources: Sources, year: Year, exclusions: [Text]) -> MemberIncome {
+  claim if succeeds { result.is_right(year, exclusions) }
+  claim if succeeds { result.accounts_for(sources) }
+
+  var incomes = Map<Place, SourceIncome>()
+  for place, source in sources { incomes[place] = income.assess(source, year, exclusions) }
+
+  cents = fit(maps.sum(incomes, each => each.counted.cents))
+  terms = incomes.map((_, each) => term(each.counted, each.source.name))
+  MemberIncome { sources: incomes, total: Figure { cents, explanation: explain_sum(terms, cents) } }
+}
+
+fn fit(sum: i128) -> Cents {
+  claim if 0 <= sum <= Int.max_value() { succeeds and result == sum } else { fails }
+
+  Cents.of(sum) else fail Problem.total_too_large
+}
+
+fn term(figure: Figure, name: Str) -> Text { "{dollars(figure.cents)} ({one_line(name)})" }
+
+fn explain_sum(terms: [Text], total: Cents) -> Text {
+  "{if terms.is_empty() { "no income" } else { terms.join(" + ") }} = {dollars(total)}"
+}
