@@ -5,13 +5,49 @@ must only panic explicitly
 // Where a source is written: a file in its member's folder, and a line that counts from 1.
 pub data Place { file: Text, line: Int }
 
+// What's wrong with a line of an income file.
+pub type Mistake =
+  | not_utf8
+  | not_csv(reason: Text)
+  | missing_column(column: Text)
+  // The file has a header and nothing else.
+  | no_sources
+  | blank(column: Text)
+  | unknown_frequency(cell: Text)
+  | not_cents(cell: Text)
+  | negative_amount
+  | amount_too_large
+  | not_a_date(column: Text, cell: Text)
+  | ended_before_started
+
+pub Mistake is Shown {
+  fn text(self) -> Text {
+    match self {
+      :not_utf8 => "the text isn't UTF-8; export the file as CSV UTF-8"
+      :not_csv(reason) => reason
+      :missing_column(column) => "there's no {column} column"
+      :no_sources => "the file lists no source"
+      :blank(column) => "{column} is blank"
+      :unknown_frequency(cell) =>
+        "frequency \"{cell}\" isn't weekly, biweekly, semimonthly, monthly or annual"
+      :not_cents(cell) => "amount_cents \"{cell}\" isn't whole cents, such as 41250 for $412.50"
+      :negative_amount => "amount_cents is negative"
+      :amount_too_large => "amount_cents is too large to annualize"
+      :not_a_date(column, cell) => "{column} \"{cell}\" isn't a date such as 2027-03-31"
+      :ended_before_started => "ended is before started"
+    }
+  }
+}
+
 pub type Problem =
+  | bad_file(member: Text, place: Place, mistake: Mistake)
   // A total doesn't fit in 64 bits.
   | total_too_large
 
 pub Problem is Shown {
   fn text(self) -> Text {
     match self {
+      :bad_file(member, place, mistake) => "{member}/{place.file}, line {place.line}: {mistake}"
       :total_too_large => "the amounts are too large to add up"
     }
   }

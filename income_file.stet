@@ -1,0 +1,128 @@
+// Reads the sources in a member's income files, which are CSV with one source in each row.
+
+must only panic explicitly
+
+import csv
+import time { Date }
+import unicode
+import ./household { Sources }
+import ./income { Source }
+import ./pay { Frequency, Pay }
+import ./problem { Mistake, Place, Problem }
+import ./year { Period }
+
+// The dates' cells may be blank, but their columns have to be there. Otherwise a misspelled heading
+// would count a partial-year job in full.
+const columns: [Str; 6] = ["source", "type", "frequency", "amount_cents", "started", "ended"]
+
+// The contents of a member's files, by name.
+pub type Files = Map<Text, List<u8>>
+
+pub fn parse_member(member: Str, files: Files) -> Sources {
+  var sources = Map<Place, Source>()
+  for file, contents in files {
+    rows = parse_file(contents) catch bad {
+      fail Problem.bad_file(member, Place { file, line: bad.line }, bad.mistake)
+    }
+
+    for (line, source) in take rows { sources[Place { file, line }] = source }
+  }
+
+  sources
+}
+
+type BadLine { line: Int, mistake: Mistake }
+
+// Returns each source with the line that it starts on.
+fn parse_file(contents: [u8]) -> List<(Int, Source)> {
+  text = contents.utf8()
+    else fail BadLine { line: first_line_not_utf8(contents), mistake: :not_utf8 }
+  parse_rows(text) catch csv.ParseError(e) {
+    fail BadLine { line: e.line, mistake: :not_csv("{e.kind.message()}") }
+  }
+}
+
+fn first_line_not_utf8(contents: [u8]) -> Int {
+  index = contents.split('\n').list().find_where(line => line.utf8() is none)
+    else panic("lines of UTF-8 join into UTF-8")
+
+  index + 1
+}
+
+fn parse_rows(text: Str) -> List<(Int, Source)> {
+  var reader = csv.named_reader(text, ',')
+  reader.rename_columns(name => unicode.trim(name).lower_ascii())
+  header_line = reader.line
+  if columns.first_where(column => not reader.names.has(column)) is some(column) {
+    fail BadLine { line: header_line, mistake: :missing_column(column) }
+  }
+
+  var rows = List<(Int, Source)>()
+  while reader.next() {
+    // A spreadsheet writes an empty row as a line of commas.
+    if reader.row.all(each => each.is_blank()) { continue }
+    source = parse_source(reader) catch mistake { fail BadLine { line: reader.line, mistake } }
+    rows.push((reader.line, source))
+  }
+
+  // This is what an export that went wrong leaves, and it mustn't pass for no income.
+  if rows.is_empty() { fail BadLine { line: header_line, mistake: :no_sources } }
+  rows
+}
+
+fn parse_source(row: csv.Reader) -> Source {
+  name = required_cell(row, "source")
+  income_type = required_cell(row, "type")
+  how_often = required_cell(row, "frequency")
+  frequency =
+    frequency_named(how_often.lower_ascii()) else fail Mistake.unknown_frequency(how_often)
+  pay = parse_pay(required_cell(row, "amount_cents"))
+  Source { name, income_type, pay, frequency, period: parse_period(row) }
+}
+
+fn cell(row: csv.Reader, column: Str) -> Text {
+  unicode.trim(row.get(column) else panic("the header has every column"))
+}
+
+fn required_cell(row: csv.Reader, column: Str) -> Text {
+  text = cell(row, column)
+  if text.is_empty() { fail Mistake.blank(column) }
+  text
+}
+
+// "Bimonthly" isn't here, since it means both twice a month and every two months.
+table frequency_named(name: Str) -> Frequency? {
+  "weekly"  => :weekly
+  "biweekly" or "bi-weekly" or "every two weeks" => :biweekly
+  "semimonthly" or "semi-monthly" or "twice a month" => :semimonthly
+  "monthly" => :monthly
+  "annual" or "annually" or "yearly" or "once a year" => :annual
+  else      => none
+}
+
+fn parse_pay(text: Str) -> Pay {
+  if text.strip_prefix("-") is some(rest) and is_digits(rest) { fail Mistake.negative_amount }
+  if not is_digits(text) { fail Mistake.not_cents(text) }
+  cents = text.to_int() else fail Mistake.amount_too_large
+  Pay.of(cents) else fail Mistake.amount_too_large
+}
+
+fn is_digits(text: Str) -> Bool {
+  not text.is_empty() and text.bytes.all(byte => byte.is_digit())
+}
+
+fn parse_period(row: csv.Reader) -> Period {
+  started = parse_date(row, "started")
+  ended = parse_date(row, "ended")
+  if started is some(first) and ended is some(last) and last < first {
+    fail Mistake.ended_before_started
+  }
+
+  Period { started, ended }
+}
+
+fn parse_date(row: csv.Reader, column: Str) -> Date? {
+  text = cell(row, column)
+  if text.is_empty() { return none }
+  Date.parse(text) else fail Mistake.not_a_date(column, text)
+}

@@ -1,0 +1,91 @@
+import ./pay { max_pay }
+
+const header = "source,type,frequency,amount_cents,started,ended\n"
+
+fn parse(contents: [u8]) -> Sources {
+  parse_member("Ana", Map.of_pairs([("a.csv", copy contents)]))
+}
+
+fn complaint(contents: [u8]) -> Text {
+  _ = parse(contents) catch e { return "{e}" }
+  "accepted"
+}
+
+test "a spreadsheet's export is read, whatever its columns' order and case" {
+  sources = parse(concat([
+    "\u{feff}Ended, Started ,Note,AMOUNT_CENTS,Frequency,Type,Source\r\n",
+    ",2027-07-01,\"two\r\nlines\", 41250 ,Every Two Weeks,Wages,\"Diner, Inc.\"\r\n",
+    ",,,,,,\r\n",
+    "2027-02-01,2027-02-01,,0,annual,gift,Aunt\r\n",
+  ]))
+
+  expect sources.keys().map(place => place.line) == [2, 5]
+  expect sources[Place { file: "a.csv", line: 2 }] == Source {
+    name: "Diner, Inc.",
+    income_type: "Wages",
+    pay: 41_250,
+    frequency: :biweekly,
+    period: Period { started: Date { year: 2027, month: 7, day: 1 } },
+  }
+}
+
+test "any source that's written is read back" (pay: Pay, frequency: Frequency, period: Period) {
+  started = period.started.map(date => "{date}") else ""
+  ended = period.ended.map(date => "{date}") else ""
+  file = "{header}Job,wages,{each(frequency.name, frequency.wording)},{pay},{started},{ended}"
+  if started != "" and ended != "" and ended < started {
+    expect parse(file) fails :bad_file(_, _, :ended_before_started)
+  } else {
+    expect parse(file).values()
+      == [Source { name: "Job", income_type: "wages", pay, frequency, period }]
+  }
+}
+
+test frequency_named {
+  "bi-weekly"    => :biweekly
+  "semi-monthly" => :semimonthly
+  "annually"     => :annual
+  "yearly"       => :annual
+  "bimonthly"    => none
+}
+
+fn row_complaint(row: Str) -> Text {
+  complaint("{header}Job,wages,weekly,1,,\n{row}\n").trim_prefix("Ana/a.csv, line 3: ")
+}
+
+test row_complaint {
+  " ,wages,weekly,1,,"                     => "source is blank"
+  "A,,weekly,1,,"                          => "type is blank"
+  "A,wages,,1,,"                           => "frequency is blank"
+  "A,wages,weekly,,,"                      => "amount_cents is blank"
+  "A,wages,daily,1,,"                      => `frequency "daily" isn't weekly, biweekly, semimonthly, monthly or annual`
+  "A,wages,weekly,412.50,,"                => `amount_cents "412.50" isn't whole cents, such as 41250 for $412.50`
+  "A,wages,weekly,-5,,"                    => "amount_cents is negative"
+  "A,wages,weekly,{max_pay},,"             => "accepted"
+  "A,wages,weekly,{max_pay + 1},,"         => "amount_cents is too large to annualize"
+  "A,wages,weekly,99999999999999999999,,"  => "amount_cents is too large to annualize"
+  "A,wages,weekly,1,3/4/2027,"             => `started "3/4/2027" isn't a date such as 2027-03-31`
+  "A,wages,weekly,1,,2027-02-29"           => `ended "2027-02-29" isn't a date such as 2027-03-31`
+  "A,wages,weekly,1,2027-03-02,2027-03-01" => "ended is before started"
+}
+
+test "a file that isn't a table of sources is refused, at its line" {
+  expect complaint("") == "Ana/a.csv, line 1: there's no source column"
+  expect complaint(header) == "Ana/a.csv, line 1: the file lists no source"
+  expect complaint("source,type,frequency,amount_cents,start,ended\nA,wages,weekly,1,,")
+    == "Ana/a.csv, line 1: there's no started column"
+
+  expect parse("Type,{header}") fails :bad_file(_, Place { line: 1, .. }, :not_csv(_))
+  expect parse("{header}A,wages,weekly,1,250,,") fails :bad_file(
+    _,
+    Place { line: 2, .. },
+    :not_csv(_),
+  )
+  expect parse("{header}\"A,wages,weekly,1,,") fails :bad_file(
+    _,
+    Place { line: 2, .. },
+    :not_csv(_),
+  )
+  expect complaint(concat([header, "Caf", [0xe9], ",wages,weekly,1,,"]))
+    == "Ana/a.csv, line 2: the text isn't UTF-8; export the file as CSV UTF-8"
+}
