@@ -40,15 +40,26 @@ pub Mistake is Shown {
 }
 
 pub type Problem =
+  | unreadable(path: Text, reason: Text)
+  // Something in the folder isn't a member's folder or a CSV file in one. It might hold income.
+  | misplaced(path: Text)
+  // The folder is empty, so it's probably the wrong one.
+  | no_members
   | bad_file(member: Text, place: Place, mistake: Mistake)
   // A total doesn't fit in 64 bits.
   | total_too_large
+  // The call was canceled or ran out of time.
+  | interrupted
 
 pub Problem is Shown {
   fn text(self) -> Text {
     match self {
+      :unreadable(path, reason) => "can't read {path}: {reason}"
+      :misplaced(path) => "{path} isn't a member's folder, or a .csv file in one"
+      :no_members => "the household's folder has no members"
       :bad_file(member, place, mistake) => "{member}/{place.file}, line {place.line}: {mistake}"
       :total_too_large => "the amounts are too large to add up"
+      :interrupted => "the files weren't all read before the call was stopped"
     }
   }
 }

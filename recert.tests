@@ -1,0 +1,83 @@
+import system { FakeDisk }
+import tasks
+import time { Date }
+
+const header = "source,type,frequency,amount_cents,started,ended\n"
+const new_year = Date { year: 2027, month: 1, day: 1 }
+
+fn disk_with_household() -> FakeDisk {
+  var disk = FakeDisk.new()
+  disk.write_file("case/Ana/diner.csv", "{header}Diner,wages,weekly,41250,2027-07-01,")
+  disk.write_file(
+    "case/Ana/AWARDS.CSV",
+    "{header}SSI,ssi,monthly,1000,,\nFood,snap,monthly,29100,,",
+  )
+  disk.write_file("case/Ben/ledger.csv", "{header}Lawns,self-employment,annual,500000,,")
+  disk.folders["case/Cal"] = true
+  disk
+}
+
+with Fs, Disk, FileInfo, FileControl = disk_with_household()
+
+fn recertify_case() -> HouseholdIncome { recertify("case", new_year, ["snap"]) }
+
+fn complaint(path: Str = "case") -> Text {
+  _ = recertify(path, new_year, []) catch e { return "{e}" }
+  "accepted"
+}
+
+const whole_total = "$10,933.15 (Ana) + $5,000.00 (Ben) + $0.00 (Cal) = $15,933.15"
+
+test "every file of every member is counted" {
+  result = recertify(each("case", "case/", "./case", "/here/case"), new_year, ["snap"])
+  expect result.total.explanation == whole_total
+  expect result.members["Ana"].total.explanation
+    == "$120.00 (SSI) + $0.00 (Food) + $10,813.15 (Diner) = $10,933.15"
+}
+
+test "hidden files are passed over" {
+  Fs.write_file(each("case/.DS_Store", "case/Ana/._diner.csv", "case/.git/HEAD"), "junk")
+  expect recertify_case().total.explanation == whole_total
+}
+
+test "anything else that might hold income is refused" {
+  Fs.write_file(
+    each("case/job.csv", "case/Ana/stub.pdf", "case/Ana/old/job.csv", "case/Ana/a.csv/b"),
+    header,
+  )
+  expect recertify_case() fails :misplaced(_)
+}
+
+test "one bad file leaves the household with no total" {
+  Fs.write_file("case/Cal/job.csv", "{header}Shop,wages,weekly,,,")
+  expect complaint() == "Cal/job.csv, line 2: amount_cents is blank"
+}
+
+test "a wrong folder isn't a household with no income" {
+  expect complaint("nowhere") == "can't read nowhere: no such file or folder"
+  expect complaint("case/Cal") == "the household's folder has no members"
+  expect complaint("case/Ben")
+    == "case/Ben/ledger.csv isn't a member's folder, or a .csv file in one"
+  expect recertify("", new_year, []) fails :unreadable(_, _)
+}
+
+test "a file that may not be read is named" {
+  Fs.denied.push("case/Ben/ledger.csv")
+  expect complaint() == "can't read case/Ben/ledger.csv: access is denied"
+}
+
+test "a read that's stopped gives no total" {
+  Fs.read.answer_next(:canceled)
+  expect recertify_case() fails :interrupted
+}
+
+test "whatever the disk does, each caller gets the whole total or none" {
+  simulate(() => tasks.each_index(3, _ => {
+    result = recertify_case() catch e {
+      expect e is :unreadable(_, _) | :interrupted
+      return
+    }
+
+    expect result.total.explanation == whole_total
+  }))
+}
