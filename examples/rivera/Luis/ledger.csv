@@ -1,0 +1,2 @@
+source,type,frequency,amount_cents,started,ended
+Lawn care,self-employment,annual,840000,,

@@ -1,0 +1,48 @@
+//! Prints a household's income worksheet. It stands in for the agency's case tool.
+use std::{env, process::ExitCode};
+use stet_recert::{recertify, stet, HouseholdIncome, TimeDate};
+
+fn main() -> ExitCode {
+    let args: Vec<String> = env::args().skip(1).collect();
+    let [folder, first_day, exclusions @ ..] = &args[..] else { return usage() };
+    let Some(first_day) = parse_date(first_day) else { return usage() };
+
+    // A tool that has an executor of its own writes `recertify(…).await`.
+    match stet::block_on(recertify(folder, &first_day, exclusions)) {
+        Ok(household) => {
+            print_worksheet(&household);
+            ExitCode::SUCCESS
+        }
+        Err(error) => {
+            eprintln!("case_tool: {error}");
+            ExitCode::FAILURE
+        }
+    }
+}
+
+fn usage() -> ExitCode {
+    eprintln!("usage: case_tool FOLDER YYYY-MM-DD [EXCLUDED_TYPE ...]");
+    ExitCode::from(2)
+}
+
+/// The library checks that the date exists.
+fn parse_date(text: &str) -> Option<TimeDate> {
+    let [year, month, day] = text.split('-').collect::<Vec<_>>()[..] else { return None };
+    if year.len() != 4 {
+        return None;
+    }
+    Some(TimeDate { year: year.parse().ok()?, month: month.parse().ok()?, day: day.parse().ok()? })
+}
+
+fn print_worksheet(household: &HouseholdIncome) {
+    for (name, member) in &household.members {
+        println!("{name}");
+        for (place, income) in &member.sources {
+            println!("  {} ({}, line {})", income.source.name, place.file, place.line);
+            println!("    {}", income.full_year.explanation);
+            println!("    {}", income.counted.explanation);
+        }
+        println!("  Total: {}", member.total.explanation);
+    }
+    println!("Household: {}", household.total.explanation);
+}

@@ -1,0 +1,113 @@
+//! Calls the built library on real folders.
+use std::{fs, os::unix::fs::symlink, path::PathBuf, process::Command, thread};
+use stet_recert::{recertify, stet, HouseholdIncome, Mistake, Place, Problem, TimeDate};
+
+const HEADER: &str = "source,type,frequency,amount_cents,started,ended\n";
+const NEW_YEAR: TimeDate = TimeDate { year: 2027, month: 1, day: 1 };
+
+struct Folder(PathBuf);
+
+impl Folder {
+    fn new(name: &str) -> Folder {
+        let path = PathBuf::from(env!("CARGO_TARGET_TMPDIR")).join(name);
+        if path.exists() {
+            fs::remove_dir_all(&path).unwrap();
+        }
+        fs::create_dir_all(&path).unwrap();
+        Folder(path)
+    }
+
+    fn write(&self, file: &str, rows: &str) {
+        let path = self.0.join(file);
+        fs::create_dir_all(path.parent().unwrap()).unwrap();
+        fs::write(path, format!("{HEADER}{rows}")).unwrap();
+    }
+
+    fn recertify(&self, first_day: &TimeDate) -> Result<HouseholdIncome, stet::Error<Problem>> {
+        let exclusions = ["snap".to_string()];
+        stet::block_on(async { recertify(self.0.to_str().unwrap(), first_day, &exclusions).await })
+    }
+
+    fn problem(&self) -> Problem {
+        match self.recertify(&NEW_YEAR) {
+            Err(stet::Error::Failed(problem)) => problem,
+            other => panic!("expected a problem, and got {other:?}"),
+        }
+    }
+}
+
+#[test]
+fn figures_arrive_in_cents() {
+    let folder = Folder::new("figures");
+    folder.write("José/job.csv", "Diner,wages,weekly,41250,2027-07-01,\nFood,SNAP,monthly,29100,,");
+    folder.write("Mei/pension.csv", "Pension,pension,semimonthly,50000,,");
+    let household = folder.recertify(&NEW_YEAR).unwrap();
+
+    let food = &household.members["José"].sources[&Place { file: "job.csv".into(), line: 3 }];
+    assert_eq!((food.is_excluded, food.full_year.cents, food.counted.cents), (true, 349_200, 0));
+    assert_eq!(household.members["José"].total.cents, 1_081_315);
+    assert_eq!(household.members["Mei"].total.cents, 1_200_000);
+    assert_eq!(household.total.cents, 2_281_315);
+}
+
+#[test]
+fn a_bad_row_arrives_as_its_own_type() {
+    let folder = Folder::new("bad_row");
+    folder.write("Ana/ledger.csv", "Lawns,self-employment,annual,-5000,,");
+    let place = Place { file: "ledger.csv".into(), line: 2 };
+    let expected = Problem::BadFile { member: "Ana".into(), place, mistake: Mistake::NegativeAmount };
+    assert_eq!(folder.problem(), expected);
+}
+
+#[test]
+fn an_impossible_first_day_is_rejected() {
+    let folder = Folder::new("first_day");
+    folder.write("Ana/job.csv", "Diner,wages,weekly,1,,");
+    for (year, month, day) in [(2027, 2, 29), (2027, 13, 1), (9999, 1, 1)] {
+        let result = folder.recertify(&TimeDate { year, month, day });
+        assert!(matches!(result, Err(stet::Error::Call(_))), "{result:?}");
+    }
+}
+
+#[test]
+fn a_link_to_another_household_is_refused() {
+    let neighbor = Folder::new("neighbor");
+    neighbor.write("Zed/job.csv", "Bank,wages,weekly,900000,,");
+    for (link, target) in [("Ana/other.csv", "Zed/job.csv"), ("Zed", "Zed")] {
+        let folder = Folder::new("link");
+        folder.write("Ana/job.csv", "Diner,wages,weekly,1,,");
+        symlink(neighbor.0.join(target), folder.0.join(link)).unwrap();
+        assert!(matches!(folder.problem(), Problem::Unreadable { path, .. } if path.ends_with(link)));
+    }
+}
+
+#[test]
+fn a_broken_link_is_refused() {
+    let folder = Folder::new("broken_link");
+    folder.write("Ana/job.csv", "Diner,wages,weekly,1,,");
+    symlink("gone.csv", folder.0.join("Ana/other.csv")).unwrap();
+    assert!(matches!(folder.problem(), Problem::Unreadable { path, .. } if path.ends_with("other.csv")));
+}
+
+#[test]
+fn a_named_pipe_is_refused_without_waiting() {
+    let folder = Folder::new("pipe");
+    folder.write("Ana/job.csv", "Diner,wages,weekly,1,,");
+    assert!(Command::new("mkfifo").arg(folder.0.join("Ana/pipe.csv")).status().unwrap().success());
+    assert!(matches!(folder.problem(), Problem::Misplaced { path } if path.ends_with("pipe.csv")));
+}
+
+#[test]
+fn callers_on_several_threads_each_get_their_own_household() {
+    thread::scope(|scope| {
+        for pay in 1..=8 {
+            scope.spawn(move || {
+                let folder = Folder::new(&format!("thread_{pay}"));
+                folder.write("Ana/job.csv", &format!("Diner,wages,weekly,{pay},,"));
+                for _ in 0..50 {
+                    assert_eq!(folder.recertify(&NEW_YEAR).unwrap().total.cents, pay * 52);
+                }
+            });
+        }
+    });
+}
