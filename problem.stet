@@ -46,6 +46,8 @@ pub type Problem =
   // The folder is empty, so it's probably the wrong one.
   | no_members
   | bad_file(member: Text, place: Place, mistake: Mistake)
+  // Two of a member's rows have the same name and type, and share a day of the year.
+  | listed_twice(member: Text, first: Place, second: Place)
   // A total doesn't fit in 64 bits.
   | total_too_large
   // The call was canceled or ran out of time.
@@ -57,9 +59,12 @@ pub Problem is Shown {
       :unreadable(path, reason) => "can't read {path}: {reason}"
       :misplaced(path) => "{path} isn't a member's folder, or a .csv file in one"
       :no_members => "the household's folder has no members"
-      :bad_file(member, place, mistake) => "{member}/{place.file}, line {place.line}: {mistake}"
+      :bad_file(member, place, mistake) => "{locate(member, place)}: {mistake}"
+      :listed_twice(member, first, second) => "{locate(member, second)}: this source is already at {locate(member, first)}, for some of the same days"
       :total_too_large => "the amounts are too large to add up"
       :interrupted => "the files weren't all read before the call was stopped"
     }
   }
 }
+
+fn locate(member: Str, place: Place) -> Text { "{member}/{place.file}, line {place.line}" }

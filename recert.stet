@@ -7,6 +7,7 @@ import ./folder
 import ./household { Household, HouseholdIncome, Sources }
 import ./income_file
 import ./problem { Problem }
+import ./repeats
 import ./year { FirstDay, Year }
 
 // Returns the income of each member and of the household, for the twelve months from `first_day`.
@@ -24,8 +25,15 @@ export fn recertify(
 
   claim never uses files except [files.read]
 
-  sources = read_household(system.any_path(household_folder))
-  household.assess(sources, Year.starting(first_day), exclusions)
+  year = Year.starting(first_day)
+  members = read_household(system.any_path(household_folder))
+  for name, sources in members {
+    if repeats.find(sources, year) is some((first, second)) {
+      fail Problem.listed_twice(name, first, second)
+    }
+  }
+
+  household.assess(members, year, exclusions)
 }
 
 fn read_household(path: Path) -> Household {

@@ -53,6 +53,19 @@ test "one bad file leaves the household with no total" {
   expect complaint() == "Cal/job.csv, line 2: amount_cents is blank"
 }
 
+test "a copied file isn't counted twice" {
+  Fs.write_file("case/Ana/diner2.csv", "{header}Diner,wages,weekly,41250,2027-07-01,")
+  expect complaint()
+    == "Ana/diner2.csv, line 2: this source is already at Ana/diner.csv, line 2, "
+      + "for some of the same days"
+}
+
+test "a raise, and two members with one employer, aren't repeats" {
+  Fs.write_file("case/Ana/before.csv", "{header}Diner,wages,annual,36500,,2027-06-30")
+  Fs.write_file("case/Cal/diner.csv", "{header}Diner,wages,annual,700,,")
+  expect recertify_case().total.cents == 1_593_315 + 18_100 + 700
+}
+
 test "a wrong folder isn't a household with no income" {
   expect complaint("nowhere") == "can't read nowhere: no such file or folder"
   expect complaint("case/Cal") == "the household's folder has no members"
