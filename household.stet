@@ -3,7 +3,7 @@
 must only panic explicitly
 
 import maps
-import ./income { Figure, Source, SourceIncome, one_line }
+import ./income { Figure, Source, SourceIncome, counted_of, one_line }
 import ./pay { Cents, dollars }
 import ./problem { Place, Problem }
 import ./year { Year }
@@ -45,12 +45,30 @@ spec fn MemberIncome.accounts_for(self, sources: Sources) -> Bool {
   }
 }
 
+spec fn member_total(sources: Sources, year: Year, exclusions: [Text]) -> Int {
+  claim result >= 0
+
+  sources.entry_list().sum(entry => counted_of(entry.value, year, exclusions))
+}
+
 pub fn assess(household: Household, year: Year, exclusions: [Text]) -> HouseholdIncome {
   claim if succeeds { result.is_right(year, exclusions) }
   claim if succeeds { result.accounts_for(household) }
 
+  // The only household that's refused is one whose total doesn't fit.
+  spec total = household.entry_list().sum(entry => member_total(entry.value, year, exclusions))
+  claim if total <= Int.max_value() { succeeds and result.total.cents == total } else { fails }
+
   var members = Map<Text, MemberIncome>()
-  for name, sources in household { members[name] = assess_member(sources, year, exclusions) }
+  for name, sources in household {
+    invariant every done, _ in members { not _rest.has(done) }
+    invariant maps.sum(members, member => member.total.cents)
+        + _rest.entry_list().sum(entry => member_total(entry.value, year, exclusions))
+      == total
+    invariant every _, member in members { member.is_right(year, exclusions) }
+
+    members[name] = assess_member(sources, year, exclusions)
+  }
 
   cents = fit(maps.sum(members, member => member.total.cents))
   terms = members.map((name, member) => term(member.total, name))
@@ -60,9 +78,18 @@ pub fn assess(household: Household, year: Year, exclusions: [Text]) -> Household
 fn assess_member(sources: Sources, year: Year, exclusions: [Text]) -> MemberIncome {
   claim if succeeds { result.is_right(year, exclusions) }
   claim if succeeds { result.accounts_for(sources) }
+  spec total = member_total(sources, year, exclusions)
+  claim if total <= Int.max_value() { succeeds and result.total.cents == total } else { fails }
 
   var incomes = Map<Place, SourceIncome>()
-  for place, source in sources { incomes[place] = income.assess(source, year, exclusions) }
+  for place, source in sources {
+    invariant every done, _ in incomes { not _rest.has(done) }
+    invariant maps.sum(incomes, each => each.counted.cents)
+        + _rest.entry_list().sum(entry => counted_of(entry.value, year, exclusions))
+      == total
+
+    incomes[place] = income.assess(source, year, exclusions)
+  }
 
   cents = fit(maps.sum(incomes, each => each.counted.cents))
   terms = incomes.map((_, each) => term(each.counted, each.source.name))

@@ -27,14 +27,22 @@ pub fn is_excluded(income_type: Str, exclusions: [Text]) -> Bool {
   exclusions.any(listed => unicode.name_key(listed) == unicode.name_key(income_type))
 }
 
+// What a source adds to its member's total.
+pub spec fn counted_of(source: Source, year: Year, exclusions: [Text]) -> Int {
+  opaque
+
+  claim result >= 0
+
+  if is_excluded(source.income_type, exclusions) { return 0 }
+  full_year = full_year_of(source.pay, source.frequency)
+  full_year * days_covered(year, source.period) / (year.last - year.first + 1)
+}
+
 // The rules for one source's figures.
 pub spec fn SourceIncome.is_right(self, year: Year, exclusions: [Text]) -> Bool {
-  full_year = full_year_of(@source.pay, @source.frequency)
-  share = full_year * days_covered(year, @source.period) / (year.last - year.first + 1)
-
   @is_excluded == is_excluded(@source.income_type, exclusions)
-    and @full_year.cents == full_year
-    and @counted.cents == (if @is_excluded { 0 } else { share })
+    and @full_year.cents == full_year_of(@source.pay, @source.frequency)
+    and @counted.cents == counted_of(@source, year, exclusions)
     and @counted.cents <= @full_year.cents
 }
 
