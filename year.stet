@@ -71,10 +71,7 @@ proof fn count_covered(period: Period, start: Int, end: Int) {
   spec high = if period.ended is some(date) { min(date.day_number() + 1, end) } else { end }
   claim range_list(start, end).count(day => period.covers(day)) == max(high - low, 0)
 
-  if start < end {
-    count_covered(period, start, end - 1)
-    prove range_list(start, end) == range_list(start, end - 1) + [end - 1]
-  }
+  if start < end { count_covered(period, start, end - 1) }
 }
 
 // Returns the part of a full year's amount that falls in `period`, rounded down to a cent.
