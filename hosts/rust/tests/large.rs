@@ -1,0 +1,76 @@
+//! Compares a household far larger than any real one with a plain model, written from the spec.
+use std::{fmt::Write, fs, path::PathBuf};
+use stet_recert::{recertify, stet, TimeDate};
+
+const MEMBERS: usize = 20;
+const FILES_EACH: usize = 50;
+const ROWS_EACH: usize = 100;
+
+const FREQUENCIES: [(&str, i64); 5] =
+    [("weekly", 52), ("biweekly", 26), ("semimonthly", 24), ("monthly", 12), ("annual", 1)];
+
+/// Every date from 2026 through 2029. They sort as text.
+fn calendar() -> Vec<String> {
+    let mut dates = Vec::new();
+    for year in 2026..=2029 {
+        let february = if year == 2028 { 29 } else { 28 };
+        for (month, days) in (1..).zip([31, february, 31, 30, 31, 30, 31, 31, 30, 31, 30, 31]) {
+            dates.extend((1..=days).map(|day| format!("{year}-{month:02}-{day:02}")));
+        }
+    }
+    dates
+}
+
+struct Random(u64);
+
+impl Random {
+    fn below(&mut self, limit: usize) -> usize {
+        self.0 = self.0.wrapping_mul(6364136223846793005).wrapping_add(1442695040888963407);
+        (self.0 >> 33) as usize % limit
+    }
+}
+
+/// Makes up a row, and returns it with the cents that it should count for in `year`.
+fn made_up_row(name: &str, dates: &[String], year: &[&str], random: &mut Random) -> (String, i64) {
+    let income_type = ["wages", "pension", "snap"][random.below(3)];
+    let (frequency, payments) = FREQUENCIES[random.below(5)];
+    let pay = random.below(1_000_000) as i64;
+    let (a, b) = (&dates[random.below(dates.len())], &dates[random.below(dates.len())]);
+    let started = if random.below(3) == 0 { "" } else { a.min(b) };
+    let ended = if random.below(3) == 0 { "" } else { a.max(b) };
+
+    let days = year.iter().filter(|&&day| started <= day && (ended.is_empty() || day <= ended)).count();
+    let cents = if income_type == "snap" { 0 } else { pay * payments * days as i64 / year.len() as i64 };
+    (format!("{name},{income_type},{frequency},{pay},{started},{ended}"), cents)
+}
+
+#[test]
+fn a_hundred_thousand_sources_agree_with_the_model() {
+    let dates = calendar();
+    let year: Vec<&str> =
+        dates.iter().map(String::as_str).filter(|day| ("2027-07-15".."2028-07-15").contains(day)).collect();
+    let folder = PathBuf::from(env!("CARGO_TARGET_TMPDIR")).join("large");
+    let mut random = Random(1);
+    let mut totals = [0; MEMBERS];
+
+    for (member, total) in totals.iter_mut().enumerate() {
+        fs::create_dir_all(folder.join(member.to_string())).unwrap();
+        for file in 0..FILES_EACH {
+            let mut text = String::from("source,type,frequency,amount_cents,started,ended\n");
+            for row in 0..ROWS_EACH {
+                let (line, cents) = made_up_row(&format!("Job {file}-{row}"), &dates, &year, &mut random);
+                writeln!(text, "{line}").unwrap();
+                *total += cents;
+            }
+            fs::write(folder.join(format!("{member}/{file}.csv")), text).unwrap();
+        }
+    }
+
+    let first_day = TimeDate { year: 2027, month: 7, day: 15 };
+    let household = stet::block_on(recertify(folder.to_str().unwrap(), &first_day, &["snap".into()])).unwrap();
+    for (member, total) in totals.iter().enumerate() {
+        let income = &household.members[&member.to_string()];
+        assert_eq!((income.sources.len(), income.total.cents), (FILES_EACH * ROWS_EACH, *total));
+    }
+    assert_eq!(household.total.cents, totals.iter().sum());
+}
