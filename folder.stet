@@ -65,7 +65,8 @@ fn visible_names(folder: Path) -> List<Text> {
   io.list_names(folder).filter(name => not name.starts_with("."))
 }
 
+// A link is neither kind. It could lead to another household, or count a member a second time.
 fn check_kind(path: Path, kind: system.FileKind) {
-  stat = io.stat(path) else fail io.Error { path: path.display(), reason: :missing }
+  stat = io.stat_no_follow(path) else fail io.Error { path: path.display(), reason: :missing }
   if stat.kind != kind { fail Problem.misplaced(path.display()) }
 }

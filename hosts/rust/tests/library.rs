@@ -77,8 +77,16 @@ fn a_link_to_another_household_is_refused() {
         let folder = Folder::new("link");
         folder.write("Ana/job.csv", "Diner,wages,weekly,1,,");
         symlink(neighbor.0.join(target), folder.0.join(link)).unwrap();
-        assert!(matches!(folder.problem(), Problem::Unreadable { path, .. } if path.ends_with(link)));
+        assert!(matches!(folder.problem(), Problem::Misplaced { path } if path.ends_with(link)));
     }
+}
+
+#[test]
+fn a_link_to_a_member_does_not_count_them_twice() {
+    let folder = Folder::new("linked_member");
+    folder.write("Ana/job.csv", "Diner,wages,weekly,1,,");
+    symlink("Ana", folder.0.join("Anita")).unwrap();
+    assert!(matches!(folder.problem(), Problem::Misplaced { path } if path.ends_with("Anita")));
 }
 
 #[test]
@@ -86,7 +94,7 @@ fn a_broken_link_is_refused() {
     let folder = Folder::new("broken_link");
     folder.write("Ana/job.csv", "Diner,wages,weekly,1,,");
     symlink("gone.csv", folder.0.join("Ana/other.csv")).unwrap();
-    assert!(matches!(folder.problem(), Problem::Unreadable { path, .. } if path.ends_with("other.csv")));
+    assert!(matches!(folder.problem(), Problem::Misplaced { path } if path.ends_with("other.csv")));
 }
 
 #[test]
