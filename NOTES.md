@@ -22,3 +22,25 @@
 4. A member's total is the sum of their sources, and the household's is the sum of its members'.
 5. No source is left out or counted twice. If a file can't be understood, there's no total.
 6. Working out a household's income never changes its files.
+
+## Other rules
+- Types match the exclusion list whatever their case, surrounding spaces or way of typing an accent.
+  Nothing else is evened out, so `foster_care` isn't `foster care`.
+- An excluded source still shows its full-year figure, and its row still has to be valid.
+- A source that ended before the year or starts after it is listed, and counts as zero.
+- Two of a member's rows with the same source and type are refused if they share a day of the year.
+  Two real jobs with one employer need different names.
+- Each row is rounded by itself, so splitting a job into two rows can lower its total by a cent.
+- A year that starts on February 29 runs through February 28. The first day has to be before 9999.
+- Names that start with a dot are passed over. Anything else that isn't a member's folder, or a
+  `.csv` file directly in one, is refused, since it might hold income. So is a symbolic link.
+- Each folder is a different member, so a copy of a member's folder counts as another person.
+- A household with no members is refused, and so is a file with no rows.
+- All six columns have to be there, in any order and any case. Other columns, blank rows and spaces
+  around a cell are ignored.
+- A frequency may be in any case, and may also be written `bi-weekly`, `every two weeks`,
+  `semi-monthly`, `twice a month`, `annually`, `yearly` or `once a year`. `bimonthly` is refused.
+- A row that ends before it starts is refused.
+- A pay amount is refused if 52 times it wouldn't fit in 64 bits, whatever its frequency.
+- Only the first problem is reported.
+- In an explanation, a line break or other control character in a name is shown as a space.
