@@ -18,6 +18,16 @@ pub data Period { started: Date? = none, ended: Date? = none }
 pub fn Year.starting(first_day: FirstDay) -> Year {
   claim result.first == first_day.day_number()
 
+  // It ends with the last date that comes before the same month and day of the next year.
+  claim every date: Date {
+    (date.day_number() <= result.last)
+      == ((date.year, date.month, date.day) < (first_day.year + 1, first_day.month, first_day.day))
+  }
+
+  // No day's pay is stretched or shrunk: there's a 366th day only if a February 29 is among them.
+  spec february_year = if first_day.month <= 2 { first_day.year } else { first_day.year + 1 }
+  claim result.last - result.first + 1 == if time.is_leap_year(february_year) { 366 } else { 365 }
+
   // Only February 29 has no anniversary, and its year runs through February 28.
   anniversary = Date.of(first_day.year + 1, first_day.month, first_day.day)
     else Date { year: first_day.year + 1, month: 3, day: 1 }

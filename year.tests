@@ -10,6 +10,8 @@ test last_day {
   "2027-07-15" => "2028-07-14"
   "2028-02-28" => "2029-02-27"
   "2028-02-29" => "2029-02-28"
+  "2099-03-01" => "2100-02-28"
+  "2399-03-01" => "2400-02-29"
   "0000-01-01" => "0000-12-31"
   "9998-12-31" => "9999-12-30"
 }
