@@ -22,8 +22,15 @@ pub data SourceIncome {
   counted: Figure,
 }
 
+// The rule for exclusions, kept apart from `is_excluded` so that it checks it.
+pub spec fn is_on_list(income_type: Text, exclusions: [Text]) -> Bool {
+  any listed in exclusions { unicode.name_key(income_type) == unicode.name_key(listed) }
+}
+
 // Types are typed by people, so case and surrounding spaces don't count.
 pub fn is_excluded(income_type: Str, exclusions: [Text]) -> Bool {
+  claim result == is_on_list(income_type, exclusions)
+
   exclusions.any(listed => unicode.name_key(listed) == unicode.name_key(income_type))
 }
 
@@ -33,14 +40,14 @@ pub spec fn counted_of(source: Source, year: Year, exclusions: [Text]) -> Int {
 
   claim result >= 0
 
-  if is_excluded(source.income_type, exclusions) { return 0 }
+  if is_on_list(source.income_type, exclusions) { return 0 }
   full_year = full_year_of(source.pay, source.frequency)
   full_year * days_covered(year, source.period) / (year.last - year.first + 1)
 }
 
 // The rules for one source's figures.
 pub spec fn SourceIncome.is_right(self, year: Year, exclusions: [Text]) -> Bool {
-  @is_excluded == is_excluded(@source.income_type, exclusions)
+  @is_excluded == is_on_list(@source.income_type, exclusions)
     and @full_year.cents == full_year_of(@source.pay, @source.frequency)
     and @counted.cents == counted_of(@source, year, exclusions)
     and @counted.cents <= @full_year.cents
@@ -49,6 +56,11 @@ pub spec fn SourceIncome.is_right(self, year: Year, exclusions: [Text]) -> Bool 
 pub fn assess(source: Source, year: Year, exclusions: [Text]) -> SourceIncome {
   claim result.source == source
   claim result.is_right(year, exclusions)
+
+  // However types are matched, a family isn't charged for one that's on the list letter for letter,
+  // and an agency that excludes nothing has nothing left out.
+  claim if exclusions.has(source.income_type) { result.counted.cents == 0 }
+  claim if exclusions.is_empty() { not result.is_excluded }
 
   full_year = annualized(source)
   excluded = is_excluded(source.income_type, exclusions)

@@ -74,3 +74,31 @@ test "a line break in a type doesn't split its explanation" {
   income = in_2027(Source { ..diner, income_type: "foster\ncare" }, ["foster\ncare"])
   expect income.counted.explanation.starts_with(`"foster care" is on`)
 }
+
+// Each list has the ways to write one type. The proofs take `unicode.name_key` on trust, so this
+// says which spellings match without it.
+const spellings: List<List<Text>> = [
+  ["foster care", "Foster Care", "FOSTER CARE", " foster care\t", "\u{a0}foster care"],
+  ["foster_care", "FOSTER_CARE"],
+  ["foster  care"],
+  ["fostercare"],
+  ["foster"],
+  ["pensión", "PENSIÓN", "pensio\u{301}n", "PENSIO\u{301}N "],
+  ["pension", "Pension"],
+]
+
+test "a type is left out only if it's a spelling of a listed one, anywhere in the list" {
+  position = each(0..=2)
+  for kind, types in spellings {
+    for listed_kind, listed_types in spellings {
+      for income_type in types {
+        for listed in listed_types {
+          var exclusions: List<Text> = ["snap", "tanf"]
+          exclusions.insert(position, listed)
+          cents = in_2027(Source { ..diner, income_type }, exclusions).counted.cents
+          expect cents == if kind == listed_kind { 0 } else { 2_145_000 }
+        }
+      }
+    }
+  }
+}
