@@ -51,13 +51,21 @@ spec fn member_total(sources: Sources, year: Year, exclusions: [Text]) -> Int {
   sources.entry_list().sum(entry => counted_of(entry.value, year, exclusions))
 }
 
+pub spec fn total_of(household: Household, year: Year, exclusions: [Text]) -> Int {
+  household.entry_list().sum(entry => member_total(entry.value, year, exclusions))
+}
+
 pub fn assess(household: Household, year: Year, exclusions: [Text]) -> HouseholdIncome {
   claim if succeeds { result.is_right(year, exclusions) }
   claim if succeeds { result.accounts_for(household) }
 
   // The only household that's refused is one whose total doesn't fit.
-  spec total = household.entry_list().sum(entry => member_total(entry.value, year, exclusions))
-  claim if total <= Int.max_value() { succeeds and result.total.cents == total } else { fails }
+  spec total = total_of(household, year, exclusions)
+  claim if total <= Int.max_value() {
+    succeeds and result.total.cents == total
+  } else {
+    fails Problem.total_too_large
+  }
 
   var members = Map<Text, MemberIncome>()
   for name, sources in household {
@@ -79,7 +87,11 @@ fn assess_member(sources: Sources, year: Year, exclusions: [Text]) -> MemberInco
   claim if succeeds { result.is_right(year, exclusions) }
   claim if succeeds { result.accounts_for(sources) }
   spec total = member_total(sources, year, exclusions)
-  claim if total <= Int.max_value() { succeeds and result.total.cents == total } else { fails }
+  claim if total <= Int.max_value() {
+    succeeds and result.total.cents == total
+  } else {
+    fails Problem.total_too_large
+  }
 
   var incomes = Map<Place, SourceIncome>()
   for place, source in sources {

@@ -23,10 +23,36 @@ export fn recertify(
     any read_household returned found { result.accounts_for(found) }
   }
 
+  // The folder is read once, and a household that could be read is accepted exactly if it should
+  // be.
+  claim read_household.calls.size == 1
+  claim every read_household returned found {
+    succeeds == is_acceptable(found, Year.starting(first_day), exclusions)
+  }
+
   claim never uses files except [files.read]
 
   year = Year.starting(first_day)
-  members = read_household(system.any_path(household_folder))
+  assess(read_household(system.any_path(household_folder)), year, exclusions)
+}
+
+// No member has a source that's listed twice, and the total fits in 64 bits.
+spec fn is_acceptable(members: Household, year: Year, exclusions: [Text]) -> Bool {
+  (every _, sources in members { repeats.has_no_repeat(sources, year) })
+    and household.total_of(members, year, exclusions) <= Int.max_value()
+}
+
+fn assess(members: Household, year: Year, exclusions: [Text]) -> HouseholdIncome {
+  claim succeeds == is_acceptable(members, year, exclusions)
+  claim if succeeds {
+    result.is_right(year, exclusions) and result.accounts_for(members)
+  }
+
+  // A caseworker is sent to two rows that really do repeat each other.
+  claim if fails Problem.listed_twice(name, first, second) {
+    members.get(name) is some(sources) and repeats.is_repeat_at(sources, first, second, year)
+  }
+
   for name, sources in members {
     if repeats.find(sources, year) is some((first, second)) {
       fail Problem.listed_twice(name, first, second)

@@ -4,21 +4,74 @@ must only panic explicitly
 
 import unicode
 import ./household { Sources }
+import ./income { Source }
 import ./problem { Place }
 import ./year { Days, Year }
 
 data Listing { place: Place, days: Days }
 
+// Counting both would count some day's income twice.
+pub spec fn are_repeats(a: Source, b: Source, year: Year) -> Bool {
+  unicode.name_key(a.name) == unicode.name_key(b.name)
+    and unicode.name_key(a.income_type) == unicode.name_key(b.income_type)
+    and any day in year.first..=year.last { a.period.covers(day) and b.period.covers(day) }
+}
+
+pub spec fn is_repeat_at(sources: Sources, first: Place, second: Place, year: Year) -> Bool {
+  first != second
+    and sources.get(first) is some(a)
+    and sources.get(second) is some(b)
+    and are_repeats(a, b, year)
+}
+
+pub spec fn has_no_repeat(sources: Sources, year: Year) -> Bool {
+  every first, a in sources {
+    every second, b in sources { first == second or not are_repeats(a, b, year) }
+  }
+}
+
+spec fn key_of(source: Source) -> (Text, Text) {
+  (unicode.name_key(source.name), unicode.name_key(source.income_type))
+}
+
 // Returns two rows that have the same name and type, and share a day of the year. Rows that don't
 // share one are fine, since that's how a raise or a return to a job is written.
 pub fn find(sources: Sources, year: Year) -> (Place, Place)? {
+  claim if result is some((first, second)) { is_repeat_at(sources, first, second, year) }
+  claim if result is none { has_no_repeat(sources, year) }
+
   // The listings under one key share no day, so there are at most 366 to search.
   var seen = Map<(Text, Text), List<Listing>>()
   for place, source in sources {
+    // `seen` lists just the rows that are done and have a day in the year.
+    invariant every key, listings in seen {
+      every listing in listings {
+        not _rest.has(listing.place)
+          and sources.get(listing.place) is some(done)
+          and key_of(done) == key
+          and year.days_in(done.period) == listing.days
+      }
+    }
+
+    invariant every at, done in sources {
+      if not _rest.has(at) and year.days_in(done.period) is some(days) {
+        seen.get(key_of(done)) is some(listings) and listings.has(Listing { place: at, days })
+      }
+    }
+
+    invariant every first, a in sources {
+      every second, b in sources {
+        _rest.has(first) or _rest.has(second) or first == second or not are_repeats(a, b, year)
+      }
+    }
+
     days = year.days_in(source.period) else continue
     key = (unicode.name_key(source.name), unicode.name_key(source.income_type))
     edit listings = seen.get_or_insert(key, [])
     if listings.first_where(listing => overlap(listing.days, days)) is some(earlier) {
+      // The later of their first days is one that they share.
+      spec day = max(earlier.days.first, days.first)
+      prove sources[earlier.place].period.covers(day) and source.period.covers(day)
       return (earlier.place, place)
     }
 
