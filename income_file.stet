@@ -5,6 +5,7 @@ must only panic explicitly
 import csv
 import time { Date }
 import unicode
+import ./file_format { cell_in, pay_in, period_in, source_in }
 import ./household { Sources }
 import ./income { Source }
 import ./pay { Frequency, Pay }
@@ -71,6 +72,12 @@ fn parse_rows(text: Str) -> List<(Int, Source)> {
 }
 
 fn parse_source(row: csv.Reader) -> Source {
+  claim if succeeds {
+    source_in(row.names, row.row) == result
+  } else {
+    source_in(row.names, row.row) is none
+  }
+
   name = required_cell(row, "source")
   income_type = required_cell(row, "type")
   how_often = required_cell(row, "frequency")
@@ -81,6 +88,8 @@ fn parse_source(row: csv.Reader) -> Source {
 }
 
 fn cell(row: csv.Reader, column: Str) -> Text {
+  claim result == cell_in(row.names, row.row, column)
+
   unicode.trim(row.get(column) else panic("the header has every column"))
 }
 
@@ -101,6 +110,8 @@ table frequency_named(name: Str) -> Frequency? {
 }
 
 fn parse_pay(text: Str) -> Pay {
+  claim if succeeds { pay_in(text) == result } else { pay_in(text) is none }
+
   if text.strip_prefix("-") is some(rest) and is_digits(rest) { fail Mistake.negative_amount }
   if not is_digits(text) { fail Mistake.not_cents(text) }
   cents = text.to_int() else fail Mistake.amount_too_large
@@ -112,6 +123,10 @@ fn is_digits(text: Str) -> Bool {
 }
 
 fn parse_period(row: csv.Reader) -> Period {
+  spec period =
+    period_in(cell_in(row.names, row.row, "started"), cell_in(row.names, row.row, "ended"))
+  claim if succeeds { period == result } else { period is none }
+
   started = parse_date(row, "started")
   ended = parse_date(row, "ended")
   if started is some(first) and ended is some(last) and last < first {

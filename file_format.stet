@@ -1,0 +1,67 @@
+// What an income file means, as README.md and NOTES.md describe it. This is only for claims, and
+// shares no function with income_file.stet, which is proved to agree with it.
+
+import time
+import unicode
+import ./income { Source }
+import ./pay { Frequency }
+import ./year { Period }
+
+// The source in a row, or none if the row isn't valid. `names` has its columns' names.
+pub spec fn source_in(names: [[u8]], row: [[u8]]) -> Source? {
+  opaque
+
+  name = text_of(cell_in(names, row, "source"))
+  income_type = text_of(cell_in(names, row, "type"))
+  if name == "" or income_type == "" { return none }
+  Source {
+    name,
+    income_type,
+    pay: try pay_in(cell_in(names, row, "amount_cents")),
+    frequency: try frequency_in(cell_in(names, row, "frequency").map(byte => byte.lower_ascii())),
+    period: try period_in(cell_in(names, row, "started"), cell_in(names, row, "ended")),
+  }
+}
+
+pub spec fn cell_in(names: [[u8]], row: [[u8]], column: [u8]) -> [u8] {
+  opaque
+
+  at = names.find_where(name => name == column) else return ""
+  unicode.trim(text_of(row.get(at) else ""))
+}
+
+// A proof's bytes can be anything, and any size. A cell of a real file is always text.
+pub spec fn text_of(cell: [u8]) -> Text {
+  if cell.size <= 1 << 48 and is_utf8(cell) { cell } else { "" }
+}
+
+pub spec fn pay_in(cell: [u8]) -> Int? {
+  if cell == "" or not every byte in cell { '0' <= byte <= '9' } { return none }
+  cents = value_of_digits(cell, 10)
+  if cents * 52 <= Int.max_value() { cents } else { none }
+}
+
+pub spec fn frequency_in(cell: [u8]) -> Frequency? {
+  if cell == "weekly" { return :weekly }
+  if cell == "biweekly" or cell == "bi-weekly" or cell == "every two weeks" { return :biweekly }
+  if cell == "semimonthly" or cell == "semi-monthly" or cell == "twice a month" {
+    return :semimonthly
+  }
+
+  if cell == "monthly" { return :monthly }
+  if cell == "annual" or cell == "annually" or cell == "yearly" or cell == "once a year" {
+    return :annual
+  }
+
+  none
+}
+
+pub spec fn period_in(first: [u8], last: [u8]) -> Period? {
+  (started, ended) = (time.parsed_date(first), time.parsed_date(last))
+  if (started is none and first != "") or (ended is none and last != "") { return none }
+  if started is some(a) and ended is some(b) and time.epoch_day(b) < time.epoch_day(a) {
+    return none
+  }
+
+  Period { started, ended }
+}
