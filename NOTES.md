@@ -36,8 +36,8 @@
   `.csv` file directly in one, is refused, since it might hold income. So is a symbolic link.
 - Each folder is a different member, so a copy of a member's folder counts as another person.
 - A household with no members is refused, and so is a file with no rows.
-- All six columns have to be there, in any order and any case. Other columns, blank rows and spaces
-  around a cell are ignored.
+- All six columns have to be there once each, in any order and any case. Other columns, blank rows
+  and spaces around a cell are ignored. A row that isn't blank needs as many cells as the header.
 - A frequency may be in any case, and may also be written `bi-weekly`, `every two weeks`,
   `semi-monthly`, `twice a month`, `annually`, `yearly` or `once a year`. `bimonthly` is refused.
 - A row that ends before it starts is refused.

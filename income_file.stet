@@ -50,20 +50,21 @@ fn first_line_not_utf8(contents: [u8]) -> Int {
   index + 1
 }
 
+// `csv.named_reader` isn't used, since it refuses a short blank row, and a repeated heading over
+// columns that are ignored.
 fn parse_rows(text: Str) -> List<(Int, Source)> {
-  var reader = csv.named_reader(text, ',')
-  reader.rename_columns(name => unicode.trim(name).lower_ascii())
+  var reader = csv.reader(text, ',')
+  header = if next_filled_row(edit reader) { reader.row } else { [] }
   header_line = reader.line
-  if columns.first_where(column => not reader.names.has(column)) is some(column) {
-    fail BadLine { line: header_line, mistake: :missing_column(column) }
-  }
+  names = parse_header(header, header_line)
 
   var rows = List<(Int, Source)>()
-  while reader.next() {
-    // A spreadsheet writes an empty row as a line of commas.
-    if reader.row.all(each => each.is_blank()) { continue }
-    source = parse_source(reader) catch mistake { fail BadLine { line: reader.line, mistake } }
-    rows.push((reader.line, source))
+  while next_filled_row(edit reader) {
+    line = reader.line
+    if reader.row.size != names.size { fail csv.ParseError { line, kind: :wrong_cell_count } }
+    row = Row { names, cells: reader.row }
+    source = parse_source(row) catch mistake { fail BadLine { line, mistake } }
+    rows.push((line, source))
   }
 
   // This is what an export that went wrong leaves, and it mustn't pass for no income.
@@ -71,11 +72,36 @@ fn parse_rows(text: Str) -> List<(Int, Source)> {
   rows
 }
 
-fn parse_source(row: csv.Reader) -> Source {
+// A spreadsheet writes an empty row as a line of commas.
+fn next_filled_row(edit reader: csv.Reader) -> Bool {
+  while reader.next() {
+    if not reader.row.all(each => each.is_blank()) { return true }
+  }
+
+  false
+}
+
+// Returns the name of each column.
+fn parse_header(header: [Text], line: Size) -> List<Text> {
+  names = header.map(heading => unicode.trim(heading).lower_ascii())
+  if columns.any(column => names.count(name => name == column) > 1) {
+    fail csv.ParseError { line, kind: :duplicate_column }
+  }
+
+  if columns.first_where(column => not names.has(column)) is some(column) {
+    fail BadLine { line, mistake: :missing_column(column) }
+  }
+
+  names
+}
+
+type Row { names: [Text], cells: [Text] } where names.size == cells.size
+
+fn parse_source(row: Row) -> Source {
   claim if succeeds {
-    source_in(row.names, row.row) == result
+    source_in(row.names, row.cells) == result
   } else {
-    source_in(row.names, row.row) is none
+    source_in(row.names, row.cells) is none
   }
 
   name = required_cell(row, "source")
@@ -87,13 +113,14 @@ fn parse_source(row: csv.Reader) -> Source {
   Source { name, income_type, pay, frequency, period: parse_period(row) }
 }
 
-fn cell(row: csv.Reader, column: Str) -> Text {
-  claim result == cell_in(row.names, row.row, column)
+fn cell(row: Row, column: Str) -> Text {
+  claim result == cell_in(row.names, row.cells, column)
 
-  unicode.trim(row.get(column) else panic("the header has every column"))
+  at = row.names.find_where(name => name == column) else panic("the header has every column")
+  unicode.trim(row.cells[at])
 }
 
-fn required_cell(row: csv.Reader, column: Str) -> Text {
+fn required_cell(row: Row, column: Str) -> Text {
   text = cell(row, column)
   if text.is_empty() { fail Mistake.blank(column) }
   text
@@ -122,9 +149,9 @@ fn is_digits(text: Str) -> Bool {
   not text.is_empty() and text.bytes.all(byte => byte.is_digit())
 }
 
-fn parse_period(row: csv.Reader) -> Period {
+fn parse_period(row: Row) -> Period {
   spec period =
-    period_in(cell_in(row.names, row.row, "started"), cell_in(row.names, row.row, "ended"))
+    period_in(cell_in(row.names, row.cells, "started"), cell_in(row.names, row.cells, "ended"))
   claim if succeeds { period == result } else { period is none }
 
   started = parse_date(row, "started")
@@ -136,7 +163,7 @@ fn parse_period(row: csv.Reader) -> Period {
   Period { started, ended }
 }
 
-fn parse_date(row: csv.Reader, column: Str) -> Date? {
+fn parse_date(row: Row, column: Str) -> Date? {
   text = cell(row, column)
   if text.is_empty() { return none }
   Date.parse(text) else fail Mistake.not_a_date(column, text)

@@ -29,6 +29,17 @@ test "a spreadsheet's export is read, whatever its columns' order and case" {
   }
 }
 
+test "other columns are ignored, even if their headings are alike" {
+  others = each("note,note", "note,Note", " , ", ",")
+  expect complaint("{others},{header}x,y,Job,wages,weekly,1,,") == "accepted"
+}
+
+test "a blank row is ignored, wherever it is and however many cells it has" {
+  blank = each("", " ", ",,", ",,,,,", ",,,,,,,,", "\"\",\t")
+  sources = parse("{blank}\n{header}{blank}\nJob,wages,weekly,1,,\n{blank}\n")
+  expect sources.keys().map(place => place.line) == [4]
+}
+
 test "any source that's written is read back" (pay: Pay, frequency: Frequency, period: Period) {
   started = period.started.map(date => "{date}") else ""
   ended = period.ended.map(date => "{date}") else ""
@@ -75,6 +86,9 @@ test "a file that isn't a table of sources is refused, at its line" {
   expect complaint("source,type,frequency,amount_cents,start,ended\nA,wages,weekly,1,,")
     == "Ana/a.csv, line 1: there's no started column"
 
+  expect complaint("\n,,\n{header.replace("ended", "end")}")
+    == "Ana/a.csv, line 3: there's no ended column"
+  expect parse("{header}A,wages,weekly,1") fails :bad_file(_, Place { line: 2, .. }, :not_csv(_))
   expect parse("Type,{header}") fails :bad_file(_, Place { line: 1, .. }, :not_csv(_))
   expect parse("{header}A,wages,weekly,1,250,,") fails :bad_file(
     _,
