@@ -1,11 +1,61 @@
 // What an income file means, as README.md and NOTES.md describe it. This is only for claims, and
 // shares no function with income_file.stet, which is proved to agree with it.
 
+import csv
+import system
 import time
 import unicode
 import ./income { Source }
 import ./pay { Frequency }
 import ./year { Period }
+
+// CSV in UTF-8, with a header and then at least one row, each of which is a valid source.
+pub spec fn is_good_file(contents: [u8]) -> Bool {
+  opaque
+
+  text = csv.without_bom(contents, true)
+  rows = rows_in(text)
+  is_utf8(contents)
+    and is_csv(text)
+    and rows.size >= 2
+    and has_each_column_once(names_in(rows[0]))
+    and every row in rows[1..] { source_in(names_in(rows[0]), row) is not none }
+}
+
+// Whether `sources` has one source for each row below the header, in order, and no others.
+pub spec fn lists(contents: [u8], sources: [Source]) -> Bool {
+  opaque
+
+  rows = rows_in(csv.without_bom(contents, true))
+  sources.size == rows.size - 1
+    and every at, source in sources { source_in(names_in(rows[0]), rows[at + 1]) == source }
+}
+
+pub spec fn is_csv(text: [u8]) -> Bool { csv.is_table(text, ',', system.no_limit) }
+
+// The cells of each row that isn't blank.
+pub spec fn rows_in(text: [u8]) -> [[[u8]]] {
+  csv.table_of(text, ',').filter(row => not is_blank_row(row))
+}
+
+pub spec fn is_blank_row(row: [[u8]]) -> Bool {
+  every cell in row {
+    every char in utf8_chars(cell) { is_blank_char(char) }
+  }
+}
+
+pub spec fn names_in(header: [[u8]]) -> [[u8]] {
+  header.map(heading => unicode.trim(text_of(heading)).lower_ascii().bytes)
+}
+
+pub spec fn has_each_column_once(names: [[u8]]) -> Bool {
+  names.count_of("source") == 1
+    and names.count_of("type") == 1
+    and names.count_of("frequency") == 1
+    and names.count_of("amount_cents") == 1
+    and names.count_of("started") == 1
+    and names.count_of("ended") == 1
+}
 
 // The source in a row, or none if the row isn't valid. `names` has its columns' names.
 pub spec fn source_in(names: [[u8]], row: [[u8]]) -> Source? {
@@ -13,7 +63,7 @@ pub spec fn source_in(names: [[u8]], row: [[u8]]) -> Source? {
 
   name = text_of(cell_in(names, row, "source"))
   income_type = text_of(cell_in(names, row, "type"))
-  if name == "" or income_type == "" { return none }
+  if row.size != names.size or name == "" or income_type == "" { return none }
   Source {
     name,
     income_type,

@@ -3,9 +3,13 @@
 must only panic explicitly
 
 import csv
+import system
 import time { Date }
 import unicode
-import ./file_format { cell_in, pay_in, period_in, source_in }
+import ./file_format {
+  is_good_file, lists, is_csv, rows_in, is_blank_row, names_in, has_each_column_once, cell_in,
+  pay_in, period_in, source_in,
+}
 import ./household { Sources }
 import ./income { Source }
 import ./pay { Frequency, Pay }
@@ -36,6 +40,9 @@ type BadLine { line: Int, mistake: Mistake }
 
 // Returns each source with the line that it starts on.
 fn parse_file(contents: [u8]) -> List<(Int, Source)> {
+  claim succeeds == is_good_file(contents)
+  claim if succeeds { lists(contents, result.map(row => row.1)) }
+
   text = contents.utf8()
     else fail BadLine { line: first_line_not_utf8(contents), mistake: :not_utf8 }
   parse_rows(text) catch csv.ParseError(e) {
@@ -53,13 +60,24 @@ fn first_line_not_utf8(contents: [u8]) -> Int {
 // `csv.named_reader` isn't used, since it refuses a short blank row, and a repeated heading over
 // columns that are ignored.
 fn parse_rows(text: Str) -> List<(Int, Source)> {
+  claim succeeds == is_good_file(text)
+  claim if succeeds { lists(text, result.map(row => row.1)) }
+
+  spec whole = csv.without_bom(text, true)
+  spec table = rows_in(whole)
   var reader = csv.reader(text, ',')
   header = if next_filled_row(edit reader) { reader.row } else { [] }
   header_line = reader.line
   names = parse_header(header, header_line)
 
   var rows = List<(Int, Source)>()
+  prove table.size > 0 and names == names_in(table[0])
   while next_filled_row(edit reader) {
+    invariant is_reading(reader) and is_csv(reader.remaining()) == is_csv(whole)
+    invariant rows.size < table.size and rows_in(reader.remaining()) == table[rows.size + 1..]
+    invariant every at, done in rows { source_in(names, table[at + 1]) == done.1 }
+
+    prove reader.row == table[rows.size + 1]
     line = reader.line
     if reader.row.size != names.size { fail csv.ParseError { line, kind: :wrong_cell_count } }
     row = Row { names, cells: reader.row }
@@ -72,9 +90,30 @@ fn parse_rows(text: Str) -> List<(Int, Source)> {
   rows
 }
 
+spec fn is_reading(reader: csv.Reader) -> Bool {
+  reader.separator_byte() == ','
+    and reader.max_cells == system.no_limit
+    and reader.names.is_empty()
+    and not reader.is_exact()
+    and not reader.has_failed()
+}
+
 // A spreadsheet writes an empty row as a line of commas.
 fn next_filled_row(edit reader: csv.Reader) -> Bool {
+  proved require is_reading(reader)
+  spec text = (old reader).remaining()
+  claim if fails { not is_csv(text) }
+  claim if succeeds {
+    is_reading(reader) and is_csv(reader.remaining()) == is_csv(text)
+  }
+
+  claim if succeeds and result { rows_in(text) == [reader.row] + rows_in(reader.remaining()) }
+  claim if succeeds and not result { rows_in(text) == [] and is_csv(text) }
+
   while reader.next() {
+    invariant is_reading(reader) and is_csv(reader.remaining()) == is_csv(text)
+    invariant rows_in(reader.remaining()) == rows_in(text)
+
     if not reader.row.all(each => each.is_blank()) { return true }
   }
 
@@ -83,6 +122,9 @@ fn next_filled_row(edit reader: csv.Reader) -> Bool {
 
 // Returns the name of each column.
 fn parse_header(header: [Text], line: Size) -> List<Text> {
+  claim succeeds == has_each_column_once(names_in(header))
+  claim if succeeds { result == names_in(header) }
+
   names = header.map(heading => unicode.trim(heading).lower_ascii())
   if columns.any(column => names.count(name => name == column) > 1) {
     fail csv.ParseError { line, kind: :duplicate_column }
@@ -92,6 +134,7 @@ fn parse_header(header: [Text], line: Size) -> List<Text> {
     fail BadLine { line, mistake: :missing_column(column) }
   }
 
+  prove every at in 0..6 { names.count_of(columns[at]) == 1 }
   names
 }
 
