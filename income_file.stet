@@ -23,17 +23,80 @@ const columns: [Str; 6] = ["source", "type", "frequency", "amount_cents", "start
 // The contents of a member's files, by name.
 pub type Files = Map<Text, List<u8>>
 
+pub spec fn are_good(files: Files) -> Bool {
+  every _, contents in files { is_good_file(contents) }
+}
+
+// Each row of each file is in `sources` once, under that file's name, and nothing else is.
+pub spec fn are_rows_of(sources: Sources, files: Files) -> Bool {
+  (every place, _ in sources { files.has(place.file) })
+    and every file, contents in files { lists(contents, filed_under(sources, file)) }
+}
+
+spec fn filed_under(sources: Sources, file: Text) -> [Source] {
+  sources.entry_list().filter(entry => entry.key.file == file).map(entry => entry.value)
+}
+
 pub fn parse_member(member: Str, files: Files) -> Sources {
+  claim succeeds == are_good(files)
+  claim if succeeds { are_rows_of(result, files) }
+
+  // A refusal names a file that really is bad.
+  claim if fails {
+    fails Problem.bad_file(name, place, _)
+      and name == member
+      and files.get(place.file) is some(contents)
+      and not is_good_file(contents)
+  }
+
   var sources = Map<Place, Source>()
   for file, contents in files {
+    invariant every place, _ in sources { files.has(place.file) and not _rest.has(place.file) }
+    invariant every done, bytes in files {
+      _rest.has(done) or lists(bytes, filed_under(sources, done))
+    }
+
     rows = parse_file(contents) catch bad {
       fail Problem.bad_file(member, Place { file, line: bad.line }, bad.mistake)
     }
 
-    for (line, source) in take rows { sources[Place { file, line }] = source }
+    add_rows(edit sources, file, rows)
   }
 
   sources
+}
+
+fn add_rows(edit sources: Sources, file: Text, take rows: List<(Int, Source)>) {
+  proved require every place, _ in sources { place.file != file }
+  proved require is_in_line_order(rows)
+  claim filed_under(sources, file) == (old rows).map(row => row.1)
+  claim every other: Text {
+    other == file or filed_under(sources, other) == filed_under(old sources, other)
+  }
+
+  claim every place, _ in sources { place.file == file or (old sources).has(place) }
+
+  for at, (line, source) in take rows {
+    invariant filed_under(sources, file) == (old rows)[..at].map(row => row.1)
+    invariant every other: Text {
+      other == file or filed_under(sources, other) == filed_under(old sources, other)
+    }
+
+    invariant every place, _ in sources {
+      if place.file == file {
+        at > 0 and place.line <= (old rows)[at - 1].0
+      } else {
+        (old sources).has(place)
+      }
+    }
+
+    prove not sources.has(Place { file, line })
+    sources[Place { file, line }] = source
+  }
+}
+
+spec fn is_in_line_order(rows: [(Int, Source)]) -> Bool {
+  every at in 1..rows.size { rows[at - 1].0 < rows[at].0 }
 }
 
 type BadLine { line: Int, mistake: Mistake }
@@ -41,7 +104,9 @@ type BadLine { line: Int, mistake: Mistake }
 // Returns each source with the line that it starts on.
 fn parse_file(contents: [u8]) -> List<(Int, Source)> {
   claim succeeds == is_good_file(contents)
-  claim if succeeds { lists(contents, result.map(row => row.1)) }
+  claim if succeeds {
+    lists(contents, result.map(row => row.1)) and is_in_line_order(result)
+  }
 
   text = contents.utf8()
     else fail BadLine { line: first_line_not_utf8(contents), mistake: :not_utf8 }
@@ -61,7 +126,9 @@ fn first_line_not_utf8(contents: [u8]) -> Int {
 // columns that are ignored.
 fn parse_rows(text: Str) -> List<(Int, Source)> {
   claim succeeds == is_good_file(text)
-  claim if succeeds { lists(text, result.map(row => row.1)) }
+  claim if succeeds {
+    lists(text, result.map(row => row.1)) and is_in_line_order(result)
+  }
 
   spec whole = csv.without_bom(text, true)
   spec table = rows_in(whole)
@@ -76,12 +143,16 @@ fn parse_rows(text: Str) -> List<(Int, Source)> {
     invariant is_reading(reader) and is_csv(reader.remaining()) == is_csv(whole)
     invariant rows.size < table.size and rows_in(reader.remaining()) == table[rows.size + 1..]
     invariant every at, done in rows { source_in(names, table[at + 1]) == done.1 }
+    invariant is_in_line_order(rows)
 
     prove reader.row == table[rows.size + 1]
     line = reader.line
     if reader.row.size != names.size { fail csv.ParseError { line, kind: :wrong_cell_count } }
     row = Row { names, cells: reader.row }
     source = parse_source(row) catch mistake { fail BadLine { line, mistake } }
+
+    // A source is kept under its line, and csv has no claim that two rows can't share one.
+    if rows.last() is some(last) and line <= last.0 { panic("each row starts on a later line") }
     rows.push((line, source))
   }
 
