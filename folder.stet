@@ -11,8 +11,34 @@ port HouseholdFolder {
   read(folder: Path) reads folder within forever -> found(Map<Text, Files>) | refused(Problem)
 }
 
+// `members` has each name that the disk listed in `folder`, with each file that it listed in
+// theirs.
+pub spec fn are_members_in(members: Map<Text, Files>, folder: Path) -> Bool {
+  are_names_in(members.keys(), folder)
+    and every name, files in members { are_files_in(files, inside(folder, name)) }
+}
+
+spec fn are_files_in(files: Files, folder: Path) -> Bool {
+  are_names_in(files.keys(), folder) and every name, contents in files {
+    any io.read(from, _) returned got { from == inside(folder, name) and got == contents }
+  }
+}
+
+spec fn are_names_in(names: [Text], folder: Path) -> Bool {
+  any io.list_names(from) returned listed {
+    from == folder
+      and (every name in listed { name.starts_with(".") or names.has(name) })
+      and every name in names { listed.has(name) and not name.starts_with(".") }
+  }
+}
+
+// Only claims call this. It's ordinary code, so that it builds a Path as the reader does.
+fn inside(folder: Path, name: Str) -> Path { "{folder}/{name}" }
+
 // Returns all of each member's files, by the member's name.
 pub fn read(folder: Path) -> Map<Text, Files> {
+  claim if succeeds { are_members_in(result, folder) }
+
   with HouseholdFolder = OnDisk {} {
     match HouseholdFolder.read(folder) {
       :found(members) => members
@@ -40,16 +66,36 @@ OnDisk is HouseholdFolder {
 }
 
 fn read_members(folder: Path) -> Map<Text, Files> {
+  claim if succeeds { are_members_in(result, folder) }
+
   var members = Map<Text, Files>()
-  for name in visible_names(folder) { members[name] = read_files("{folder}/{name}") }
+  names = visible_names(folder)
+  for at, name in names {
+    invariant every done in names[..at] { members.has(done) }
+    invariant every done, files in members {
+      names.has(done) and are_files_in(files, inside(folder, done))
+    }
+
+    members[name] = read_files("{folder}/{name}")
+  }
+
   if members.is_empty() { fail Problem.no_members }
   members
 }
 
 fn read_files(folder: Path) -> Files {
+  claim if succeeds { are_files_in(result, folder) }
+
   check_kind(folder, :folder)
   var files = Map<Text, List<u8>>()
-  for name in visible_names(folder) {
+  names = visible_names(folder)
+  for at, name in names {
+    invariant every done in names[..at] { files.has(done) }
+    invariant every done, contents in files {
+      names.has(done)
+        and any io.read(from, _) returned got { from == inside(folder, done) and got == contents }
+    }
+
     file: Path = "{folder}/{name}"
     if not name.lower_ascii().ends_with(".csv") { fail Problem.misplaced(file.display()) }
     check_kind(file, :file)  // Reading a named pipe would wait forever.
@@ -62,6 +108,8 @@ fn read_files(folder: Path) -> Files {
 // Leaves out what the system keeps for itself, such as .DS_Store. `io.list` isn't used, since it
 // skips an entry that it can't find, and that would drop a source without a word.
 fn visible_names(folder: Path) -> List<Text> {
+  claim if succeeds { are_names_in(result, folder) }
+
   io.list_names(folder).filter(name => not name.starts_with("."))
 }
 

@@ -10,7 +10,7 @@ import ./file_format {
   is_good_file, lists, is_csv, rows_in, is_blank_row, names_in, has_each_column_once, cell_in,
   pay_in, period_in, source_in,
 }
-import ./household { Sources }
+import ./household { Household, Sources }
 import ./income { Source }
 import ./pay { Frequency, Pay }
 import ./problem { Mistake, Place, Problem }
@@ -23,12 +23,19 @@ const columns: [Str; 6] = ["source", "type", "frequency", "amount_cents", "start
 // The contents of a member's files, by name.
 pub type Files = Map<Text, List<u8>>
 
+// The same members, each with the rows of their own files.
+pub spec fn is_parsed_from(household: Household, members: Map<Text, Files>) -> Bool {
+  (every name, _ in household { members.has(name) }) and every name, files in members {
+    household.get(name) is some(sources) and are_rows_of(sources, files)
+  }
+}
+
 pub spec fn are_good(files: Files) -> Bool {
   every _, contents in files { is_good_file(contents) }
 }
 
 // Each row of each file is in `sources` once, under that file's name, and nothing else is.
-pub spec fn are_rows_of(sources: Sources, files: Files) -> Bool {
+spec fn are_rows_of(sources: Sources, files: Files) -> Bool {
   (every place, _ in sources { files.has(place.file) })
     and every file, contents in files { lists(contents, filed_under(sources, file)) }
 }
@@ -37,7 +44,16 @@ spec fn filed_under(sources: Sources, file: Text) -> [Source] {
   sources.entry_list().filter(entry => entry.key.file == file).map(entry => entry.value)
 }
 
-pub fn parse_member(member: Str, files: Files) -> Sources {
+pub fn parse_household(members: Map<Text, Files>) -> Household {
+  claim succeeds == every _, files in members { are_good(files) }
+  claim if succeeds { is_parsed_from(result, members) }
+
+  var household = Map<Text, Sources>()
+  for name, files in members { household[name] = parse_member(name, files) }
+  household
+}
+
+fn parse_member(member: Str, files: Files) -> Sources {
   claim succeeds == are_good(files)
   claim if succeeds { are_rows_of(result, files) }
 

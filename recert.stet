@@ -4,7 +4,7 @@ must only panic explicitly
 
 import system
 import ./folder
-import ./household { Household, HouseholdIncome, Sources }
+import ./household { Household, HouseholdIncome }
 import ./income_file
 import ./problem { Problem }
 import ./repeats
@@ -20,7 +20,11 @@ export fn recertify(
 ) waits -> HouseholdIncome fails Problem {
   claim if succeeds { result.is_right(Year.starting(first_day), exclusions) }
   claim if succeeds {
-    any read_household returned found { result.accounts_for(found) }
+    any read_household(path) returned found {
+      path == system.any_path(household_folder)
+        and are_in_folder(found, path)
+        and result.accounts_for(found)
+    }
   }
 
   // The folder is read once, and a household that could be read is accepted exactly if it should
@@ -62,8 +66,15 @@ fn assess(members: Household, year: Year, exclusions: [Text]) -> HouseholdIncome
   household.assess(members, year, exclusions)
 }
 
+// These are just the members that the disk listed, each with the rows of the files that it gave.
+spec fn are_in_folder(members: Household, path: Path) -> Bool {
+  any folder.read returned files {
+    folder.are_members_in(files, path) and income_file.is_parsed_from(members, files)
+  }
+}
+
 fn read_household(path: Path) -> Household {
-  var sources = Map<Text, Sources>()
-  for name, files in folder.read(path) { sources[name] = income_file.parse_member(name, files) }
-  sources
+  claim if succeeds { are_in_folder(result, path) }
+
+  income_file.parse_household(folder.read(path))
 }
