@@ -32,12 +32,44 @@ spec fn are_names_in(names: [Text], folder: Path) -> Bool {
   }
 }
 
+// The only grounds for refusing a folder: the disk failed, or it showed no member, or something
+// that isn't a member's folder or a .csv file in one.
+pub spec fn is_at_fault(folder: Path) -> Bool {
+  has_disk_failed() or any io.list_names(from) returned listed {
+    from == folder
+      and ((every name in listed { name.starts_with(".") }) or any name in listed {
+        not name.starts_with(".") and is_bad_member(inside(folder, name))
+      })
+  }
+}
+
+spec fn is_bad_member(folder: Path) -> Bool {
+  was_other_than(folder, :folder) or any io.list_names(from) returned listed {
+    from == folder and any name in listed {
+      not name.starts_with(".")
+        and (not name.lower_ascii().ends_with(".csv")
+          or was_other_than(inside(folder, name), :file))
+    }
+  }
+}
+
+spec fn was_other_than(path: Path, kind: system.FileKind) -> Bool {
+  any io.stat_no_follow(asked) returned answer {
+    asked == path and not (answer is some(stat) and stat.kind == kind)
+  }
+}
+
+spec fn has_disk_failed() -> Bool {
+  io.list_names failed _ or io.stat_no_follow failed _ or io.read failed _
+}
+
 // Only claims call this. It's ordinary code, so that it builds a Path as the reader does.
 fn inside(folder: Path, name: Str) -> Path { "{folder}/{name}" }
 
 // Returns all of each member's files, by the member's name.
 pub fn read(folder: Path) -> Map<Text, Files> {
   claim if succeeds { are_members_in(result, folder) }
+  claim if fails { is_at_fault(folder) or fails Problem.interrupted }
 
   with HouseholdFolder = OnDisk {} {
     match HouseholdFolder.read(folder) {
@@ -66,7 +98,7 @@ OnDisk is HouseholdFolder {
 }
 
 fn read_members(folder: Path) -> Map<Text, Files> {
-  claim if succeeds { are_members_in(result, folder) }
+  claim if succeeds { are_members_in(result, folder) } else { is_at_fault(folder) }
 
   var members = Map<Text, Files>()
   names = visible_names(folder)
@@ -84,7 +116,11 @@ fn read_members(folder: Path) -> Map<Text, Files> {
 }
 
 fn read_files(folder: Path) -> Files {
-  claim if succeeds { are_files_in(result, folder) }
+  claim if succeeds {
+    are_files_in(result, folder)
+  } else {
+    has_disk_failed() or is_bad_member(folder)
+  }
 
   check_kind(folder, :folder)
   var files = Map<Text, List<u8>>()
@@ -108,7 +144,7 @@ fn read_files(folder: Path) -> Files {
 // Leaves out what the system keeps for itself, such as .DS_Store. `io.list` isn't used, since it
 // skips an entry that it can't find, and that would drop a source without a word.
 fn visible_names(folder: Path) -> List<Text> {
-  claim if succeeds { are_names_in(result, folder) }
+  claim if succeeds { are_names_in(result, folder) } else { has_disk_failed() }
 
   io.list_names(folder).filter(name => not name.starts_with("."))
 }

@@ -211,6 +211,9 @@ fn next_filled_row(edit reader: csv.Reader) -> Bool {
 fn parse_header(header: [Text], line: Size) -> List<Text> {
   claim succeeds == has_each_column_once(names_in(header))
   claim if succeeds { result == names_in(header) }
+  claim if succeeds {
+    every column in columns { result.has(column) }
+  }
 
   names = header.map(heading => unicode.trim(heading).lower_ascii())
   if columns.any(column => names.count(name => name == column) > 1) {
@@ -226,6 +229,7 @@ fn parse_header(header: [Text], line: Size) -> List<Text> {
 }
 
 type Row { names: [Text], cells: [Text] } where names.size == cells.size
+  claim every column in columns { @names.has(column) }
 
 fn parse_source(row: Row) -> Source {
   claim if succeeds {
@@ -244,13 +248,16 @@ fn parse_source(row: Row) -> Source {
 }
 
 fn cell(row: Row, column: Str) -> Text {
+  proved require columns.has(column)
   claim result == cell_in(row.names, row.cells, column)
 
-  at = row.names.find_where(name => name == column) else panic("the header has every column")
+  at = row.names.find_where(name => name == column) else never
   unicode.trim(row.cells[at])
 }
 
 fn required_cell(row: Row, column: Str) -> Text {
+  proved require columns.has(column)
+
   text = cell(row, column)
   if text.is_empty() { fail Mistake.blank(column) }
   text
@@ -294,6 +301,8 @@ fn parse_period(row: Row) -> Period {
 }
 
 fn parse_date(row: Row, column: Str) -> Date? {
+  proved require columns.has(column)
+
   text = cell(row, column)
   if text.is_empty() { return none }
   Date.parse(text) else fail Mistake.not_a_date(column, text)

@@ -18,20 +18,27 @@ export fn recertify(
   first_day: FirstDay,
   exclusions: [Text],
 ) waits -> HouseholdIncome fails Problem {
-  claim if succeeds { result.is_right(Year.starting(first_day), exclusions) }
+  spec path = system.any_path(household_folder)
+  spec certified = Year.starting(first_day)
+  claim if succeeds { result.is_right(certified, exclusions) }
+
+  // The result has just the sources that are in the folder.
+  claim read_household.calls.size == 1
   claim if succeeds {
-    any read_household(path) returned found {
-      path == system.any_path(household_folder)
-        and are_in_folder(found, path)
-        and result.accounts_for(found)
-    }
+    any read_household returned found { are_in_folder(found, path) and result.accounts_for(found) }
   }
 
-  // The folder is read once, and a household that could be read is accepted exactly if it should
-  // be.
-  claim read_household.calls.size == 1
+  // A good folder of good files is read, and then it's accepted exactly if it has no repeat and
+  // fits.
+  claim if fails {
+    read_household returned _
+      or fails Problem.interrupted
+      or folder.is_at_fault(path)
+      or has_bad_file(path)
+  }
+
   claim every read_household returned found {
-    succeeds == is_acceptable(found, Year.starting(first_day), exclusions)
+    succeeds == is_acceptable(found, certified, exclusions)
   }
 
   claim never uses files except [files.read]
@@ -73,8 +80,18 @@ spec fn are_in_folder(members: Household, path: Path) -> Bool {
   }
 }
 
+spec fn has_bad_file(path: Path) -> Bool {
+  any folder.read returned members {
+    folder.are_members_in(members, path)
+      and any _, files in members { not income_file.are_good(files) }
+  }
+}
+
 fn read_household(path: Path) -> Household {
   claim if succeeds { are_in_folder(result, path) }
+  claim if fails {
+    fails Problem.interrupted or folder.is_at_fault(path) or has_bad_file(path)
+  }
 
   income_file.parse_household(folder.read(path))
 }
