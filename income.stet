@@ -5,6 +5,7 @@ must only panic explicitly
 import time { Date }
 import unicode
 import ./pay { Cents, Frequency, Pay, annualize, dollars, full_year_of }
+import ./wording
 import ./year { Period, Year, days_covered }
 
 // A job, a benefit or a business, as a member's files describe it.
@@ -51,6 +52,22 @@ pub spec fn SourceIncome.is_right(self, year: Year, exclusions: [Text]) -> Bool 
     and @full_year.cents == full_year_of(@source.pay, @source.frequency)
     and @counted.cents == counted_of(@source, year, exclusions)
     and @counted.cents <= @full_year.cents
+    and @is_explained(year)
+}
+
+// The numbers in each line are those of its own figure.
+spec fn SourceIncome.is_explained(self, year: Year) -> Bool {
+  opaque
+
+  counted_line = if @is_excluded {
+    wording.excluded_line(@source.income_type, @counted.cents)
+  } else {
+    wording.prorated_line(@full_year.cents, @source.period, year, @counted.cents)
+  }
+
+  @counted.explanation == counted_line
+    and @full_year.explanation
+      == wording.full_year_line(@source.pay, @source.frequency, @full_year.cents)
 }
 
 pub fn assess(source: Source, year: Year, exclusions: [Text]) -> SourceIncome {
@@ -69,6 +86,8 @@ pub fn assess(source: Source, year: Year, exclusions: [Text]) -> SourceIncome {
 }
 
 fn annualized(source: Source) -> Figure {
+  claim result.explanation == wording.full_year_line(source.pay, source.frequency, result.cents)
+
   cents = annualize(source.pay, source.frequency)
   payments = "{dollars(source.pay)} {source.frequency.wording}"
   Figure {
@@ -78,6 +97,8 @@ fn annualized(source: Source) -> Figure {
 }
 
 fn left_out(source: Source) -> Figure {
+  claim result.explanation == wording.excluded_line(source.income_type, result.cents)
+
   Figure {
     cents: 0,
     explanation: "\"{one_line(source.income_type)}\" is on the exclusion list, so it counts as $0.00",
@@ -85,6 +106,8 @@ fn left_out(source: Source) -> Figure {
 }
 
 fn prorated(full_year: Cents, period: Period, year: Year) -> Figure {
+  claim result.explanation == wording.prorated_line(full_year, period, year, result.cents)
+
   cents = year.prorate(full_year, period)
   Figure { cents, explanation: explain_proration(full_year, cents, period, year) }
 }
@@ -104,11 +127,15 @@ fn explain_proration(full_year: Cents, cents: Cents, period: Period, year: Year)
 }
 
 fn dates(first: time.DayNumber, last: time.DayNumber) -> Text {
+  claim result == wording.day_range(first, last)
+
   "{Date.from_day_number(first)} to {Date.from_day_number(last)}"
 }
 
 // A name from a file or a folder may hold a line break, which would split an explanation in two.
 pub fn one_line(name: Str) -> Text {
+  claim result == wording.shown(name)
+
   var line = ""
   for char in name.chars {
     line.push_char(if char.is_unsafe_to_print() { ' ' } else { char })

@@ -2,6 +2,8 @@
 
 must only panic explicitly
 
+import ./wording
+
 pub type Cents = Int where 0 <= it
 
 // The largest pay amount whose 52 weeks still fit in 64 bits.
@@ -38,5 +40,7 @@ pub fn annualize(pay: Pay, frequency: Frequency) -> Cents {
 
 // Writes an amount as a caseworker reads it, such as $1,234.50.
 pub fn dollars(cents: Cents) -> Text {
+  claim result == wording.money(cents)
+
   "${(cents / 100).with_commas()}.{(cents % 100).zero_pad(2)}"
 }

@@ -1,0 +1,71 @@
+// What each explanation has to say, given its figure. This is only for claims, and shares no
+// function with the code that writes explanations.
+
+import time
+import ./pay { Frequency }
+import ./year { Period, Year, days_covered }
+
+pub spec fn money(cents: Int) -> [u8] {
+  opaque
+
+  "$" + decimal_with_commas(cents / 100) + "." + zero_padded(cents % 100, 2)
+}
+
+// The line for a full year has the source's pay, its multiplier and the figure.
+pub spec fn full_year_line(pay: Int, frequency: Frequency, cents: Int) -> [u8] {
+  times = match frequency {
+    :weekly => " weekly x 52".bytes
+    :biweekly => " every two weeks x 26"
+    :semimonthly => " twice a month x 24"
+    :monthly => " monthly x 12"
+    :annual => " once a year x 1"
+  }
+
+  money(pay) + times + " = " + money(cents) + " a year"
+}
+
+pub spec fn day_range(first: Int, last: Int) -> [u8] {
+  opaque
+
+  time.date_text(time.date_of_epoch_day(first))
+    + " to "
+    + time.date_text(time.date_of_epoch_day(last))
+}
+
+pub spec fn prorated_line(full_year: Int, period: Period, year: Year, cents: Int) -> [u8] {
+  (days, length) = (days_covered(year, period), year.last - year.first + 1)
+  whole_year = day_range(year.first, year.last)
+  if days == 0 {
+    return "paid on no day of the year (" + whole_year + "), so it counts as " + money(cents)
+  }
+
+  if days == length {
+    return "paid all year (" + whole_year + "), so it counts in full as " + money(cents)
+  }
+
+  first = if period.started is some(date) {
+    max(time.epoch_day(date), year.first)
+  } else {
+    year.first
+  }
+
+  share = signed_decimal(days)
+    + " of "
+    + signed_decimal(length)
+    + " days ("
+    + day_range(first, first + days - 1)
+    + ")"
+  line = money(full_year) + " x " + share + " = " + money(cents)
+  if cents * length == full_year * days { line } else { line + ", rounded down" }
+}
+
+pub spec fn excluded_line(income_type: Text, cents: Int) -> [u8] {
+  "\"" + shown(income_type) + "\" is on the exclusion list, so it counts as " + money(cents)
+}
+
+// A name as it's shown, with a space for each character that could break a line.
+pub spec fn shown(name: Text) -> [u8] {
+  opaque
+
+  name.char_list().flat_map(char => if char.is_unsafe_to_print() { " ".bytes } else { "{char}" })
+}
