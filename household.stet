@@ -6,6 +6,7 @@ import maps
 import ./income { Figure, Source, SourceIncome, counted_of, one_line }
 import ./pay { Cents, dollars }
 import ./problem { Place, Problem }
+import ./wording
 import ./year { Year }
 
 pub type Sources = Map<Place, Source>
@@ -24,11 +25,20 @@ pub data HouseholdIncome {
 // Each total is the sum of its parts, and each source's figures follow the rules.
 pub spec fn HouseholdIncome.is_right(self, year: Year, exclusions: [Text]) -> Bool {
   @total.cents == maps.sum(@members, member => member.total.cents)
+    and @total.explanation == wording.total_line(
+      @members.entry_list().map(entry => wording.term(entry.value.total.cents, entry.key)),
+      @total.cents,
+    )
     and every _, member in @members { member.is_right(year, exclusions) }
 }
 
 spec fn MemberIncome.is_right(self, year: Year, exclusions: [Text]) -> Bool {
   @total.cents == maps.sum(@sources, each => each.counted.cents)
+    and @total.explanation == wording.total_line(
+      @sources.entry_list()
+        .map(entry => wording.term(entry.value.counted.cents, entry.value.source.name)),
+      @total.cents,
+    )
     and every _, each in @sources { each.is_right(year, exclusions) }
 }
 
@@ -114,8 +124,14 @@ fn fit(sum: i128) -> Cents {
   Cents.of(sum) else fail Problem.total_too_large
 }
 
-fn term(figure: Figure, name: Str) -> Text { "{dollars(figure.cents)} ({one_line(name)})" }
+fn term(figure: Figure, name: Str) -> Text {
+  claim result == wording.term(figure.cents, name)
+
+  "{dollars(figure.cents)} ({one_line(name)})"
+}
 
 fn explain_sum(terms: [Text], total: Cents) -> Text {
+  claim result == wording.total_line(terms, total)
+
   "{if terms.is_empty() { "no income" } else { terms.join(" + ") }} = {dollars(total)}"
 }

@@ -69,3 +69,12 @@ pub spec fn shown(name: Text) -> [u8] {
 
   name.char_list().flat_map(char => if char.is_unsafe_to_print() { " ".bytes } else { "{char}" })
 }
+
+// One part of a total.
+pub spec fn term(cents: Int, name: Text) -> [u8] { money(cents) + " (" + shown(name) + ")" }
+
+pub spec fn total_line(terms: [[u8]], cents: Int) -> [u8] {
+  opaque
+
+  (if terms.is_empty() { "no income".bytes } else { terms.join(" + ") }) + " = " + money(cents)
+}
