@@ -59,6 +59,12 @@ spec fn was_other_than(path: Path, kind: system.FileKind) -> Bool {
   }
 }
 
+spec fn was_seen_as(path: Path, kind: system.FileKind) -> Bool {
+  any io.stat_no_follow(asked) returned answer {
+    asked == path and answer is some(stat) and stat.kind == kind
+  }
+}
+
 spec fn has_disk_failed() -> Bool {
   io.list_names failed _ or io.stat_no_follow failed _ or io.read failed _
 }
@@ -99,6 +105,10 @@ OnDisk is HouseholdFolder {
 
 fn read_members(folder: Path) -> Map<Text, Files> {
   claim if succeeds { are_members_in(result, folder) } else { is_at_fault(folder) }
+
+  // No link is followed, since it could lead to another household or count a member twice.
+  claim before io.list_names(path) { path == folder or was_seen_as(path, :folder) }
+  claim before io.read(path, _) { was_seen_as(path, :file) }
 
   var members = Map<Text, Files>()
   names = visible_names(folder)
