@@ -81,8 +81,7 @@ pub fn read(folder: Path) -> Map<Text, Files> {
     match HouseholdFolder.read(folder) {
       :found(members) => members
       :refused(problem) => fail problem
-      :timed_out | :canceled => fail Problem.interrupted
-      :malformed => fail Problem.unreadable(folder.display(), "the read broke off")
+      :timed_out | :canceled | :malformed => fail Problem.interrupted
     }
   }
 }

@@ -50,7 +50,7 @@ pub type Problem =
   | listed_twice(member: Text, first: Place, second: Place)
   // A total doesn't fit in 64 bits.
   | total_too_large
-  // The call was canceled or ran out of time.
+  // The call was canceled, ran out of time or broke off.
   | interrupted
 
 pub Problem is Shown {

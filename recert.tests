@@ -84,6 +84,12 @@ test "a read that's stopped gives no total" {
   expect recertify_case() fails :interrupted
 }
 
+test "a read that breaks off isn't blamed on the folder" {
+  simulate(replay: "error(HouseholdFolder.read, 1, malformed)", () => {
+    expect recertify_case() fails :interrupted
+  })
+}
+
 test "whatever the disk does, each caller gets the whole total or none" {
   simulate(() => tasks.each_index(3, _ => {
     result = recertify_case() catch e {
