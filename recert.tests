@@ -1,6 +1,7 @@
 import system { FakeDisk }
 import tasks
 import time { Date }
+import ./pay { Frequency }
 
 const header = "source,type,frequency,amount_cents,started,ended\n"
 const new_year = Date { year: 2027, month: 1, day: 1 }
@@ -99,4 +100,103 @@ test "whatever the disk does, each caller gets the whole total or none" {
 
     expect result.total.explanation == whole_total
   }))
+}
+
+// There are few names and days, so that generated rows often collide or just miss.
+type Member = ana | ben
+type Job = diner | shop | lawns
+type Kind = wages | tips | snap
+type Edge = Int where 0 <= it < edges.size
+type Start = Date where 1 <= it.year < 9998
+
+data Entry {
+  member: Member,
+  in_second_file: Bool,
+  job: Job,
+  kind: Kind,
+  in_capitals: Bool,
+  pay: u32,
+  frequency: Frequency,
+  from: Edge,
+  to: Edge,
+}
+
+type Entries = List<Entry> where it.size <= 8
+
+// Days after the year's first, close to each of its ends. None is a blank date.
+const edges: [Int?; 9] = [none, -1, 0, 1, 200, 364, 365, 366, none]
+
+fn Entry.dates(self, first_day: Date) -> (Date?, Date?) {
+  (date_at(min(@from, @to), first_day), date_at(max(@from, @to), first_day))
+}
+
+fn date_at(edge: Edge, first_day: Date) -> Date? { first_day.plus_days(try edges[edge]) }
+
+fn Entry.row(self, first_day: Date) -> Text {
+  (started, ended) = @dates(first_day)
+  dates = "{started.map(date => "{date}") else ""},{ended.map(date => "{date}") else ""}"
+  row = "{@job.name},{@kind.name},{@frequency.name},{@pay},{dates}\n"
+  if @in_capitals { row.upper_ascii() } else { row }
+}
+
+fn Entry.days_paid(self, calendar: [Date]) -> List<Date> {
+  (started, ended) = @dates(calendar[0])
+  calendar.filter(day => (started else day) <= day <= (ended else day))
+}
+
+fn Entry.cents(self, calendar: [Date]) -> Int {
+  payments = match @frequency {
+    :weekly => 52
+    :biweekly => 26
+    :semimonthly => 24
+    :monthly => 12
+    :annual => 1
+  }
+
+  if @kind == :snap { return 0 }
+  Int(@pay) * payments * @days_paid(calendar).size / calendar.size
+}
+
+fn Entry.repeats(self, other: Entry, calendar: [Date]) -> Bool {
+  (@member, @job, @kind) == (other.member, other.job, other.kind)
+    and Set.of(@days_paid(calendar)).has_any(Set.of(other.days_paid(calendar)))
+}
+
+// Every date from `first_day` until its month and day come round again.
+fn calendar_from(first_day: Date) -> List<Date> {
+  anniversary = (first_day.year + 1, first_day.month, first_day.day)
+  first_day.through(first_day.plus_days(366) else panic("a Start leaves room for a year"))
+    .filter(day => (day.year, day.month, day.day) < anniversary)
+}
+
+// The proofs allow a call to say that it was stopped, and take `unicode.name_key` on trust. This
+// does neither.
+test "any household gets what a caseworker with a calendar would work out" (
+  entries: Entries,
+  first_day: Start,
+) {
+  var files = Map<Text, Text>()
+  for entry in entries {
+    file = "made/{entry.member.name}/{Int(entry.in_second_file)}.csv"
+    files.get_or_insert(file, header).add(entry.row(first_day))
+  }
+
+  for member in Member.all { Fs.write_file("made/{member.name}/.keep", "") }
+  for file, text in files { Fs.write_file(file, text) }
+
+  calendar = calendar_from(first_day)
+  for at, entry in entries {
+    if entries[..at].any(earlier => earlier.repeats(entry, calendar)) {
+      expect recertify("made", first_day, ["Snap"]) fails :listed_twice(_, _, _)
+      return
+    }
+  }
+
+  result = recertify("made", first_day, ["Snap"])
+  expect result.total.cents == entries.sum(entry => entry.cents(calendar))
+  for member in Member.all {
+    own = entries.filter(entry => entry.member == member)
+    expect result.members[member.name].sources.size == own.size
+    expect result.members[member.name].total.cents == own.sum(entry => entry.cents(calendar))
+  }
 }
