@@ -68,6 +68,8 @@ fn parse_member(member: Str, files: Files) -> Sources {
   var sources = Map<Place, Source>()
   for file, contents in files {
     invariant every place, _ in sources { files.has(place.file) and not _rest.has(place.file) }
+
+    // A later file never replaces a row of one that's done.
     invariant every done, bytes in files {
       _rest.has(done) or lists(bytes, filed_under(sources, done))
     }
@@ -159,7 +161,6 @@ fn parse_rows(text: Str) -> List<(Int, Source)> {
     invariant is_reading(reader) and is_csv(reader.remaining()) == is_csv(whole)
     invariant rows.size < table.size and rows_in(reader.remaining()) == table[rows.size + 1..]
     invariant every at, done in rows { source_in(names, table[at + 1]) == done.1 }
-    invariant is_in_line_order(rows)
 
     prove reader.row == table[rows.size + 1]
     line = reader.line
