@@ -58,19 +58,51 @@ CSV, such as `rivera/Ana/pay-stubs.csv`:
 NOTES.md has the finer rules, and the questions that the spec leaves open.
 
 ## What's proved
-These hold for every result of `recertify`, given the sources that were read from the files:
-- A source's full year is exactly 52, 26, 24, 12 or 1 times its pay.
-- A source that's found on the exclusion list counts as zero. Matching its type is only tested.
-- Any other counts for its full year times the days that it covers, over the year's days, rounded
-  down. That's never more than its full year, and is all of it for a job that's held all year. The
-  year starts on the given day and has 365 or 366 days. Which of the two is only tested.
-- A member's total is the sum of their sources, and the household's is the sum of its members'.
-- Each source is in the result once, unchanged and under its own member, and nothing else is.
+These hold for every call of `recertify` that returns.
 
-Adding up is also proved to fail only if a total doesn't fit in 64 bits, and the library's own
-arithmetic never overflows. The compiler checks that it writes no file.
+**The figures**
+- The year runs from the given day up to the day before that date comes round again. It has 366
+  days if it includes a February 29, and otherwise 365.
+- A source's full year is exactly 52, 26, 24, 12 or 1 times its pay.
+- A source counts as zero if its type matches any entry of the exclusion list.
+- Any other counts for its full year times the days that it covers, over the year's days, rounded
+  down. That's never more than its full year, and is all of it for a job that's held all year.
+- A member's total is the sum of their sources, and the household's is the sum of its members'.
+- Each explanation shows its own figure, and the amounts, multiplier, days and dates that it came
+  from. wording.stet gives each line's exact text.
+
+**Nothing is left out or counted twice**
+- The members are just the names that the disk listed in the folder, and each file that it listed
+  for a member is read. Only names that start with a dot are passed over.
+- Each row below a file's header, unless it's blank, is in the result once, under its own member
+  and file, with what its cells say. Nothing else is. file_format.stet says what a good file is and
+  what its cells mean.
+- There's no total if a file isn't good, or if two of a member's rows have matching names and types
+  and share a day of the year.
+- Inside the folder, nothing is opened unless the disk has said that it's a plain file or folder,
+  and not a link.
+
+**A good household gets its total.** A call is refused only for a bad file, a source that's listed
+twice, a total that doesn't fit in 64 bits, a folder with no members or with something misplaced in
+it, or a failing disk, unless it reports that it was interrupted.
+
+The library's own arithmetic never overflows, and the compiler checks that it writes no file.
+
+## Where the proofs stop
+- They go by what the disk answered, so they don't cover a folder that changes during the call.
+- They assume the claims of Stet's CSV, date and text libraries. Two names or types *match* if
+  Stet's `unicode.name_key` gives both the same key. Which spellings do is only tested, and so is
+  which spaces `unicode.trim` takes off a cell.
+- Two facts are checked as the library runs, and the call panics if one is false: each row starts
+  on a later line than the one before, so that it can't replace it, and a file that isn't UTF-8 has
+  a line that isn't.
 
 ## What's only tested
-Finding and parsing the files, refusing a source that's listed twice, the wording of explanations,
-and the Rust caller. The tests include a failing disk, calls on several threads at once, and 100,000
-sources compared with a plain model. test/hosts.sh runs those that are in Rust.
+- That line numbers are right, and that a refusal gives the right reason, place and wording.
+- That a file with another ending than `.csv` is refused, and so is a folder with no members.
+- That a call reports an interruption only if there was one.
+- The Rust caller, and the passing of values to and from Rust.
+
+The tests include a failing disk, calls on several threads at once, generated households compared
+with a calendar, and 100,000 sources compared with a plain model. test/hosts.sh runs those that are
+in Rust.
