@@ -23,10 +23,10 @@ const columns: [Str; 6] = ["source", "type", "frequency", "amount_cents", "start
 // The contents of a member's files, by name.
 pub type Files = Map<Text, List<u8>>
 
-// The same members, each with the rows of their own files.
+// The same members, each with the rows of their own files, which are all good.
 pub spec fn is_parsed_from(household: Household, members: Map<Text, Files>) -> Bool {
   (every name, _ in household { members.has(name) }) and every name, files in members {
-    household.get(name) is some(sources) and are_rows_of(sources, files)
+    household.get(name) is some(sources) and are_good(files) and are_rows_of(sources, files)
   }
 }
 
