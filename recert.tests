@@ -61,6 +61,26 @@ test "a copied file isn't counted twice" {
       + "for some of the same days"
 }
 
+test "a type that was pasted from a web page is still excluded" {
+  pasted = each("foster\u{a0}care", "foster care\u{200b}")
+  Fs.write_file("case/Cal/award.csv", "{header}County,{pasted},monthly,65000,,")
+  expect recertify("case", new_year, ["foster care"]).members["Cal"].total.cents == 0
+}
+
+test "an exclusion list that was read from a file with a byte-order mark still applies" {
+  expect recertify("case", new_year, ["\u{feff}snap"]).total.explanation == whole_total
+}
+
+test "a job isn't counted twice because one of its names was pasted" {
+  Fs.write_file("case/Ana/diner2.csv", "{header}Diner\u{200b},wages,weekly,41250,2027-07-01,")
+  expect recertify_case() fails :listed_twice(_, _, _)
+}
+
+test "a type that only looks blank is refused too" {
+  Fs.write_file("case/Cal/job.csv", "{header}Shop,\u{200b},weekly,100,,")
+  expect complaint() == "Cal/job.csv, line 2: type is blank"
+}
+
 test "a raise, and two members with one employer, aren't repeats" {
   Fs.write_file("case/Ana/before.csv", "{header}Diner,wages,annual,36500,,2027-06-30")
   Fs.write_file("case/Cal/diner.csv", "{header}Diner,wages,annual,700,,")
