@@ -1,6 +1,7 @@
 import system { FakeDisk }
 import tasks
 import time { Date }
+import unicode
 import ./pay { Frequency }
 
 const header = "source,type,frequency,amount_cents,started,ended\n"
@@ -219,4 +220,63 @@ test "any household gets what a caseworker with a calendar would work out" (
     expect result.members[member.name].sources.size == own.size
     expect result.members[member.name].total.cents == own.sum(entry => entry.cents(calendar))
   }
+}
+
+// A soft hyphen, zero-width spaces and joiners, direction marks, fillers, a variation selector, a
+// byte-order mark and a tag.
+const invisible = "\u{ad}\u{34f}\u{61c}\u{180e}\u{200b}\u{200c}\u{200d}\u{200e}\u{200f}\u{202a}\u{202c}\u{2060}\u{2066}\u{3164}\u{fe0f}\u{feff}\u{e0041}".char_list()
+
+// An explanation shows each of these as a space.
+const spaces = " \u{a0}\u{2003}\u{2009}\u{202f}\u{3000}\t\n\u{2028}\u{0}".char_list()
+
+type Invisible = Int where 0 <= it < invisible.size
+type Space = Int where 0 <= it < spaces.size
+
+// Changes a text's characters, and not how it looks.
+data Disguise { space: Space, insertions: List<(u8, Invisible)> }
+
+fn Disguise.of(self, text: Str) -> Text {
+  var chars = text.char_list().map(char => if char == ' ' { spaces[@space] } else { char })
+  for (at, which) in @insertions { chars.insert(Int(at) % (chars.size + 1), invisible[which]) }
+  chars.map(char => "{char}").join("")
+}
+
+fn quoted(cell: Str) -> Text { "\"{cell.replace("\"", "\"\"")}\"" }
+
+fn write_cal(file: Str, name: Str, income_type: Str) {
+  Fs.write_file("case/Cal/{file}", "{header}{quoted(name)},{quoted(income_type)},annual,700,,")
+}
+
+fn cal_cents(listed: Str) -> Int {
+  recertify("case", new_year, [listed]).members["Cal"].total.cents
+}
+
+test "a type that looks like a listed one is excluded" (in_file: Disguise, in_list: Disguise) {
+  write_cal("a.csv", "County", in_file.of("pensio\u{301}n de viudez "))
+  expect cal_cents(in_list.of(" Pensión de viudez")) == 0
+}
+
+test "two rows that look alike are never both counted" (name: Disguise, income_type: Disguise) {
+  write_cal("a.csv", "Main Street Diner", "cash tips")
+  write_cal("b.csv", name.of("Main Street Diner"), income_type.of("cash tips"))
+  expect recertify_case() fails :listed_twice("Cal", _, _)
+}
+
+// Otherwise a blank line in the exclusion list would match it.
+test "a name or a type that looks blank is refused" (disguise: Disguise) {
+  blank = disguise.of(each("", " "))
+  (name, income_type) = each((blank, "wages"), ("Shop", blank))
+  write_cal("a.csv", name, income_type)
+  expect cal_cents("") fails :bad_file("Cal", _, :blank(_))
+}
+
+test "a character that can be seen makes another type" (char: Char, at: u8) {
+  is_drawn =
+    unicode.is_letter(char) or unicode.is_digit(char) or unicode.is_punctuation_or_symbol(char)
+  if not is_drawn or unicode.is_default_ignorable(char) { return }
+
+  var income_type = "foster care"
+  income_type.insert(Int(at) % (income_type.size + 1), "{char}")
+  write_cal("a.csv", "County", income_type)
+  expect cal_cents("foster care") == 700
 }
