@@ -24,8 +24,11 @@
 6. Working out a household's income never changes its files.
 
 ## Other rules
-- Types match the exclusion list whatever their case, surrounding spaces or way of typing an accent.
-  Nothing else is evened out, so `foster_care` isn't `foster care`.
+- Names and types match whatever their case, surrounding spaces or way of typing an accent.
+  Characters that can't be seen, such as a zero-width space, are passed over, and any kind of space
+  or control character counts as a plain space. Nothing else is evened out, so `foster_care` isn't
+  `foster care`.
+- A row whose source or type looks blank is refused.
 - An excluded source still shows its full-year figure, and its row still has to be valid.
 - A source that ended before the year or starts after it is listed, and counts as zero.
 - Two of a member's rows with the same source and type are refused if they share a day of the year.

@@ -91,8 +91,8 @@ The library's own arithmetic never overflows, and the compiler checks that it wr
 ## Where the proofs stop
 - They go by what the disk answered, so they don't cover a folder that changes during the call.
 - They assume the claims of Stet's CSV, date and text libraries. Two names or types *match* if
-  Stet's `unicode.name_key` gives both the same key. Which spellings do is only tested, and so is
-  which spaces `unicode.trim` takes off a cell.
+  spelling.stet gives both the same key, and one with an empty key is blank. Which spellings get
+  which key is only tested, and so is which spaces `unicode.trim` takes off a cell.
 - Two facts are checked as the library runs, and the call panics if one is false: each row starts
   on a later line than the one before, so that it can't replace it, and a file that isn't UTF-8 has
   a line that isn't.

@@ -1,5 +1,5 @@
 // What an income file means, as README.md and NOTES.md describe it. This is only for claims, and
-// shares no function with income_file.stet, which is proved to agree with it.
+// calls no function of income_file.stet, which is proved to agree with it.
 
 import csv
 import system
@@ -7,6 +7,7 @@ import time
 import unicode
 import ./income { Source }
 import ./pay { Frequency }
+import ./spelling
 import ./year { Period }
 
 // CSV in UTF-8, with a header and then at least one row, each of which is a valid source.
@@ -63,7 +64,7 @@ pub spec fn source_in(names: [[u8]], row: [[u8]]) -> Source? {
 
   name = text_of(cell_in(names, row, "source"))
   income_type = text_of(cell_in(names, row, "type"))
-  if row.size != names.size or name == "" or income_type == "" { return none }
+  if row.size != names.size or looks_blank(name) or looks_blank(income_type) { return none }
   Source {
     name,
     income_type,
@@ -72,6 +73,8 @@ pub spec fn source_in(names: [[u8]], row: [[u8]]) -> Source? {
     period: try period_in(cell_in(names, row, "started"), cell_in(names, row, "ended")),
   }
 }
+
+spec fn looks_blank(text: Text) -> Bool { text == "" or spelling.key(text) == "" }
 
 pub spec fn cell_in(names: [[u8]], row: [[u8]], column: [u8]) -> [u8] {
   opaque

@@ -3,8 +3,8 @@
 must only panic explicitly
 
 import time { Date }
-import unicode
 import ./pay { Cents, Frequency, Pay, annualize, dollars, full_year_of }
+import ./spelling
 import ./wording
 import ./year { Period, Year, days_covered }
 
@@ -25,14 +25,14 @@ pub data SourceIncome {
 
 // The rule for exclusions, kept apart from `is_excluded` so that it checks it.
 pub spec fn is_on_list(income_type: Text, exclusions: [Text]) -> Bool {
-  any listed in exclusions { unicode.name_key(income_type) == unicode.name_key(listed) }
+  any listed in exclusions { spelling.key(income_type) == spelling.key(listed) }
 }
 
-// Types are typed by people, so case and surrounding spaces don't count.
 pub fn is_excluded(income_type: Str, exclusions: [Text]) -> Bool {
   claim result == is_on_list(income_type, exclusions)
 
-  exclusions.any(listed => unicode.name_key(listed) == unicode.name_key(income_type))
+  key = spelling.key(income_type)
+  exclusions.any(listed => spelling.key(listed) == key)
 }
 
 // What a source adds to its member's total.

@@ -75,7 +75,7 @@ test "a line break in a type doesn't split its explanation" {
   expect income.counted.explanation.starts_with(`"foster care" is on`)
 }
 
-// Each list has the ways to write one type. The proofs take `unicode.name_key` on trust, so this
+// Each list has the ways to write one type. The proofs take `spelling.key` on trust, so this
 // says which spellings match without it.
 const spellings: List<List<Text>> = [
   ["foster care", "Foster Care", "FOSTER CARE", " foster care\t", "\u{a0}foster care"],

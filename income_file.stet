@@ -14,6 +14,7 @@ import ./household { Household, Sources }
 import ./income { Source }
 import ./pay { Frequency, Pay }
 import ./problem { Mistake, Place, Problem }
+import ./spelling
 import ./year { Period }
 
 // The dates' cells may be blank, but their columns have to be there. Otherwise a misspelled heading
@@ -239,8 +240,8 @@ fn parse_source(row: Row) -> Source {
     source_in(row.names, row.cells) is none
   }
 
-  name = required_cell(row, "source")
-  income_type = required_cell(row, "type")
+  name = visible_cell(row, "source")
+  income_type = visible_cell(row, "type")
   how_often = required_cell(row, "frequency")
   frequency =
     frequency_named(how_often.lower_ascii()) else fail Mistake.unknown_frequency(how_often)
@@ -261,6 +262,15 @@ fn required_cell(row: Row, column: Str) -> Text {
 
   text = cell(row, column)
   if text.is_empty() { fail Mistake.blank(column) }
+  text
+}
+
+// A type that only looked blank would match a blank entry in the exclusion list.
+fn visible_cell(row: Row, column: Str) -> Text {
+  proved require columns.has(column)
+
+  text = required_cell(row, column)
+  if spelling.key(text).is_empty() { fail Mistake.blank(column) }
   text
 }
 

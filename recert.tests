@@ -190,7 +190,7 @@ fn calendar_from(first_day: Date) -> List<Date> {
     .filter(day => (day.year, day.month, day.day) < anniversary)
 }
 
-// The proofs allow a call to say that it was stopped, and take `unicode.name_key` on trust. This
+// The proofs allow a call to say that it was stopped, and take `spelling.key` on trust. This
 // does neither.
 test "any household gets what a caseworker with a calendar would work out" (
   entries: Entries,

@@ -2,18 +2,18 @@
 
 must only panic explicitly
 
-import unicode
 import ./household { Sources }
 import ./income { Source }
 import ./problem { Place }
+import ./spelling
 import ./year { Days, Year }
 
 data Listing { place: Place, days: Days }
 
 // Counting both would count some day's income twice.
 pub spec fn are_repeats(a: Source, b: Source, year: Year) -> Bool {
-  unicode.name_key(a.name) == unicode.name_key(b.name)
-    and unicode.name_key(a.income_type) == unicode.name_key(b.income_type)
+  spelling.key(a.name) == spelling.key(b.name)
+    and spelling.key(a.income_type) == spelling.key(b.income_type)
     and any day in year.first..=year.last { a.period.covers(day) and b.period.covers(day) }
 }
 
@@ -31,7 +31,7 @@ pub spec fn has_no_repeat(sources: Sources, year: Year) -> Bool {
 }
 
 spec fn key_of(source: Source) -> (Text, Text) {
-  (unicode.name_key(source.name), unicode.name_key(source.income_type))
+  (spelling.key(source.name), spelling.key(source.income_type))
 }
 
 // Returns two rows that have the same name and type, and share a day of the year. Rows that don't
@@ -66,7 +66,7 @@ pub fn find(sources: Sources, year: Year) -> (Place, Place)? {
     }
 
     days = year.days_in(source.period) else continue
-    key = (unicode.name_key(source.name), unicode.name_key(source.income_type))
+    key = (spelling.key(source.name), spelling.key(source.income_type))
     edit listings = seen.get_or_insert(key, [])
     if listings.first_where(listing => overlap(listing.days, days)) is some(earlier) {
       // The later of their first days is one that they share.

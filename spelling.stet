@@ -1,0 +1,23 @@
+// Decides when two names or types are the same, going by what a caseworker can see of them.
+
+must only panic explicitly
+
+import unicode
+
+// Two texts have the same key if they differ only in case, in spaces at their ends, in how an
+// accent or a space was typed, or in characters that can't be seen. Text that looks blank has an
+// empty key.
+pub fn key(text: Str) -> Text { unicode.name_key(as_seen(text)) }
+
+fn as_seen(text: Str) -> Text {
+  var seen = ""
+  for char in text.chars {
+    // It never outgrows `text`, so a claim that calls this knows that it returns.
+    invariant seen.size + _rest.size <= text.size
+
+    if unicode.is_default_ignorable(char) { continue }
+    seen.push_char(if char.is_space() or char.is_unsafe_to_print() { ' ' } else { char })
+  }
+
+  seen
+}
