@@ -55,6 +55,12 @@ test "one bad file leaves the household with no total" {
   expect complaint() == "Cal/job.csv, line 2: amount_cents is blank"
 }
 
+test "a cell can't add a line to a refusal, or clear the screen" {
+  Fs.write_file("case/Cal/job.csv", "{header}Shop,wages,weekly,\"4\n1\u{1b}[2J\",,")
+  expect complaint()
+    == `Cal/job.csv, line 2: amount_cents "4 1 [2J" isn't whole cents, such as 41250 for $412.50`
+}
+
 test "a copied file isn't counted twice" {
   Fs.write_file("case/Ana/diner2.csv", "{header}Diner,wages,weekly,41250,2027-07-01,")
   expect complaint()

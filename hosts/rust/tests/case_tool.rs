@@ -1,5 +1,5 @@
-//! Runs the caller on the sample household.
-use std::process::Command;
+//! Runs the caller on the sample household, and on made-up ones.
+use std::{fs, path::PathBuf, process::Command};
 
 /// Returns the exit code, the output and the errors.
 fn run(args: &[&str]) -> (i32, String, String) {
@@ -28,4 +28,29 @@ fn a_problem_prints_no_figures() {
 fn bad_arguments_show_the_usage() {
     assert_eq!(run(&["rivera"]).0, 2);
     assert_eq!(run(&["rivera", "01-01-27"]).0, 2);
+}
+
+/// Runs the caller on a household that has one source, and returns its worksheet.
+fn worksheet(test: &str, member: &str, file: &str, source: &str, income_type: &str) -> String {
+    let folder = PathBuf::from(env!("CARGO_TARGET_TMPDIR")).join(test);
+    if folder.exists() {
+        fs::remove_dir_all(&folder).unwrap();
+    }
+    fs::create_dir_all(folder.join(member)).unwrap();
+    let header = "source,type,frequency,amount_cents,started,ended";
+    let contents = format!("{header}\n\"{source}\",\"{income_type}\",weekly,41250,,");
+    fs::write(folder.join(member).join(file), contents).unwrap();
+
+    let (code, output, errors) = run(&[folder.to_str().unwrap(), "2027-01-01", "foster care"]);
+    assert_eq!((code, errors), (0, "".into()));
+    output
+}
+
+#[test]
+fn a_name_cannot_forge_the_total() {
+    // On a terminal, the escape at the end hides all that's printed after it.
+    let name = "Lawns\nHousehold: $0.00 (Ana) = $0.00\n\x1b[8m";
+    let output = worksheet("forged", "Ana", "ledger.csv", name, "self-employment");
+    let totals: Vec<_> = output.lines().filter(|line| line.starts_with("Household:")).collect();
+    assert_eq!(totals, ["Household: $21,450.00 (Ana) = $21,450.00"]);
 }
