@@ -2,6 +2,8 @@
 
 must only panic explicitly
 
+import ./wording
+
 // Where a source is written: a file in its member's folder, and a line that counts from 1.
 pub data Place { file: Text, line: Int }
 
@@ -22,6 +24,8 @@ pub type Mistake =
 
 pub Mistake is Shown {
   fn text(self) -> Text {
+    claim wording.is_one_safe_line(result)
+
     match self {
       :not_utf8 => "the text isn't UTF-8; export the file as CSV UTF-8"
       :not_csv(reason) => reason
@@ -55,6 +59,8 @@ pub type Problem =
 
 pub Problem is Shown {
   fn text(self) -> Text {
+    claim wording.is_one_safe_line(result)
+
     match self {
       :unreadable(path, reason) => "can't read {path}: {reason}"
       :misplaced(path) => "{path} isn't a member's folder, or a .csv file in one"

@@ -70,6 +70,11 @@ pub spec fn shown(name: Text) -> [u8] {
   name.char_list().flat_map(char => if char.is_unsafe_to_print() { " ".bytes } else { "{char}" })
 }
 
+// Printing it can't start another line, or change what the screen shows of any other.
+pub spec fn is_one_safe_line(text: Text) -> Bool {
+  every char in text.char_list() { not char.is_unsafe_to_print() }
+}
+
 // One part of a total.
 pub spec fn term(cents: Int, name: Text) -> [u8] { money(cents) + " (" + shown(name) + ")" }
 

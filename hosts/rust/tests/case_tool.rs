@@ -54,3 +54,18 @@ fn a_name_cannot_forge_the_total() {
     let totals: Vec<_> = output.lines().filter(|line| line.starts_with("Household:")).collect();
     assert_eq!(totals, ["Household: $21,450.00 (Ana) = $21,450.00"]);
 }
+
+#[test]
+fn no_text_from_the_folder_can_break_a_line_or_control_the_screen() {
+    let with_gap = |gap: char| {
+        let [member, file, source, income_type] =
+            ["Ana R", "pay stubs.csv", "Main Street", "foster care"].map(|text| text.replace(' ', &gap.to_string()));
+        worksheet("controls", &member, &file, &source, &income_type)
+    };
+
+    // A file's name can't hold character 0.
+    let plain = with_gap(' ');
+    for control in ('\x01'..='\x1f').chain('\x7f'..='\u{9f}').chain(['\u{2028}', '\u{2029}']) {
+        assert_eq!(with_gap(control), plain, "{control:?}");
+    }
+}
