@@ -46,4 +46,5 @@
 - A row that ends before it starts is refused.
 - A pay amount is refused if 52 times it wouldn't fit in 64 bits, whatever its frequency.
 - Only the first problem is reported.
-- In an explanation, a line break or other control character in a name is shown as a space.
+- In an explanation, a refusal's message and the caller's worksheet, a line break or other control
+  character is shown as a space.

@@ -37,6 +37,9 @@ The year is the twelve months from `first_day`. Each of `household.members` has 
 or understood, you get a `Problem` that says where, and no figures. The call runs on any executor,
 or on `stet::block_on`, and reading a file blocks the thread that it's on.
 
+Explanations and a `Problem`'s message are safe to print. Names and cells come as they were in the
+folder, so pass one through `one_line` before you print it, or it could pass for another line.
+
 ## A household's folder
 It has a folder for each member, which is empty if they have no income. A member's files are UTF-8
 CSV, such as `rivera/Ana/pay-stubs.csv`:
@@ -85,6 +88,8 @@ These hold for every call of `recertify` that returns.
 **A good household gets its total.** A call is refused only for a bad file, a source that's listed
 twice, a total that doesn't fit in 64 bits, a folder with no members or with something misplaced in
 it, or a failing disk, unless it reports that it was interrupted.
+
+A refusal's message is one line, with no control characters.
 
 The library's own arithmetic never overflows, and the compiler checks that it writes no file.
 

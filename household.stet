@@ -3,9 +3,10 @@
 must only panic explicitly
 
 import maps
-import ./income { Figure, Source, SourceIncome, counted_of, one_line }
+import ./income { Figure, Source, SourceIncome, counted_of }
 import ./pay { Cents, dollars }
 import ./problem { Place, Problem }
+import ./spelling
 import ./wording
 import ./year { Year }
 
@@ -127,7 +128,7 @@ fn fit(sum: i128) -> Cents {
 fn term(figure: Figure, name: Str) -> Text {
   claim result == wording.term(figure.cents, name)
 
-  "{dollars(figure.cents)} ({one_line(name)})"
+  "{dollars(figure.cents)} ({spelling.one_line(name)})"
 }
 
 fn explain_sum(terms: [Text], total: Cents) -> Text {

@@ -101,7 +101,7 @@ fn left_out(source: Source) -> Figure {
 
   Figure {
     cents: 0,
-    explanation: "\"{one_line(source.income_type)}\" is on the exclusion list, so it counts as $0.00",
+    explanation: "\"{spelling.one_line(source.income_type)}\" is on the exclusion list, so it counts as $0.00",
   }
 }
 
@@ -130,16 +130,4 @@ fn dates(first: time.DayNumber, last: time.DayNumber) -> Text {
   claim result == wording.day_range(first, last)
 
   "{Date.from_day_number(first)} to {Date.from_day_number(last)}"
-}
-
-// A name from a file or a folder may hold a line break, which would split an explanation in two.
-pub fn one_line(name: Str) -> Text {
-  claim result == wording.shown(name)
-
-  var line = ""
-  for char in name.chars {
-    line.push_char(if char.is_unsafe_to_print() { ' ' } else { char })
-  }
-
-  line
 }

@@ -2,6 +2,7 @@
 
 must only panic explicitly
 
+import ./spelling { one_line }
 import ./wording
 
 // Where a source is written: a file in its member's folder, and a line that counts from 1.
@@ -26,7 +27,7 @@ pub Mistake is Shown {
   fn text(self) -> Text {
     claim wording.is_one_safe_line(result)
 
-    match self {
+    message = match self {
       :not_utf8 => "the text isn't UTF-8; export the file as CSV UTF-8"
       :not_csv(reason) => reason
       :missing_column(column) => "there's no {column} column"
@@ -40,6 +41,8 @@ pub Mistake is Shown {
       :not_a_date(column, cell) => "{column} \"{cell}\" isn't a date such as 2027-03-31"
       :ended_before_started => "ended is before started"
     }
+
+    one_line(message)
   }
 }
 
@@ -61,7 +64,7 @@ pub Problem is Shown {
   fn text(self) -> Text {
     claim wording.is_one_safe_line(result)
 
-    match self {
+    message = match self {
       :unreadable(path, reason) => "can't read {path}: {reason}"
       :misplaced(path) => "{path} isn't a member's folder, or a .csv file in one"
       :no_members => "the household's folder has no members"
@@ -70,6 +73,8 @@ pub Problem is Shown {
       :total_too_large => "the amounts are too large to add up"
       :interrupted => "the files weren't all read before the call was stopped"
     }
+
+    one_line(message)
   }
 }
 

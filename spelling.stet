@@ -1,8 +1,9 @@
-// Decides when two names or types are the same, going by what a caseworker can see of them.
+// How names and types are shown, and when two are the same, going by what a caseworker can see.
 
 must only panic explicitly
 
 import unicode
+import ./wording
 
 // Two texts have the same key if they differ only in case, in spaces at their ends, in how an
 // accent or a space was typed, or in characters that can't be seen. Text that looks blank has an
@@ -20,4 +21,18 @@ fn as_seen(text: Str) -> Text {
   }
 
   seen
+}
+
+// Returns text that's safe to print, with a space for each line break or other control character.
+// A name from a file or a folder could otherwise pass for another line of a worksheet.
+export fn one_line(name: Str) -> Text {
+  claim result == wording.shown(name)
+  claim wording.is_one_safe_line(result)
+
+  var line = ""
+  for char in name.chars {
+    line.push_char(if char.is_unsafe_to_print() { ' ' } else { char })
+  }
+
+  line
 }

@@ -1,6 +1,6 @@
 //! Prints a household's income worksheet. It stands in for the agency's case tool.
 use std::{env, process::ExitCode};
-use stet_recert::{recertify, stet, HouseholdIncome, TimeDate};
+use stet_recert::{one_line, recertify, stet, HouseholdIncome, TimeDate};
 
 fn main() -> ExitCode {
     let args: Vec<String> = env::args().skip(1).collect();
@@ -36,13 +36,18 @@ fn parse_date(text: &str) -> Option<TimeDate> {
 
 fn print_worksheet(household: &HouseholdIncome) {
     for (name, member) in &household.members {
-        println!("{name}");
+        println!("{}", shown(name));
         for (place, income) in &member.sources {
-            println!("  {} ({}, line {})", income.source.name, place.file, place.line);
+            println!("  {} ({}, line {})", shown(&income.source.name), shown(&place.file), place.line);
             println!("    {}", income.full_year.explanation);
             println!("    {}", income.counted.explanation);
         }
         println!("  Total: {}", member.total.explanation);
     }
     println!("Household: {}", household.total.explanation);
+}
+
+/// Explanations are safe to print, but names come just as they were in the folder.
+fn shown(name: &str) -> String {
+    one_line(name).expect("one_line accepts any text")
 }
