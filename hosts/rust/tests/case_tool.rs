@@ -1,8 +1,8 @@
 //! Runs the caller on the sample household, and on made-up ones.
-use std::{fs, path::PathBuf, process::Command};
+use std::{ffi::OsStr, fs, os::unix::ffi::OsStrExt, path::PathBuf, process::Command};
 
 /// Returns the exit code, the output and the errors.
-fn run(args: &[&str]) -> (i32, String, String) {
+fn run(args: &[impl AsRef<OsStr>]) -> (i32, String, String) {
     let output = Command::new(env!("CARGO_BIN_EXE_case_tool"))
         .current_dir("../../examples")
         .args(args)
@@ -28,6 +28,15 @@ fn a_problem_prints_no_figures() {
 fn bad_arguments_show_the_usage() {
     assert_eq!(run(&["rivera"]).0, 2);
     assert_eq!(run(&["rivera", "01-01-27"]).0, 2);
+}
+
+#[test]
+fn an_argument_that_is_not_utf8_is_refused() {
+    for at in 0..3 {
+        let mut args = ["rivera", "2027-01-01", "snap"].map(OsStr::new);
+        args[at] = OsStr::from_bytes(b"Pe\xf1a");
+        assert_eq!(run(&args), (2, "".into(), "case_tool: an argument isn't UTF-8\n".into()));
+    }
 }
 
 /// Runs the caller on a household that has one source, and returns its worksheet.
