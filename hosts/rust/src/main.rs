@@ -1,9 +1,12 @@
 //! Prints a household's income worksheet. It stands in for the agency's case tool.
-use std::{env, process::ExitCode};
+use std::{env, ffi::OsString, process::ExitCode};
 use stet_recert::{one_line, recertify, stet, HouseholdIncome, TimeDate};
 
 fn main() -> ExitCode {
-    let args: Vec<String> = env::args().skip(1).collect();
+    let Ok(args) = env::args_os().skip(1).map(OsString::into_string).collect::<Result<Vec<_>, _>>() else {
+        eprintln!("case_tool: an argument isn't UTF-8");
+        return ExitCode::from(2);
+    };
     let [folder, first_day, exclusions @ ..] = &args[..] else { return usage() };
     let Some(first_day) = parse_date(first_day) else { return usage() };
 
