@@ -82,6 +82,7 @@ These hold for every call of `recertify` that returns.
   what its cells mean.
 - There's no total if a file isn't good, or if two of a member's rows have matching names and types
   and share a day of the year.
+- Nor is there one if the folder has no members, or a member has a file that doesn't end in `.csv`.
 - Inside the folder, nothing is opened unless the disk has said that it's a plain file or folder,
   and not a link.
 
@@ -104,7 +105,6 @@ The library's own arithmetic never overflows, and the compiler checks that it wr
 
 ## What's only tested
 - That line numbers are right, and that a refusal gives the right reason, place and wording.
-- That a file with another ending than `.csv` is refused, and so is a folder with no members.
 - That a call reports an interruption only if there was one.
 - The Rust caller, and the passing of values to and from Rust.
 

@@ -12,17 +12,21 @@ port HouseholdFolder {
 }
 
 // `members` has each name that the disk listed in `folder`, with each file that it listed in
-// theirs.
+// theirs. There's at least one member, and each file is a .csv.
 pub spec fn are_members_in(members: Map<Text, Files>, folder: Path) -> Bool {
-  are_names_in(members.keys(), folder)
+  not members.is_empty()
+    and are_names_in(members.keys(), folder)
     and every name, files in members { are_files_in(files, inside(folder, name)) }
 }
 
 spec fn are_files_in(files: Files, folder: Path) -> Bool {
   are_names_in(files.keys(), folder) and every name, contents in files {
-    any io.read(from, _) returned got { from == inside(folder, name) and got == contents }
+    is_csv_name(name)
+      and any io.read(from, _) returned got { from == inside(folder, name) and got == contents }
   }
 }
+
+spec fn is_csv_name(name: Text) -> Bool { name.lower_ascii().ends_with(".csv") }
 
 spec fn are_names_in(names: [Text], folder: Path) -> Bool {
   any io.list_names(from) returned listed {
@@ -47,8 +51,7 @@ spec fn is_bad_member(folder: Path) -> Bool {
   was_other_than(folder, :folder) or any io.list_names(from) returned listed {
     from == folder and any name in listed {
       not name.starts_with(".")
-        and (not name.lower_ascii().ends_with(".csv")
-          or was_other_than(inside(folder, name), :file))
+        and (not is_csv_name(name) or was_other_than(inside(folder, name), :file))
     }
   }
 }
@@ -138,6 +141,7 @@ fn read_files(folder: Path) -> Files {
     invariant every done in names[..at] { files.has(done) }
     invariant every done, contents in files {
       names.has(done)
+        and is_csv_name(done)
         and any io.read(from, _) returned got { from == inside(folder, done) and got == contents }
     }
 
