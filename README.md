@@ -105,7 +105,8 @@ The library's own arithmetic never overflows, and the compiler checks that it wr
 
 ## What's only tested
 - That line numbers are right, and that a refusal gives the right reason, place and wording.
-- That a call reports an interruption only if there was one.
+- That a call reports an interruption only if there was one. The code that reads the folder is
+  proved never to make one up, but the code that waits for it isn't.
 - The Rust caller, and the passing of values to and from Rust.
 
 The tests include a failing disk, calls on several threads at once, generated households compared

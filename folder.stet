@@ -93,6 +93,10 @@ type OnDisk {}
 
 OnDisk is HouseholdFolder {
   fn read(self, folder: Path) -> HouseholdFolder.read {
+    // A good folder is never passed off as an interruption.
+    claim result is :found(_) or is_at_fault(folder)
+    claim if result is :canceled { read_members failed io.Error { reason: :canceled, .. } }
+
     members = read_members(folder) catch e {
       return match e {
         Problem(problem) => :refused(problem)
