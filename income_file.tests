@@ -52,6 +52,31 @@ test "any source that's written is read back" (pay: Pay, frequency: Frequency, p
   }
 }
 
+type Filler = empty_line | commas | plain_row | row_of_three_lines
+type Fillers = List<Filler> where it.size <= 12
+
+test "a source and a mistake are each placed on the line where their row starts" (
+  fillers: Fillers,
+  is_crlf: Bool,
+) {
+  var text = copy header, starts = List<Int>()
+  for filler in fillers {
+    if filler is :plain_row | :row_of_three_lines { starts.push(text.count("\n") + 1) }
+    text.add(match filler {
+      :empty_line => "\n"
+      :commas => ",,\n"
+      :plain_row => "Job,wages,weekly,1,,\n"
+      :row_of_three_lines => "\"Odd\n\njobs\",wages,weekly,1,,\n"
+    })
+  }
+
+  last_line = text.count("\n") + 1
+  if is_crlf { text = text.replace("\n", "\r\n") }
+  expect parse("{text}Job,wages,weekly,1,,").keys().map(place => place.line) == starts + [last_line]
+  expect complaint("{text}\"Odd\njobs\",wages,weekly,,,")
+    == "Ana/a.csv, line {last_line}: amount_cents is blank"
+}
+
 test frequency_named {
   "bi-weekly"    => :biweekly
   "semi-monthly" => :semimonthly
