@@ -4,15 +4,26 @@
 1. **What do the exported files look like?** SPEC.md gives no format. A household's folder has a
    folder for each member, with CSV files in it, and each row is one source. Pay stubs aren't
    averaged and ledger entries aren't added up: the export gives one pay amount for each source.
+   So a weekly $412.50 stub that carries its pay period's dates counts as $411.36, or as zero if it's
+   from before the year, and not as $21,450.00. Do real exports carry such dates?
 2. **Which year is certified?** The caller gives its first day, and it runs for twelve months.
 3. **How is a partial year prorated?** By calendar days, counting the first and the last, out of
    the year's 365 or 366, and rounded down to a cent. Paydays aren't counted.
 4. **Are only jobs prorated?** Any source with dates is, including a benefit and one that's paid once
-   a year. A yearly payment that should count in full is given no dates.
+   a year. A yearly payment that should count in full is given no dates. So $1,200.00 that's dated
+   with the day it's paid counts as $3.28. Should a yearly payment count in full instead?
 5. **What does a self-employment loss count for?** A negative amount is refused. It would offset
    other income, and prorating it would raise it above its full-year amount.
 6. **Where is the exclusion list, and which types exist?** The caller passes the list. Any type
-   that isn't on it counts, so a misspelled type counts too.
+   that isn't on it counts, so a misspelled type counts too, even with just a doubled space,
+   and its explanation doesn't show the type. With a list of all types, it could be refused.
+7. **Should a file have to end with a line break?** It needn't, so one that was cut short can pass.
+   If its last cell is 41250 cut to 412, that's counted. The alternative refuses some whole files.
+8. **Can the folder change during a call?** It's assumed not to. A file that's moved between two
+   members just then can be counted twice or not at all. The case tool could lock or copy the folder.
+9. **Should a copied or hidden name be refused?** Folders `Ana` and `ana` are two members, so a job
+   in both counts twice, and `.job.csv` is passed over without a word. Refusing either is possible,
+   but a Mac leaves hidden files such as `._job.csv` beside real ones.
 
 ## Rules that must always hold
 1. A year's pay is exactly 52, 26, 24, 12 or 1 times the pay amount, by how often it's paid.
