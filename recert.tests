@@ -129,6 +129,40 @@ test "whatever the disk does, each caller gets the whole total or none" {
   }))
 }
 
+// Makes Ana the only member of the household in "home", with these rows in her one file.
+fn write_ana(rows: Str) { Fs.write_file("home/Ana/job.csv", "{header}{rows}") }
+
+fn recertify_home() -> HouseholdIncome { recertify("home", new_year, ["foster care"]) }
+
+fn total_of_rows(rows: Str) -> Int {
+  write_ana(rows)
+  recertify_home().total.cents
+}
+
+fn dividend_on(day: Str) -> Text { "Dividend,dividend,annual,120000,{day},{day}\n" }
+
+test "a single payment counts in full if it's made in the year, and otherwise as zero" {
+  expect total_of_rows(dividend_on(each("2027-10-01", "2027-01-01", "2027-12-31"))) == 120_000
+  expect total_of_rows(dividend_on(each("2026-12-31", "2028-01-01"))) == 0
+}
+
+test "every other row with dates is prorated" {
+  expect total_of_rows("School,wages,annual,3650000,2027-10-01,") == 920_000
+  expect total_of_rows("School,wages,annual,3650000,2026-01-01,2027-01-01") == 10_000
+  expect total_of_rows("School,wages,annual,3650000,2027-10-01,2027-10-02") == 20_000
+  expect total_of_rows("Fair,wages,weekly,36500,2027-10-01,2027-10-01") == 5200
+}
+
+test "a single payment of an excluded type counts as zero" {
+  expect total_of_rows("Dividend,foster care,annual,120000,2027-10-01,2027-10-01") == 0
+}
+
+test "single payments are repeats only if they share their day" {
+  first = dividend_on("2027-10-01")
+  expect total_of_rows(first + dividend_on("2027-03-01")) == 240_000
+  expect total_of_rows(first + dividend_on(each("2027-10-01", ""))) fails :listed_twice("Ana", _, _)
+}
+
 // There are few names and days, so that generated rows often collide or just miss.
 type Member = ana | ben
 type Job = diner | shop | lawns
