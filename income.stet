@@ -35,6 +35,11 @@ pub fn is_excluded(income_type: Str, exclusions: [Text]) -> Bool {
   exclusions.any(listed => spelling.key(listed) == key)
 }
 
+// The rule for single payments: once a year, starting and ending on the same day.
+pub spec fn is_paid_once_on(source: Source, day: Date) -> Bool {
+  source.frequency == :annual and source.period.started == day and source.period.ended == day
+}
+
 // What a source adds to its member's total.
 pub spec fn counted_of(source: Source, year: Year, exclusions: [Text]) -> Int {
   opaque
@@ -42,6 +47,10 @@ pub spec fn counted_of(source: Source, year: Year, exclusions: [Text]) -> Int {
   claim result >= 0
 
   if is_on_list(source.income_type, exclusions) { return 0 }
+  if source.period.started is some(day) and is_paid_once_on(source, day) {
+    return if year.first <= day.day_number() <= year.last { source.pay } else { 0 }
+  }
+
   full_year = full_year_of(source.pay, source.frequency)
   full_year * days_covered(year, source.period) / (year.last - year.first + 1)
 }
@@ -78,6 +87,13 @@ pub fn assess(source: Source, year: Year, exclusions: [Text]) -> SourceIncome {
   // and an agency that excludes nothing has nothing left out.
   claim if exclusions.has(source.income_type) { result.counted.cents == 0 }
   claim if exclusions.is_empty() { not result.is_excluded }
+
+  // Money that comes all on one day of the year isn't spread over days that it wasn't paid for.
+  claim every day: Date {
+    if is_paid_once_on(source, day) and year.first <= day.day_number() <= year.last {
+      result.is_excluded or result.counted.cents == source.pay
+    }
+  }
 
   full_year = annualized(source)
   excluded = is_excluded(source.income_type, exclusions)

@@ -215,6 +215,11 @@ fn Entry.cents(self, calendar: [Date]) -> Int {
   }
 
   if @kind == :snap { return 0 }
+  (started, ended) = @dates(calendar[0])
+  if @frequency == :annual and started is some(day) and ended == day {
+    return if calendar.has(day) { Int(@pay) } else { 0 }
+  }
+
   Int(@pay) * payments * @days_paid(calendar).size / calendar.size
 }
 
@@ -223,10 +228,14 @@ fn Entry.repeats(self, other: Entry, calendar: [Date]) -> Bool {
     and Set.of(@days_paid(calendar)).has_any(Set.of(other.days_paid(calendar)))
 }
 
+fn date_after(day: Date, days: Int) -> Date {
+  day.plus_days(days) else panic("a Start leaves room for two years")
+}
+
 // Every date from `first_day` until its month and day come round again.
 fn calendar_from(first_day: Date) -> List<Date> {
   anniversary = (first_day.year + 1, first_day.month, first_day.day)
-  first_day.through(first_day.plus_days(366) else panic("a Start leaves room for a year"))
+  first_day.through(date_after(first_day, 366))
     .filter(day => (day.year, day.month, day.day) < anniversary)
 }
 
@@ -260,6 +269,20 @@ test "any household gets what a caseworker with a calendar would work out" (
     expect result.members[member.name].sources.size == own.size
     expect result.members[member.name].total.cents == own.sum(entry => entry.cents(calendar))
   }
+}
+
+type DaysLater = Int where 0 <= it < 730
+
+test "of two recertifications in a row, one counts all of a single payment and the other none" (
+  first_day: Start,
+  days_later: DaysLater,
+  pay: u32,
+) {
+  next_first_day = date_after(first_day, calendar_from(first_day).size)
+  day = date_after(first_day, each(days_later, 0, 364, 365, 366))
+  write_ana("Gift,gift,annual,{pay},{day},{day}")
+  totals = [first_day, next_first_day].map(start => recertify("home", start, []).total.cents)
+  expect totals == if day < next_first_day { [Int(pay), 0] } else { [0, Int(pay)] }
 }
 
 // A soft hyphen, zero-width spaces and joiners, direction marks, fillers, a variation selector, a

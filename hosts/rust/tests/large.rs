@@ -36,11 +36,18 @@ fn made_up_row(name: &str, dates: &[String], year: &[&str], random: &mut Random)
     let (frequency, payments) = FREQUENCIES[random.below(5)];
     let pay = random.below(1_000_000) as i64;
     let (a, b) = (&dates[random.below(dates.len())], &dates[random.below(dates.len())]);
+    let b = if random.below(10) == 0 { a } else { b };
     let started = if random.below(3) == 0 { "" } else { a.min(b) };
     let ended = if random.below(3) == 0 { "" } else { a.max(b) };
 
     let days = year.iter().filter(|&&day| started <= day && (ended.is_empty() || day <= ended)).count();
-    let cents = if income_type == "snap" { 0 } else { pay * payments * days as i64 / year.len() as i64 };
+    let cents = if income_type == "snap" {
+        0
+    } else if frequency == "annual" && !started.is_empty() && started == ended {
+        if year.contains(&started) { pay } else { 0 }
+    } else {
+        pay * payments * days as i64 / year.len() as i64
+    };
     (format!("{name},{income_type},{frequency},{pay},{started},{ended}"), cents)
 }
 
