@@ -9,9 +9,8 @@
 2. **Which year is certified?** The caller gives its first day, and it runs for twelve months.
 3. **How is a partial year prorated?** By calendar days, counting the first and the last, out of
    the year's 365 or 366, and rounded down to a cent. Paydays aren't counted.
-4. **Are only jobs prorated?** Any source with dates is, including a benefit and one that's paid once
-   a year. A yearly payment that should count in full is given no dates. So $1,200.00 that's dated
-   with the day it's paid counts as $3.28. Should a yearly payment count in full instead?
+4. **Are only jobs prorated?** Any source with dates is, including a benefit, unless it's a single
+   payment.
 5. **What does a self-employment loss count for?** A negative amount is refused. It would offset
    other income, and prorating it would raise it above its full-year amount.
 6. **Where is the exclusion list, and which types exist?** The caller passes the list. Any type
@@ -28,11 +27,12 @@
 ## Rules that must always hold
 1. A year's pay is exactly 52, 26, 24, 12 or 1 times the pay amount, by how often it's paid.
 2. Income of an excluded type adds nothing to a family's total, and all other income counts.
-3. A job held for part of the year counts for its share of the days, and never for more than a full
-   year's pay.
-4. A member's total is the sum of their sources, and the household's is the sum of its members'.
-5. No source is left out or counted twice. If a file can't be understood, there's no total.
-6. Working out a household's income never changes its files.
+3. A single payment made in the year counts for exactly its amount, unless its type is excluded.
+4. Any other source that's paid for part of the year counts for its share of the days.
+5. No source counts for more than its full-year amount.
+6. A member's total is the sum of their sources, and the household's is the sum of its members'.
+7. No source is left out or counted twice. If a file can't be understood, there's no total.
+8. Working out a household's income never changes its files.
 
 ## Other rules
 - Names and types match whatever their case, surrounding spaces or way of typing an accent.
@@ -43,7 +43,7 @@
 - An excluded source still shows its full-year figure, and its row still has to be valid.
 - A source that ended before the year or starts after it is listed, and counts as zero.
 - Two of a member's rows with the same source and type are refused if they share a day of the year.
-  Two real jobs with one employer need different names.
+  Two real jobs with one employer need different names. That goes for single payments too.
 - Each row is rounded by itself, so splitting a job into two rows can lower its total by a cent.
 - A year that starts on February 29 runs through February 28. The first day has to be before 9999.
 - Names that start with a dot are passed over. Anything else that isn't a member's folder, or a

@@ -58,6 +58,10 @@ CSV, such as `rivera/Ana/pay-stubs.csv`:
 | amount_cents | One payment, so 41250 is $412.50. For a ledger, the net income for the period that `frequency` names |
 | started, ended | The source's first and last days, as YYYY-MM-DD, and not a pay period's. Either may be blank |
 
+A once-a-year row whose `started` and `ended` are the same day is a *single payment*, such as a
+dividend. It counts in full if that day is in the year, and as zero if it isn't. Every other row
+with dates is prorated, including a yearly salary that starts in October.
+
 NOTES.md has the finer rules, and the questions that the spec leaves open.
 
 ## What's proved
@@ -68,8 +72,11 @@ These hold for every call of `recertify` that returns.
   days if it includes a February 29, and otherwise 365.
 - A source's full year is exactly 52, 26, 24, 12 or 1 times its pay.
 - A source counts as zero if its type matches any entry of the exclusion list.
+- Otherwise a single payment counts for exactly its amount if its day is in the year, and as zero if
+  it isn't.
 - Any other counts for its full year times the days that it covers, over the year's days, rounded
-  down. That's never more than its full year, and is all of it for a job that's held all year.
+  down. That's all of it for a job that's held all year.
+- No source counts for more than its full year.
 - A member's total is the sum of their sources, and the household's is the sum of its members'.
 - Each explanation shows its own figure, and the amounts, multiplier, days and dates that it came
   from. wording.stet gives each line's exact text.

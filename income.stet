@@ -40,6 +40,12 @@ pub spec fn is_paid_once_on(source: Source, day: Date) -> Bool {
   source.frequency == :annual and source.period.started == day and source.period.ended == day
 }
 
+// Returns the day of a single payment, or none if the source is any other kind.
+fn single_payment_day(source: Source) -> Date? {
+  day = try source.period.started
+  if source.frequency == :annual and source.period.ended == day { day } else { none }
+}
+
 // What a source adds to its member's total.
 pub spec fn counted_of(source: Source, year: Year, exclusions: [Text]) -> Int {
   opaque
@@ -70,6 +76,8 @@ spec fn SourceIncome.is_explained(self, year: Year) -> Bool {
 
   counted_line = if @is_excluded {
     wording.excluded_line(@source.income_type, @counted.cents)
+  } else if @source.period.started is some(day) and is_paid_once_on(@source, day) {
+    wording.single_payment_line(day, year, @counted.cents)
   } else {
     wording.prorated_line(@full_year.cents, @source.period, year, @counted.cents)
   }
@@ -97,7 +105,14 @@ pub fn assess(source: Source, year: Year, exclusions: [Text]) -> SourceIncome {
 
   full_year = annualized(source)
   excluded = is_excluded(source.income_type, exclusions)
-  counted = if excluded { left_out(source) } else { prorated(full_year.cents, source.period, year) }
+  counted = if excluded {
+    left_out(source)
+  } else if single_payment_day(source) is some(day) {
+    paid_once(source.pay, day, year)
+  } else {
+    prorated(full_year.cents, source.period, year)
+  }
+
   SourceIncome { source, is_excluded: excluded, full_year, counted }
 }
 
@@ -121,6 +136,16 @@ fn left_out(source: Source) -> Figure {
   }
 }
 
+fn paid_once(pay: Pay, day: Date, year: Year) -> Figure {
+  claim result.explanation == wording.single_payment_line(day, year, result.cents)
+
+  if not (year.first <= day.day_number() <= year.last) {
+    return Figure { cents: 0, explanation: explain_unpaid(year, 0) }
+  }
+
+  Figure { cents: pay, explanation: "paid once, on {day}, so it counts in full as {dollars(pay)}" }
+}
+
 fn prorated(full_year: Cents, period: Period, year: Year) -> Figure {
   claim result.explanation == wording.prorated_line(full_year, period, year, result.cents)
 
@@ -129,17 +154,19 @@ fn prorated(full_year: Cents, period: Period, year: Year) -> Figure {
 }
 
 fn explain_proration(full_year: Cents, cents: Cents, period: Period, year: Year) -> Text {
-  whole_year = dates(year.first, year.last)
-  days = year.days_in(period)
-    else return "paid on no day of the year ({whole_year}), so it counts as {dollars(cents)}"
-
+  days = year.days_in(period) else return explain_unpaid(year, cents)
   if days.count() == year.length() {
+    whole_year = dates(year.first, year.last)
     return "paid all year ({whole_year}), so it counts in full as {dollars(cents)}"
   }
 
   share = "{days.count()} of {year.length()} days ({dates(days.first, days.last)})"
   is_exact = i128(full_year) * days.count() % year.length() == 0
   "{dollars(full_year)} x {share} = {dollars(cents)}{if is_exact { "" } else { ", rounded down" }}"
+}
+
+fn explain_unpaid(year: Year, cents: Cents) -> Text {
+  "paid on no day of the year ({dates(year.first, year.last)}), so it counts as {dollars(cents)}"
 }
 
 fn dates(first: time.DayNumber, last: time.DayNumber) -> Text {

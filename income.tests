@@ -53,6 +53,29 @@ test "a job outside the year counts for nothing" {
   }
 }
 
+fn dividend_on(day: Str) -> Figure {
+  period = Period { started: Date.parse(day), ended: Date.parse(day) }
+  in_2027(Source {
+    name: "Dividend",
+    income_type: "dividend",
+    pay: 120_000,
+    frequency: :annual,
+    period,
+  }).counted
+}
+
+test "a single payment shows its day, or that it's outside the year" {
+  expect dividend_on("2027-10-01") == Figure {
+    cents: 120_000,
+    explanation: "paid once, on 2027-10-01, so it counts in full as $1,200.00",
+  }
+
+  expect dividend_on(each("2026-12-31", "2028-01-01")) == Figure {
+    cents: 0,
+    explanation: "paid on no day of the year (2027-01-01 to 2027-12-31), so it counts as $0.00",
+  }
+}
+
 test "an excluded type counts for nothing, and still shows its full year" {
   income = in_2027(diner, ["snap", "wages"])
   expect income.is_excluded and income.full_year.cents == 2_145_000

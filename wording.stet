@@ -35,10 +35,7 @@ pub spec fn day_range(first: Int, last: Int) -> [u8] {
 pub spec fn prorated_line(full_year: Int, period: Period, year: Year, cents: Int) -> [u8] {
   (days, length) = (days_covered(year, period), year.last - year.first + 1)
   whole_year = day_range(year.first, year.last)
-  if days == 0 {
-    return "paid on no day of the year (" + whole_year + "), so it counts as " + money(cents)
-  }
-
+  if days == 0 { return unpaid_line(year, cents) }
   if days == length {
     return "paid all year (" + whole_year + "), so it counts in full as " + money(cents)
   }
@@ -57,6 +54,16 @@ pub spec fn prorated_line(full_year: Int, period: Period, year: Year, cents: Int
     + ")"
   line = money(full_year) + " x " + share + " = " + money(cents)
   if cents * length == full_year * days { line } else { line + ", rounded down" }
+}
+
+pub spec fn single_payment_line(day: time.Date, year: Year, cents: Int) -> [u8] {
+  if not (year.first <= time.epoch_day(day) <= year.last) { return unpaid_line(year, cents) }
+  "paid once, on " + time.date_text(day) + ", so it counts in full as " + money(cents)
+}
+
+spec fn unpaid_line(year: Year, cents: Int) -> [u8] {
+  whole_year = day_range(year.first, year.last)
+  "paid on no day of the year (" + whole_year + "), so it counts as " + money(cents)
 }
 
 pub spec fn excluded_line(income_type: Text, cents: Int) -> [u8] {
