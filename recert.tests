@@ -163,6 +163,25 @@ test "single payments are repeats only if they share their day" {
   expect total_of_rows(first + dividend_on(each("2027-10-01", ""))) fails :listed_twice("Ana", _, _)
 }
 
+fn total_of_type(income_type: Str) -> Int { total_of_rows("County,{income_type},monthly,65000,,") }
+
+test total_of_type {
+  "foster  care"              => 0
+  "foster \u{200b}\u{a0}care" => 0
+  "fostercare"                => 780_000
+  "foster_care"               => 780_000
+}
+
+test "a doubled space in the exclusion list doesn't switch its entry off" {
+  write_ana("County,foster care,monthly,65000,,")
+  expect recertify("home", new_year, ["foster  care"]).total.cents == 0
+}
+
+test "a job isn't counted twice because one of its names has a doubled space" {
+  write_ana("Main St,wages,weekly,41250,,\nMain  St,wages,weekly,41250,,")
+  expect recertify_home() fails :listed_twice("Ana", _, _)
+}
+
 // There are few names and days, so that generated rows often collide or just miss.
 type Member = ana | ben
 type Job = diner | shop | lawns
