@@ -101,9 +101,15 @@ test "a line break in a type doesn't split its explanation" {
 // Each list has the ways to write one type. The proofs take `spelling.key` on trust, so this
 // says which spellings match without it.
 const spellings: List<List<Text>> = [
-  ["foster care", "Foster Care", "FOSTER CARE", " foster care\t", "\u{a0}foster care"],
+  [
+    "foster care",
+    "Foster Care",
+    "FOSTER CARE",
+    " foster care\t",
+    "\u{a0}foster care",
+    "foster  care",
+  ],
   ["foster_care", "FOSTER_CARE"],
-  ["foster  care"],
   ["fostercare"],
   ["foster"],
   ["pensión", "PENSIÓN", "pensio\u{301}n", "PENSIO\u{301}N "],

@@ -314,11 +314,13 @@ const spaces = " \u{a0}\u{2003}\u{2009}\u{202f}\u{3000}\t\n\u{2028}\u{0}".char_l
 type Invisible = Int where 0 <= it < invisible.size
 type Space = Int where 0 <= it < spaces.size
 
-// Changes a text's characters, and not how it looks.
-data Disguise { space: Space, insertions: List<(u8, Invisible)> }
+type Gap = List<Space> where 1 <= it.size <= 5
+
+// Changes a text's characters and the width of its gaps, and not how it reads.
+data Disguise { gap: Gap, insertions: List<(u8, Invisible)> }
 
 fn Disguise.of(self, text: Str) -> Text {
-  var chars = text.char_list().map(char => if char == ' ' { spaces[@space] } else { char })
+  var chars = text.replace(" ", @gap.map(space => "{spaces[space]}").join("")).char_list()
   for (at, which) in @insertions { chars.insert(Int(at) % (chars.size + 1), invisible[which]) }
   chars.map(char => "{char}").join("")
 }
@@ -360,5 +362,12 @@ test "a character that can be seen makes another type" (char: Char, at: u8) {
   var income_type = "foster care"
   income_type.insert(Int(at) % (income_type.size + 1), "{char}")
   write_cal("a.csv", "County", income_type)
+  expect cal_cents("foster care") == 700
+}
+
+test "a gap that's added inside a word makes another type" (disguise: Disguise) {
+  var income_type = "foster care"
+  income_type.insert(each(1, 2, 3, 4, 5, 8, 9, 10), " ")
+  write_cal("a.csv", "County", disguise.of(income_type))
   expect cal_cents("foster care") == 700
 }
