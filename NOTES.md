@@ -14,7 +14,7 @@
 5. **What does a self-employment loss count for?** A negative amount is refused. It would offset
    other income, and prorating it would raise it above its full-year amount.
 6. **Where is the exclusion list, and which types exist?** The caller passes the list. Any type
-   that isn't on it counts, so a misspelled type counts too, even with just a doubled space,
+   that isn't on it counts, so a misspelled type counts too,
    and its explanation doesn't show the type. With a list of all types, it could be refused.
 7. **Should a file have to end with a line break?** It needn't, so one that was cut short can pass.
    If its last cell is 41250 cut to 412, that's counted. The alternative refuses some whole files.
@@ -36,9 +36,9 @@
 
 ## Other rules
 - Names and types match whatever their case, surrounding spaces or way of typing an accent.
-  Characters that can't be seen, such as a zero-width space, are passed over, and any kind of space
-  or control character counts as a plain space. Nothing else is evened out, so `foster_care` isn't
-  `foster care`.
+  Characters that can't be seen, such as a zero-width space, are passed over, and a run of spaces or
+  control characters of any kind counts as one plain space. Nothing else is evened out, so neither
+  `foster_care` nor `fostercare` is `foster care`.
 - A row whose source or type looks blank is refused.
 - An excluded source still shows its full-year figure, and its row still has to be valid.
 - A source that ended before the year or starts after it is listed, and counts as zero.

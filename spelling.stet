@@ -5,9 +5,9 @@ must only panic explicitly
 import unicode
 import ./wording
 
-// Two texts have the same key if they differ only in case, in spaces at their ends, in how an
-// accent or a space was typed, or in characters that can't be seen. Text that looks blank has an
-// empty key.
+// Two texts have the same key if they differ only in case, in spaces at their ends, in the length
+// of a run of spaces, in how an accent or a space was typed, or in characters that can't be seen.
+// Text that looks blank has an empty key.
 pub fn key(text: Str) -> Text { unicode.name_key(as_seen(text)) }
 
 fn as_seen(text: Str) -> Text {
@@ -17,7 +17,9 @@ fn as_seen(text: Str) -> Text {
     invariant seen.size + _rest.size <= text.size
 
     if unicode.is_default_ignorable(char) { continue }
-    seen.push_char(if char.is_space() or char.is_unsafe_to_print() { ' ' } else { char })
+    is_gap = char.is_space() or char.is_unsafe_to_print()
+    if is_gap and seen.ends_with(" ") { continue }
+    seen.push_char(if is_gap { ' ' } else { char })
   }
 
   seen
