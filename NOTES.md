@@ -14,8 +14,8 @@
 5. **What does a self-employment loss count for?** A negative amount is refused. It would offset
    other income, and prorating it would raise it above its full-year amount.
 6. **Where is the exclusion list, and which types exist?** The caller passes the list. Any type
-   that isn't on it counts, so a misspelled type counts too,
-   and its explanation doesn't show the type. With a list of all types, it could be refused.
+   that isn't on it counts, so a misspelled type counts too, though its explanation shows it.
+   With a list of all types, it could be refused.
 7. **Should a file have to end with a line break?** It needn't, so one that was cut short can pass.
    If its last cell is 41250 cut to 412, that's counted. The alternative refuses some whole files.
 8. **Can the folder change during a call?** It's assumed not to. A file that's moved between two

@@ -15,7 +15,7 @@ It prints a worksheet, with lines like these:
 
       Main Street Diner (pay-stubs.csv, line 2)
         $412.50 weekly x 52 = $21,450.00 a year
-        $21,450.00 x 181 of 365 days (2027-01-01 to 2027-06-30) = $10,636.84, rounded down
+        "wages" isn't on the exclusion list; $21,450.00 x 181 of 365 days (2027-01-01 to 2027-06-30) = $10,636.84, rounded down
     Household: $27,413.60 (Ana) + $8,400.00 (Luis) = $35,813.60
 
 ## Call it
@@ -79,7 +79,8 @@ These hold for every call of `recertify` that returns.
 - No source counts for more than its full year.
 - A member's total is the sum of their sources, and the household's is the sum of its members'.
 - Each explanation shows its own figure, and the amounts, multiplier, days and dates that it came
-  from. wording.stet gives each line's exact text.
+  from. That of what a source counts for begins with its type, and whether that's on the exclusion
+  list. wording.stet gives each line's exact text.
 
 **Nothing is left out or counted twice**
 - The members are just the names that the disk listed in the folder, and each file that it listed

@@ -74,12 +74,16 @@ pub spec fn SourceIncome.is_right(self, year: Year, exclusions: [Text]) -> Bool 
 spec fn SourceIncome.is_explained(self, year: Year) -> Bool {
   opaque
 
-  counted_line = if @is_excluded {
-    wording.excluded_line(@source.income_type, @counted.cents)
-  } else if @source.period.started is some(day) and is_paid_once_on(@source, day) {
+  share_line = if @source.period.started is some(day) and is_paid_once_on(@source, day) {
     wording.single_payment_line(day, year, @counted.cents)
   } else {
     wording.prorated_line(@full_year.cents, @source.period, year, @counted.cents)
+  }
+
+  counted_line = if @is_excluded {
+    wording.excluded_line(@source.income_type, @counted.cents)
+  } else {
+    wording.included_line(@source.income_type, share_line)
   }
 
   @counted.explanation == counted_line
@@ -108,9 +112,9 @@ pub fn assess(source: Source, year: Year, exclusions: [Text]) -> SourceIncome {
   counted = if excluded {
     left_out(source)
   } else if single_payment_day(source) is some(day) {
-    paid_once(source.pay, day, year)
+    included(source, paid_once(source.pay, day, year))
   } else {
-    prorated(full_year.cents, source.period, year)
+    included(source, prorated(full_year.cents, source.period, year))
   }
 
   SourceIncome { source, is_excluded: excluded, full_year, counted }
@@ -133,6 +137,17 @@ fn left_out(source: Source) -> Figure {
   Figure {
     cents: 0,
     explanation: "\"{spelling.one_line(source.income_type)}\" is on the exclusion list, so it counts as $0.00",
+  }
+}
+
+// Shows the type, so that a caseworker can see one that was meant to be excluded and is misspelled.
+fn included(source: Source, share: Figure) -> Figure {
+  claim result.explanation == wording.included_line(source.income_type, share.explanation)
+
+  income_type = spelling.one_line(source.income_type)
+  Figure {
+    cents: share.cents,
+    explanation: "\"{income_type}\" isn't on the exclusion list; {share.explanation}",
   }
 }
 

@@ -30,26 +30,30 @@ fn counted(started: Str, ended: Str) -> Figure {
 test "a job that's held all year counts in full" {
   expect counted("2020-05-04", "") == Figure {
     cents: 2_145_000,
-    explanation: "paid all year (2027-01-01 to 2027-12-31), so it counts in full as $21,450.00",
+    explanation: `"Wages" isn't on the exclusion list; `
+      + "paid all year (2027-01-01 to 2027-12-31), so it counts in full as $21,450.00",
   }
 }
 
 test "a partial year shows its days, and whether it was rounded" {
   expect counted("2027-07-01", "2030-01-01") == Figure {
     cents: 1_081_315,
-    explanation: "$21,450.00 x 184 of 365 days (2027-07-01 to 2027-12-31) = $10,813.15, rounded down",
+    explanation: `"Wages" isn't on the exclusion list; `
+      + "$21,450.00 x 184 of 365 days (2027-07-01 to 2027-12-31) = $10,813.15, rounded down",
   }
 
   expect counted("", "2027-03-14") == Figure {
     cents: 429_000,
-    explanation: "$21,450.00 x 73 of 365 days (2027-01-01 to 2027-03-14) = $4,290.00",
+    explanation: `"Wages" isn't on the exclusion list; `
+      + "$21,450.00 x 73 of 365 days (2027-01-01 to 2027-03-14) = $4,290.00",
   }
 }
 
 test "a job outside the year counts for nothing" {
   expect counted("", "2026-12-31") == Figure {
     cents: 0,
-    explanation: "paid on no day of the year (2027-01-01 to 2027-12-31), so it counts as $0.00",
+    explanation: `"Wages" isn't on the exclusion list; `
+      + "paid on no day of the year (2027-01-01 to 2027-12-31), so it counts as $0.00",
   }
 }
 
@@ -67,12 +71,14 @@ fn dividend_on(day: Str) -> Figure {
 test "a single payment shows its day, or that it's outside the year" {
   expect dividend_on("2027-10-01") == Figure {
     cents: 120_000,
-    explanation: "paid once, on 2027-10-01, so it counts in full as $1,200.00",
+    explanation: `"dividend" isn't on the exclusion list; `
+      + "paid once, on 2027-10-01, so it counts in full as $1,200.00",
   }
 
   expect dividend_on(each("2026-12-31", "2028-01-01")) == Figure {
     cents: 0,
-    explanation: "paid on no day of the year (2027-01-01 to 2027-12-31), so it counts as $0.00",
+    explanation: `"dividend" isn't on the exclusion list; `
+      + "paid on no day of the year (2027-01-01 to 2027-12-31), so it counts as $0.00",
   }
 }
 
@@ -96,6 +102,15 @@ test is_excluded {
 test "a line break in a type doesn't split its explanation" {
   income = in_2027(Source { ..diner, income_type: "foster\ncare" }, ["foster\ncare"])
   expect income.counted.explanation.starts_with(`"foster care" is on`)
+
+  not_listed = in_2027(Source { ..diner, income_type: "foster\ncare" })
+  expect not_listed.counted.explanation.starts_with(`"foster care" isn't on`)
+}
+
+test "a type is shown with its own spaces and capitals, whether or not it's excluded" {
+  source = Source { ..diner, income_type: "Foster  Care" }
+  expect in_2027(source, ["foster care"]).counted.explanation.starts_with(`"Foster  Care" is on`)
+  expect in_2027(source, ["snap"]).counted.explanation.starts_with(`"Foster  Care" isn't on`)
 }
 
 // Each list has the ways to write one type. The proofs take `spelling.key` on trust, so this

@@ -182,6 +182,21 @@ test "a job isn't counted twice because one of its names has a doubled space" {
   expect recertify_home() fails :listed_twice("Ana", _, _)
 }
 
+fn explanation_of(row: Str) -> Text {
+  write_ana(row)
+  recertify_home().members["Ana"].sources.values()[0].counted.explanation
+}
+
+test "a source that isn't excluded shows its type, so that a misspelling can be seen" {
+  expect explanation_of("County,foster_care,monthly,65000,,")
+    == `"foster_care" isn't on the exclusion list; `
+      + "paid all year (2027-01-01 to 2027-12-31), so it counts in full as $7,800.00"
+
+  expect explanation_of("School,wages,annual,3650000,2027-10-01,")
+    == `"wages" isn't on the exclusion list; `
+      + "$36,500.00 x 92 of 365 days (2027-10-01 to 2027-12-31) = $9,200.00"
+}
+
 // There are few names and days, so that generated rows often collide or just miss.
 type Member = ana | ben
 type Job = diner | shop | lawns

@@ -70,6 +70,10 @@ pub spec fn excluded_line(income_type: Text, cents: Int) -> [u8] {
   "\"" + shown(income_type) + "\" is on the exclusion list, so it counts as " + money(cents)
 }
 
+pub spec fn included_line(income_type: Text, share_line: [u8]) -> [u8] {
+  "\"" + shown(income_type) + "\" isn't on the exclusion list; " + share_line
+}
+
 // A name as it's shown, with a space for each character that could break a line.
 pub spec fn shown(name: Text) -> [u8] {
   opaque
