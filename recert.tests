@@ -197,6 +197,24 @@ test "a source that isn't excluded shows its type, so that a misspelling can be 
       + "$36,500.00 x 92 of 365 days (2027-10-01 to 2027-12-31) = $9,200.00"
 }
 
+const diner = "Diner,wages,weekly,41250,,"
+
+test "a copied folder doesn't double a member, and is refused even if it's empty" {
+  (first, second) = each(("Ana", "ana"), ("Mei  Li", "Mei Li"))
+  Fs.write_file("home/{first}/job.csv", "{header}{diner}")
+  Fs.folders["home/{second}"] = true
+  if each(true, false) { Fs.write_file("home/{second}/job.csv", "{header}{diner}") }
+  expect complaint("home")
+    == "the folders \"{first}\" and \"{second}\" have matching names, "
+      + "so one member might be counted twice"
+}
+
+test "a member whose name begins with another's is a different person" {
+  write_ana(diner)
+  Fs.write_file("home/Ana Jr/job.csv", "{header}{diner}")
+  expect recertify_home().total.cents == 4_290_000
+}
+
 // There are few names and days, so that generated rows often collide or just miss.
 type Member = ana | ben
 type Job = diner | shop | lawns
