@@ -8,6 +8,7 @@ import ./household { Household, HouseholdIncome }
 import ./income_file
 import ./problem { Problem }
 import ./repeats
+import ./spelling
 import ./year { FirstDay, Year }
 
 // Returns the income of each member and of the household, for the twelve months from `first_day`.
@@ -21,6 +22,15 @@ export fn recertify(
   spec path = system.any_path(household_folder)
   spec certified = Year.starting(first_day)
   claim if succeeds { result.is_right(certified, exclusions) }
+
+  // Nobody is in the result twice, under two spellings of their name.
+  claim if succeeds {
+    every first, _ in result.members {
+      every second, _ in result.members {
+        if spelling.key(first) == spelling.key(second) { first == second }
+      }
+    }
+  }
 
   // The result has just the sources that are in the folder.
   claim read_household.calls.size == 1
@@ -47,9 +57,10 @@ export fn recertify(
   assess(read_household(system.any_path(household_folder)), year, exclusions)
 }
 
-// No member has a source that's listed twice, and the total fits in 64 bits.
+// No member is there twice or has a source that's listed twice, and the total fits in 64 bits.
 spec fn is_acceptable(members: Household, year: Year, exclusions: [Text]) -> Bool {
-  (every _, sources in members { repeats.has_no_repeat(sources, year) })
+  repeats.has_distinct_members(members)
+    and (every _, sources in members { repeats.has_no_repeat(sources, year) })
     and household.total_of(members, year, exclusions) <= Int.max_value()
 }
 

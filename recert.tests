@@ -379,6 +379,13 @@ test "two rows that look alike are never both counted" (name: Disguise, income_t
   expect recertify_case() fails :listed_twice("Cal", _, _)
 }
 
+test "two folders that look alike are never both members" (disguise: Disguise) {
+  // A folder's name can't hold character 0.
+  copied = disguise.of(each("josé  LI", " Jose\u{301} Li ")).replace("\u{0}", "\u{1}")
+  for name in ["José Li", copied] { Fs.write_file("case/{name}/job.csv", "{header}{diner}") }
+  expect complaint().ends_with("have matching names, so one member might be counted twice")
+}
+
 // Otherwise a blank line in the exclusion list would match it.
 test "a name or a type that looks blank is refused" (disguise: Disguise) {
   blank = disguise.of(each("", " "))

@@ -2,7 +2,7 @@
 
 must only panic explicitly
 
-import ./household { Sources }
+import ./household { Household, Sources }
 import ./income { Source }
 import ./problem { Place }
 import ./spelling
@@ -27,6 +27,14 @@ pub spec fn is_repeat_at(sources: Sources, first: Place, second: Place, year: Ye
 pub spec fn has_no_repeat(sources: Sources, year: Year) -> Bool {
   every first, a in sources {
     every second, b in sources { first == second or not are_repeats(a, b, year) }
+  }
+}
+
+pub spec fn has_distinct_members(household: Household) -> Bool {
+  every first, _ in household {
+    every second, _ in household {
+      first == second or spelling.key(first) != spelling.key(second)
+    }
   }
 }
 
