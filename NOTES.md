@@ -20,9 +20,8 @@
    If its last cell is 41250 cut to 412, that's counted. The alternative refuses some whole files.
 8. **Can the folder change during a call?** It's assumed not to. A file that's moved between two
    members just then can be counted twice or not at all. The case tool could lock or copy the folder.
-9. **Should a copied or hidden name be refused?** Folders `Ana` and `ana` are two members, so a job
-   in both counts twice, and `.job.csv` is passed over without a word. Refusing either is possible,
-   but a Mac leaves hidden files such as `._job.csv` beside real ones.
+9. **Should a hidden name be refused?** `.job.csv` is passed over without a word. Refusing it is
+   possible, but a Mac leaves hidden files such as `._job.csv` beside real ones.
 
 ## Rules that must always hold
 1. A year's pay is exactly 52, 26, 24, 12 or 1 times the pay amount, by how often it's paid.
@@ -32,7 +31,8 @@
 5. No source counts for more than its full-year amount.
 6. A member's total is the sum of their sources, and the household's is the sum of its members'.
 7. No source is left out or counted twice. If a file can't be understood, there's no total.
-8. Working out a household's income never changes its files.
+8. No two members in a result have matching names.
+9. Working out a household's income never changes its files.
 
 ## Other rules
 - Names and types match whatever their case, surrounding spaces or way of typing an accent.
@@ -48,7 +48,8 @@
 - A year that starts on February 29 runs through February 28. The first day has to be before 9999.
 - Names that start with a dot are passed over. Anything else that isn't a member's folder, or a
   `.csv` file directly in one, is refused, since it might hold income. So is a symbolic link.
-- Each folder is a different member, so a copy of a member's folder counts as another person.
+- A household is refused if two members' names match, as `Ana` and `ana` do, even if one folder is
+  empty. The refusal names both. Any other folder is another person, even a copy such as `Ana (1)`.
 - A household with no members is refused, and so is a file with no rows.
 - All six columns have to be there once each, in any order and any case. Other columns, blank rows
   and spaces around a cell are ignored. A row that isn't blank needs as many cells as the header.

@@ -90,13 +90,14 @@ These hold for every call of `recertify` that returns.
   what its cells mean.
 - There's no total if a file isn't good, or if two of a member's rows have matching names and types
   and share a day of the year.
-- Nor is there one if the folder has no members, or a member has a file that doesn't end in `.csv`.
+- Nor is there one if two members' names match, the folder has no members, or a member has a file
+  that doesn't end in `.csv`.
 - Inside the folder, nothing is opened unless the disk has said that it's a plain file or folder,
   and not a link.
 
 **A good household gets its total.** A call is refused only for a bad file, a source that's listed
-twice, a total that doesn't fit in 64 bits, a folder with no members or with something misplaced in
-it, or a failing disk, unless it reports that it was interrupted.
+twice, two members whose names match, a total that doesn't fit in 64 bits, a folder with no members
+or with something misplaced in it, or a failing disk, unless it reports that it was interrupted.
 
 A refusal's message is one line, with no control characters.
 

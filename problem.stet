@@ -52,6 +52,8 @@ pub type Problem =
   | misplaced(path: Text)
   // The folder is empty, so it's probably the wrong one.
   | no_members
+  // Two folders have matching names, so one is probably a copy of the other.
+  | same_member(first: Text, second: Text)
   | bad_file(member: Text, place: Place, mistake: Mistake)
   // Two of a member's rows have the same name and type, and share a day of the year.
   | listed_twice(member: Text, first: Place, second: Place)
@@ -68,6 +70,7 @@ pub Problem is Shown {
       :unreadable(path, reason) => "can't read {path}: {reason}"
       :misplaced(path) => "{path} isn't a member's folder, or a .csv file in one"
       :no_members => "the household's folder has no members"
+      :same_member(first, second) => "the folders \"{first}\" and \"{second}\" have matching names, so one member might be counted twice"
       :bad_file(member, place, mistake) => "{locate(member, place)}: {mistake}"
       :listed_twice(member, first, second) => "{locate(member, second)}: this source is already at {locate(member, first)}, for some of the same days"
       :total_too_large => "the amounts are too large to add up"

@@ -70,9 +70,17 @@ fn assess(members: Household, year: Year, exclusions: [Text]) -> HouseholdIncome
     result.is_right(year, exclusions) and result.accounts_for(members)
   }
 
-  // A caseworker is sent to two rows that really do repeat each other.
+  // A caseworker is sent to two rows, or two folders, that really do repeat each other.
   claim if fails Problem.listed_twice(name, first, second) {
     members.get(name) is some(sources) and repeats.is_repeat_at(sources, first, second, year)
+  }
+
+  claim if fails Problem.same_member(first, second) {
+    repeats.are_same_member(members, first, second)
+  }
+
+  if repeats.find_member(members) is some((first, second)) {
+    fail Problem.same_member(first, second)
   }
 
   for name, sources in members {

@@ -383,7 +383,11 @@ test "two folders that look alike are never both members" (disguise: Disguise) {
   // A folder's name can't hold character 0.
   copied = disguise.of(each("josé  LI", " Jose\u{301} Li ")).replace("\u{0}", "\u{1}")
   for name in ["José Li", copied] { Fs.write_file("case/{name}/job.csv", "{header}{diner}") }
-  expect complaint().ends_with("have matching names, so one member might be counted twice")
+  if copied.size <= 255 {
+    expect complaint().ends_with("have matching names, so one member might be counted twice")
+  } else {
+    expect recertify_case() fails :unreadable(_, _)  // The disk won't open so long a name.
+  }
 }
 
 // Otherwise a blank line in the exclusion list would match it.

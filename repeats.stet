@@ -1,4 +1,5 @@
-// Finds a source that a member's files list twice, as a copied file or a run of pay stubs would.
+// Finds what would be counted twice: a member whose folder was copied, or a source that a member's
+// files list twice, as a copied file or a run of pay stubs would.
 
 must only panic explicitly
 
@@ -36,6 +37,37 @@ pub spec fn has_distinct_members(household: Household) -> Bool {
       first == second or spelling.key(first) != spelling.key(second)
     }
   }
+}
+
+pub spec fn are_same_member(household: Household, first: Text, second: Text) -> Bool {
+  first != second
+    and household.has(first)
+    and household.has(second)
+    and spelling.key(first) == spelling.key(second)
+}
+
+// Returns two members whose names match.
+pub fn find_member(household: Household) -> (Text, Text)? {
+  claim if result is some((first, second)) { are_same_member(household, first, second) }
+  claim if result is none { has_distinct_members(household) }
+
+  var names_by_key = Map<Text, Text>()
+  for name, _ in household {
+    // `names_by_key` has just the names that are done.
+    invariant every key, done in names_by_key {
+      household.has(done) and not _rest.has(done) and spelling.key(done) == key
+    }
+
+    invariant every done, _ in household {
+      _rest.has(done) or names_by_key.get(spelling.key(done)) == done
+    }
+
+    key = spelling.key(name)
+    if names_by_key.get(key) is some(earlier) { return (earlier, name) }
+    names_by_key[key] = name
+  }
+
+  none
 }
 
 spec fn key_of(source: Source) -> (Text, Text) {

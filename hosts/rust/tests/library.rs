@@ -60,6 +60,14 @@ fn a_bad_row_arrives_as_its_own_type() {
 }
 
 #[test]
+fn a_copied_folder_arrives_with_both_names() {
+    let folder = Folder::new("copied_folder");
+    folder.write("Mei Li/job.csv", "Diner,wages,weekly,41250,,");
+    folder.write("Mei  Li/job.csv", "Diner,wages,weekly,41250,,");
+    assert_eq!(folder.problem(), Problem::SameMember { first: "Mei  Li".into(), second: "Mei Li".into() });
+}
+
+#[test]
 fn an_impossible_first_day_is_rejected() {
     let folder = Folder::new("first_day");
     folder.write("Ana/job.csv", "Diner,wages,weekly,1,,");
