@@ -215,6 +215,29 @@ test "a member whose name begins with another's is a different person" {
   expect recertify_home().total.cents == 4_290_000
 }
 
+test "a hidden income file is refused, and named" {
+  write_ana(diner)
+  hidden = each("home/Ana/.tips.csv", "home/Ana/.TIPS.CSV", "home/.tips.csv")
+  Fs.write_file(hidden, "{header}Diner,tips,weekly,9000,,")
+  expect complaint("home") == "{hidden} is hidden, and might hold income"
+}
+
+test "a hidden income file is named even if there's no member" {
+  Fs.write_file("home/.tips.csv", "{header}{diner}")
+  expect complaint("home") == "home/.tips.csv is hidden, and might hold income"
+}
+
+test "what a Mac or a spreadsheet leaves is passed over, whatever it holds" {
+  write_ana(diner)
+  contents = each("", "junk", "{header}Diner,tips,weekly,9000,,")
+  for name in ["._job.csv", ".DS_Store", ".~lock.job.csv#", ".old/job.csv"] {
+    Fs.write_file("home/Ana/{name}", contents)
+    Fs.write_file("home/{name}", contents)
+  }
+
+  expect recertify_home().total.cents == 2_145_000
+}
+
 // There are few names and days, so that generated rows often collide or just miss.
 type Member = ana | ben
 type Job = diner | shop | lawns
