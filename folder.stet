@@ -28,10 +28,16 @@ spec fn are_files_in(files: Files, folder: Path) -> Bool {
 
 spec fn is_csv_name(name: Text) -> Bool { name.lower_ascii().ends_with(".csv") }
 
+// A hidden name may be left out, unless it could be an income file. A Mac leaves `._job.csv` beside
+// a real `job.csv`.
+spec fn may_pass_over(name: Text) -> Bool {
+  name.starts_with("._") or (name.starts_with(".") and not is_csv_name(name))
+}
+
 spec fn are_names_in(names: [Text], folder: Path) -> Bool {
   any io.list_names(from) returned listed {
     from == folder
-      and (every name in listed { name.starts_with(".") or names.has(name) })
+      and (every name in listed { may_pass_over(name) or names.has(name) })
       and every name in names { listed.has(name) and not name.starts_with(".") }
   }
 }
