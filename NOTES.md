@@ -20,8 +20,6 @@
    If its last cell is 41250 cut to 412, that's counted. The alternative refuses some whole files.
 8. **Can the folder change during a call?** It's assumed not to. A file that's moved between two
    members just then can be counted twice or not at all. The case tool could lock or copy the folder.
-9. **Should a hidden name be refused?** `.job.csv` is passed over without a word. Refusing it is
-   possible, but a Mac leaves hidden files such as `._job.csv` beside real ones.
 
 ## Rules that must always hold
 1. A year's pay is exactly 52, 26, 24, 12 or 1 times the pay amount, by how often it's paid.
@@ -46,8 +44,11 @@
   Two real jobs with one employer need different names. That goes for single payments too.
 - Each row is rounded by itself, so splitting a job into two rows can lower its total by a cent.
 - A year that starts on February 29 runs through February 28. The first day has to be before 9999.
-- Names that start with a dot are passed over. Anything else that isn't a member's folder, or a
-  `.csv` file directly in one, is refused, since it might hold income. So is a symbolic link.
+- A name that starts with a dot and ends in `.csv`, in any case, is refused and named, in the
+  household's folder or a member's, even if it's a folder. Names that start with `._`, which a Mac
+  leaves, are passed over, and so is any other name that starts with a dot.
+- Anything else that isn't a member's folder, or a `.csv` file directly in one, is refused, since it
+  might hold income. So is a symbolic link.
 - A household is refused if two members' names match, as `Ana` and `ana` do, even if one folder is
   empty. The refusal names both. Any other folder is another person, even a copy such as `Ana (1)`.
 - A household with no members is refused, and so is a file with no rows.

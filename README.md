@@ -84,7 +84,8 @@ These hold for every call of `recertify` that returns.
 
 **Nothing is left out or counted twice**
 - The members are just the names that the disk listed in the folder, and each file that it listed
-  for a member is read. Only names that start with a dot are passed over.
+  for a member is read. Only names that start with a dot are passed over, and there's no total if
+  one of those ends in `.csv`, in any case, unless it starts with `._`.
 - Each row below a file's header, unless it's blank, is in the result once, under its own member
   and file, with what its cells say. Nothing else is. file_format.stet says what a good file is and
   what its cells mean.
@@ -97,7 +98,8 @@ These hold for every call of `recertify` that returns.
 
 **A good household gets its total.** A call is refused only for a bad file, a source that's listed
 twice, two members whose names match, a total that doesn't fit in 64 bits, a folder with no members
-or with something misplaced in it, or a failing disk, unless it reports that it was interrupted.
+or with a hidden `.csv` or something misplaced in it, or a failing disk, unless it reports that it
+was interrupted.
 
 A refusal's message is one line, with no control characters.
 

@@ -42,10 +42,10 @@ spec fn are_names_in(names: [Text], folder: Path) -> Bool {
   }
 }
 
-// The only grounds for refusing a folder: the disk failed, or it showed no member, or something
-// that isn't a member's folder or a .csv file in one.
+// The only grounds for refusing a folder: the disk failed, or it showed no member, a hidden .csv
+// file, or something that isn't a member's folder or a .csv file in one.
 pub spec fn is_at_fault(folder: Path) -> Bool {
-  has_disk_failed() or any io.list_names(from) returned listed {
+  has_disk_failed() or has_hidden_csv(folder) or any io.list_names(from) returned listed {
     from == folder
       and ((every name in listed { name.starts_with(".") }) or any name in listed {
         not name.starts_with(".") and is_bad_member(inside(folder, name))
@@ -54,11 +54,19 @@ pub spec fn is_at_fault(folder: Path) -> Bool {
 }
 
 spec fn is_bad_member(folder: Path) -> Bool {
-  was_other_than(folder, :folder) or any io.list_names(from) returned listed {
-    from == folder and any name in listed {
-      not name.starts_with(".")
-        and (not is_csv_name(name) or was_other_than(inside(folder, name), :file))
+  was_other_than(folder, :folder)
+    or has_hidden_csv(folder)
+    or any io.list_names(from) returned listed {
+      from == folder and any name in listed {
+        not name.starts_with(".")
+          and (not is_csv_name(name) or was_other_than(inside(folder, name), :file))
+      }
     }
+}
+
+spec fn has_hidden_csv(folder: Path) -> Bool {
+  any io.list_names(from) returned listed {
+    from == folder and any name in listed { name.starts_with(".") and not may_pass_over(name) }
   }
 }
 
@@ -167,9 +175,23 @@ fn read_files(folder: Path) -> Files {
 // Leaves out what the system keeps for itself, such as .DS_Store. `io.list` isn't used, since it
 // skips an entry that it can't find, and that would drop a source without a word.
 fn visible_names(folder: Path) -> List<Text> {
-  claim if succeeds { are_names_in(result, folder) } else { has_disk_failed() }
+  claim if succeeds {
+    are_names_in(result, folder)
+  } else {
+    has_disk_failed() or has_hidden_csv(folder)
+  }
 
-  io.list_names(folder).filter(name => not name.starts_with("."))
+  names = io.list_names(folder)
+  if names.first_where(name => is_hidden_csv(name)) is some(name) {
+    file: Path = "{folder}/{name}"
+    fail Problem.hidden_file(file.display())
+  }
+
+  names.filter(name => not name.starts_with("."))
+}
+
+fn is_hidden_csv(name: Str) -> Bool {
+  name.starts_with(".") and not name.starts_with("._") and name.lower_ascii().ends_with(".csv")
 }
 
 // A link is neither kind. It could lead to another household, or count a member a second time.

@@ -50,6 +50,8 @@ pub type Problem =
   | unreadable(path: Text, reason: Text)
   // Something in the folder isn't a member's folder or a CSV file in one. It might hold income.
   | misplaced(path: Text)
+  // A name starts with a dot and ends in .csv. It might hold income, or be an old copy.
+  | hidden_file(path: Text)
   // The folder is empty, so it's probably the wrong one.
   | no_members
   // Two folders have matching names, so one is probably a copy of the other.
@@ -69,6 +71,7 @@ pub Problem is Shown {
     message = match self {
       :unreadable(path, reason) => "can't read {path}: {reason}"
       :misplaced(path) => "{path} isn't a member's folder, or a .csv file in one"
+      :hidden_file(path) => "{path} is hidden, and might hold income"
       :no_members => "the household's folder has no members"
       :same_member(first, second) => "the folders \"{first}\" and \"{second}\" have matching names, so one member might be counted twice"
       :bad_file(member, place, mistake) => "{locate(member, place)}: {mistake}"

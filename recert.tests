@@ -37,7 +37,7 @@ test "every file of every member is counted" {
     == "$120.00 (SSI) + $0.00 (Food) + $10,813.15 (Diner) = $10,933.15"
 }
 
-test "hidden files are passed over" {
+test "the system's own hidden files are passed over" {
   Fs.write_file(each("case/.DS_Store", "case/Ana/._diner.csv", "case/.git/HEAD"), "junk")
   expect recertify_case().total.explanation == whole_total
 }

@@ -68,6 +68,16 @@ fn a_copied_folder_arrives_with_both_names() {
 }
 
 #[test]
+fn a_hidden_income_file_arrives_with_its_path() {
+    for name in ["Ana/.tips.csv", ".tips.Csv", "Ana/.csv", "Ana/..csv", "Ana/.a\\b:c.csv"] {
+        let folder = Folder::new("hidden_file");
+        folder.write("Ana/job.csv", "Diner,wages,weekly,41250,,");
+        folder.write(name, "Diner,tips,weekly,9000,,");
+        assert_eq!(folder.problem(), Problem::HiddenFile { path: folder.0.join(name).to_str().unwrap().into() });
+    }
+}
+
+#[test]
 fn an_impossible_first_day_is_rejected() {
     let folder = Folder::new("first_day");
     folder.write("Ana/job.csv", "Diner,wages,weekly,1,,");
