@@ -1,25 +1,7 @@
 # Notes
 
 ## Open questions about the spec
-1. **What do the exported files look like?** SPEC.md gives no format. A household's folder has a
-   folder for each member, with CSV files in it, and each row is one source. Pay stubs aren't
-   averaged and ledger entries aren't added up: the export gives one pay amount for each source.
-   So a weekly $412.50 stub that carries its pay period's dates counts as $411.36, or as zero if it's
-   from before the year, and not as $21,450.00. Do real exports carry such dates?
-2. **Which year is certified?** The caller gives its first day, and it runs for twelve months.
-3. **How is a partial year prorated?** By calendar days, counting the first and the last, out of
-   the year's 365 or 366, and rounded down to a cent. Paydays aren't counted.
-4. **Are only jobs prorated?** Any source with dates is, including a benefit, unless it's a single
-   payment.
-5. **What does a self-employment loss count for?** A negative amount is refused. It would offset
-   other income, and prorating it would raise it above its full-year amount.
-6. **Where is the exclusion list, and which types exist?** The caller passes the list. Any type
-   that isn't on it counts, so a misspelled type counts too, though its explanation shows it.
-   With a list of all types, it could be refused.
-7. **Should a file have to end with a line break?** It needn't, so one that was cut short can pass.
-   If its last cell is 41250 cut to 412, that's counted. The alternative refuses some whole files.
-8. **Can the folder change during a call?** It's assumed not to. A file that's moved between two
-   members just then can be counted twice or not at all. The case tool could lock or copy the folder.
+None.
 
 ## Rules that must always hold
 1. A year's pay is exactly 52, 26, 24, 12 or 1 times the pay amount, by how often it's paid.
@@ -33,6 +15,15 @@
 9. Working out a household's income never changes its files.
 
 ## Other rules
+- A row is a whole source, with one pay amount. Pay stubs aren't averaged, ledger entries aren't
+  added up, and a row's dates are never taken for a pay period's.
+- A negative amount is refused, including a self-employment loss.
+- The year is the twelve months from the caller's first day.
+- Proration is by calendar days, counting the first and the last, out of the year's 365 or 366, and
+  is rounded down to a cent. It's for benefits as well as jobs. Paydays aren't counted.
+- The caller passes the exclusion list. There's no list of all types, so any other type counts.
+- A file needn't end with a line break.
+- The case tool must keep the folder from changing during a call.
 - Names and types match whatever their case, surrounding spaces or way of typing an accent.
   Characters that can't be seen, such as a zero-width space, are passed over, and a run of spaces or
   control characters of any kind counts as one plain space. Nothing else is evened out, so neither

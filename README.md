@@ -62,7 +62,18 @@ A once-a-year row whose `started` and `ended` are the same day is a *single paym
 dividend. It counts in full if that day is in the year, and as zero if it isn't. Every other row
 with dates is prorated, including a yearly salary that starts in October.
 
-NOTES.md has the finer rules, and the questions that the spec leaves open.
+NOTES.md has the finer rules.
+
+## Limits
+Each of these can give a wrong total with no refusal.
+- **A misspelled type counts.** There's no list of all types, so `foster_care` counts in full even
+  if `foster care` is excluded. The source's explanation begins with its type, so check it there.
+- **A file that's cut short can pass,** since a file needn't end with a line break. If its last cell
+  is 41250 cut to 412, that's what is counted.
+- **A hidden folder isn't looked into,** so `Ana/.old/job.csv` is left out.
+- **The folder has to stay still.** The case tool must keep it from changing during a call, by
+  locking it or passing a copy. A file that's moved between members just then can be counted twice
+  or not at all.
 
 ## What's proved
 These hold for every call of `recertify` that returns.
@@ -79,8 +90,8 @@ These hold for every call of `recertify` that returns.
 - No source counts for more than its full year.
 - A member's total is the sum of their sources, and the household's is the sum of its members'.
 - Each explanation shows its own figure, and the amounts, multiplier, days and dates that it came
-  from. That of what a source counts for begins with its type, and whether that's on the exclusion
-  list. wording.stet gives each line's exact text.
+  from. The line for what a source counts for begins with its type, and says whether that's on the
+  exclusion list. wording.stet gives each line's exact text.
 
 **Nothing is left out or counted twice**
 - The members are just the names that the disk listed in the folder, and each file that it listed
