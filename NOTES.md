@@ -31,8 +31,8 @@ None.
 - A row whose source or type looks blank is refused.
 - An excluded source still shows its full-year figure, and its row still has to be valid.
 - A source that ended before the year or starts after it is listed, and counts as zero.
-- Two of a member's rows with the same source and type are refused if they share a day of the year.
-  Two real jobs with one employer need different names. That goes for single payments too.
+- Two of a member's rows with the same source and type are refused if they share a day of the year,
+  even if they're single payments. Two real jobs with one employer need different names.
 - Each row is rounded by itself, so splitting a job into two rows can lower its total by a cent.
 - A year that starts on February 29 runs through February 28. The first day has to be before 9999.
 - A name that starts with a dot and ends in `.csv`, in any case, is refused and named, in the
@@ -42,6 +42,7 @@ None.
   might hold income. So is a symbolic link.
 - A household is refused if two members' names match, as `Ana` and `ana` do, even if one folder is
   empty. The refusal names both. Any other folder is another person, even a copy such as `Ana (1)`.
+  A byte of a folder's name that isn't UTF-8 is shown and matched as a space.
 - A household with no members is refused, and so is a file with no rows.
 - All six columns have to be there once each, in any order and any case. Other columns, blank rows
   and spaces around a cell are ignored. A row that isn't blank needs as many cells as the header.

@@ -36,7 +36,7 @@ pub fn is_excluded(income_type: Str, exclusions: [Text]) -> Bool {
 }
 
 // The rule for single payments: once a year, starting and ending on the same day.
-pub spec fn is_paid_once_on(source: Source, day: Date) -> Bool {
+spec fn is_paid_once_on(source: Source, day: Date) -> Bool {
   source.frequency == :annual and source.period.started == day and source.period.ended == day
 }
 
