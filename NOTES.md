@@ -13,11 +13,28 @@ None.
 7. No source is left out or counted twice. If a file can't be understood, there's no total.
 8. No two members in a result have matching names.
 9. Working out a household's income never changes its files.
+10. Every stub and entry goes into exactly one source, and the order of rows and files never changes
+    a total.
+11. A job's average pay is never below its smallest stub or above its largest.
+12. A business's loss never lowers any other income.
 
 ## Other rules
-- A row is a whole source, with one pay amount. Pay stubs aren't averaged, ledger entries aren't
-  added up, and a row's dates are never taken for a pay period's.
-- A negative amount is refused, including a self-employment loss.
+- A file with an `amount_cents` column has whole sources, whatever else it has. Otherwise
+  `gross_cents` means pay stubs and `entry_cents` a ledger, and both or neither is refused.
+- A member's stubs with matching source and type are one source, in whichever files, and so are their
+  ledger entries. It's listed at its first row, by file name and then line, and spelled as there.
+  File names are in the order of their bytes, so `Z.csv` comes before `a.csv`.
+- A job's pay amount is the average of its stubs, rounded down. They must agree on frequency,
+  `started` and `ended`, and no two may have the same `paid_on`.
+- A business is paid monthly: money in less money out, over the calendar months from its earliest
+  entry through its latest, rounded down, or zero for a loss. Its entries must agree on `started`
+  and `ended`, cover at most 12 months, and have each month in one file. An entry of zero is held to
+  those rules too. Identical entries in one file all count.
+- `paid_on` and `entered_on` can't be blank, and never prorate anything. `started` and `ended` are
+  never taken for a pay period's.
+- Once its pay amount is found, a source is treated as a whole-source row would be. So yearly stubs
+  whose `started` and `ended` are one day are a single payment of their average.
+- A negative `amount_cents` or `gross_cents` is refused, even `-0`. An `entry_cents` of `-0` is zero.
 - The year is the twelve months from the caller's first day.
 - Proration is by calendar days, counting the first and the last, out of the year's 365 or 366, and
   is rounded down to a cent. It's for benefits as well as jobs. Paydays aren't counted.
@@ -29,11 +46,12 @@ None.
   control characters of any kind counts as one plain space. Nothing else is evened out, so neither
   `foster_care` nor `fostercare` is `foster care`.
 - A row whose source or type looks blank is refused.
-- An excluded source still shows its full-year figure, and its row still has to be valid.
+- An excluded source still shows its full-year figure, and its rows still have to be valid.
 - A source that ended before the year or starts after it is listed, and counts as zero.
-- Two of a member's rows with the same source and type are refused if they share a day of the year,
-  even if they're single payments. Two real jobs with one employer need different names.
-- Each row is rounded by itself, so splitting a job into two rows can lower its total by a cent.
+- Two of a member's sources with the same name and type are refused if they share a day of the year,
+  even if they're single payments. Stubs, a ledger and a whole-source row never merge, so they can
+  repeat each other. Two real jobs with one employer need different names.
+- Each source is rounded by itself, so splitting a job into two can lower its total by a cent.
 - A year that starts on February 29 runs through February 28. The first day has to be before 9999.
 - A name that starts with a dot and ends in `.csv`, in any case, is refused and named, in the
   household's folder or a member's, even if it's a folder. Names that start with `._`, which a Mac
@@ -44,12 +62,15 @@ None.
   empty. The refusal names both. Any other folder is another person, even a copy such as `Ana (1)`.
   A byte of a folder's name that isn't UTF-8 is shown and matched as a space.
 - A household with no members is refused, and so is a file with no rows.
-- All six columns have to be there once each, in any order and any case. Other columns, blank rows
-  and spaces around a cell are ignored. A row that isn't blank needs as many cells as the header.
+- All the columns of a file's kind have to be there once each, in any order and any case. Other
+  columns, such as a ledger's `frequency`, blank rows and spaces around a cell are ignored. A row
+  that isn't blank needs as many cells as the header.
 - A frequency may be in any case, and may also be written `bi-weekly`, `every two weeks`,
   `semi-monthly`, `twice a month`, `annually`, `yearly` or `once a year`. `bimonthly` is refused.
 - A row that ends before it starts is refused.
-- A pay amount is refused if 52 times it wouldn't fit in 64 bits, whatever its frequency.
+- A row's amount, of either sign, or an average is refused if 52 times it wouldn't fit in 64 bits,
+  whatever its frequency. So is a source whose stubs, money in or money out add up to more than
+  2^63 - 1 cents. A loss has no average, so only its sums have to fit.
 - Only the first problem is reported.
 - In an explanation, a refusal's message and the caller's worksheet, a line break or other control
   character is shown as a space.
