@@ -3,13 +3,21 @@
 must only panic explicitly
 
 import time { Date }
+import ./basis { Basis }
 import ./pay { Cents, Frequency, Pay, annualize, dollars, full_year_of }
 import ./spelling
 import ./wording
 import ./year { Period, Year, days_covered }
 
 // A job, a benefit or a business, as a member's files describe it.
-pub data Source { name: Text, income_type: Text, pay: Pay, frequency: Frequency, period: Period }
+pub data Source {
+  name: Text,
+  income_type: Text,
+  pay: Pay,
+  frequency: Frequency,
+  period: Period,
+  basis: Basis = :whole_source,
+}
 
 // An amount, and one line that says how it was computed.
 pub data Figure { cents: Cents, explanation: Text }
@@ -88,7 +96,8 @@ spec fn SourceIncome.is_explained(self, year: Year) -> Bool {
 
   @counted.explanation == counted_line
     and @full_year.explanation
-      == wording.full_year_line(@source.pay, @source.frequency, @full_year.cents)
+      == wording.basis_clause(@source.basis, @source.pay)
+        + wording.full_year_line(@source.pay, @source.frequency, @full_year.cents)
 }
 
 pub fn assess(source: Source, year: Year, exclusions: [Text]) -> SourceIncome {
@@ -121,14 +130,14 @@ pub fn assess(source: Source, year: Year, exclusions: [Text]) -> SourceIncome {
 }
 
 fn annualized(source: Source) -> Figure {
-  claim result.explanation == wording.full_year_line(source.pay, source.frequency, result.cents)
+  claim result.explanation
+    == wording.basis_clause(source.basis, source.pay)
+      + wording.full_year_line(source.pay, source.frequency, result.cents)
 
   cents = annualize(source.pay, source.frequency)
   payments = "{dollars(source.pay)} {source.frequency.wording}"
-  Figure {
-    cents,
-    explanation: "{payments} x {source.frequency.payments_per_year} = {dollars(cents)} a year",
-  }
+  line = "{payments} x {source.frequency.payments_per_year} = {dollars(cents)} a year"
+  Figure { cents, explanation: "{source.basis.explain(source.pay)}{line}" }
 }
 
 fn left_out(source: Source) -> Figure {

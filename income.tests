@@ -1,3 +1,6 @@
+import ./basis { Stubs }
+import ./problem { Place }
+
 const diner = Source {
   name: "Diner",
   income_type: "Wages",
@@ -20,6 +23,15 @@ test full_year_line {
   :semimonthly => "$412.50 twice a month x 24 = $9,900.00 a year"
   :monthly     => "$412.50 monthly x 12 = $4,950.00 a year"
   :annual      => "$412.50 once a year x 1 = $412.50 a year"
+}
+
+test "a full year first shows how its pay amount was found" {
+  day = Date { year: 2026, month: 11, day: 6 }
+  rows: List<Place> = [Place { file: "stubs.csv", line: 2 }]
+  stubs = Stubs { rows, total: 41_250, earliest: day, latest: day }
+  expect in_2027(Source { ..diner, basis: :stubs(stubs) }).full_year.explanation
+    == "$412.50 over 1 stub (2026-11-06 to 2026-11-06) averages $412.50; "
+      + "$412.50 weekly x 52 = $21,450.00 a year"
 }
 
 fn counted(started: Str, ended: Str) -> Figure {

@@ -2,6 +2,7 @@
 // function with the code that writes explanations.
 
 import time
+import ./basis { Basis, Ledger, Stubs }
 import ./pay { Frequency }
 import ./year { Period, Year, days_covered }
 
@@ -22,6 +23,59 @@ pub spec fn full_year_line(pay: Int, frequency: Frequency, cents: Int) -> [u8] {
   }
 
   money(pay) + times + " = " + money(cents) + " a year"
+}
+
+// What comes before that line, if the pay amount had to be worked out.
+pub spec fn basis_clause(basis: Basis, pay: Int) -> [u8] {
+  opaque
+
+  match basis {
+    :whole_source => "".bytes
+    :stubs(stubs) => stubs_clause(stubs, pay) + "; "
+    :ledger(ledger) => ledger_clause(ledger, pay) + "; "
+  }
+}
+
+pub spec fn stubs_clause(stubs: Stubs, pay: Int) -> [u8] {
+  opaque
+
+  count = stubs.rows.size
+  paydays = time.date_text(stubs.earliest) + " to " + time.date_text(stubs.latest)
+  span = counted(count, "stub") + " (" + paydays + ")"
+  money(stubs.total) + " over " + span + " " + average_clause(stubs.total, count, pay)
+}
+
+pub spec fn ledger_clause(ledger: Ledger, pay: Int) -> [u8] {
+  opaque
+
+  (first, last) = (ledger.earliest, ledger.latest)
+  months = (last.year - first.year) * 12 + last.month - first.month + 1
+  sums = money(ledger.money_in) + " in and " + money(ledger.money_out) + " out"
+  span = counted(months, "month") + " (" + month_text(first) + " to " + month_text(last) + ")"
+  outcome = if ledger.money_in < ledger.money_out {
+    "is a loss, taken as " + money(pay)
+  } else {
+    average_clause(ledger.money_in - ledger.money_out, months, pay)
+  }
+
+  sums + " over " + span + " " + outcome
+}
+
+pub spec fn average_clause(total: Int, count: Int, pay: Int) -> [u8] {
+  opaque
+
+  clause = "averages " + money(pay)
+  if pay * count == total { clause } else { clause + ", rounded down" }
+}
+
+spec fn counted(count: Int, noun: [u8]) -> [u8] {
+  decimal_with_commas(count) + " " + if count == 1 { noun } else { noun + "s" }
+}
+
+pub spec fn month_text(date: time.Date) -> [u8] {
+  opaque
+
+  zero_padded(date.year, 4) + "-" + zero_padded(date.month, 2)
 }
 
 pub spec fn day_range(first: Int, last: Int) -> [u8] {
