@@ -12,6 +12,9 @@ pub const max_pay = Int.max_value() / 52
 // One payment, in cents.
 pub type Pay = Int where 0 <= it <= max_pay
 
+// The cents in a stub or a ledger entry. Money out is negative.
+pub type Amount = Int where -max_pay <= it <= max_pay
+
 // How often a source pays.
 pub table Frequency | payments_per_year: Int | wording: Str {
   weekly            | 52                     | "weekly"

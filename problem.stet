@@ -46,6 +46,14 @@ pub Mistake is Shown {
   }
 }
 
+// Why two stubs or two entries can't both be part of their source.
+pub table Clash       | wording: Str {
+  different_frequency | "don't agree on frequency"
+  different_started   | "don't agree on started"
+  different_ended     | "don't agree on ended"
+  same_payday         | "have the same paid_on, so one may be a copy"
+}
+
 pub type Problem =
   | unreadable(path: Text, reason: Text)
   // Something in the folder isn't a member's folder or a CSV file in one. It might hold income.
@@ -57,7 +65,11 @@ pub type Problem =
   // Two folders have matching names, so one is probably a copy of the other.
   | same_member(first: Text, second: Text)
   | bad_file(member: Text, place: Place, mistake: Mistake)
-  // Two of a member's rows have the same name and type, and share a day of the year.
+  | clash(member: Text, first: Place, second: Place, reason: Clash)
+  // The stubs or entries of the source that starts at this row are too large to add up or
+  // annualize.
+  | source_too_large(member: Text, place: Place)
+  // Two of a member's sources have the same name and type, and share a day of the year.
   | listed_twice(member: Text, first: Place, second: Place)
   // A total doesn't fit in 64 bits.
   | total_too_large
@@ -75,6 +87,9 @@ pub Problem is Shown {
       :no_members => "the household's folder has no members"
       :same_member(first, second) => "the folders \"{first}\" and \"{second}\" have matching names, so one member might be counted twice"
       :bad_file(member, place, mistake) => "{locate(member, place)}: {mistake}"
+      :clash(member, first, second, reason) => "{locate(member, first)} and {locate(member, second)} are for one source, but {reason.wording}"
+      :source_too_large(member, place) =>
+        "{locate(member, place)}: this source's amounts are too large to add up and annualize"
       :listed_twice(member, first, second) => "{locate(member, second)}: this source is already at {locate(member, first)}, for some of the same days"
       :total_too_large => "the amounts are too large to add up"
       :interrupted => "the files weren't all read before the call was stopped"

@@ -1,0 +1,77 @@
+// Averages a job's pay stubs into one source.
+
+must only panic explicitly
+
+import time { Date }
+import ./basis { Stubs }
+import ./income { Source }
+import ./item { Placed }
+import ./pay { Cents, Pay }
+import ./problem { Place, Problem }
+
+spec fn total_of(group: [Placed]) -> Int { group.sum(stub => stub.item.cents) }
+
+spec fn have_distinct_paydays(group: [Placed]) -> Bool {
+  every at, stub in group {
+    every before in 0..at { group[before].item.day != stub.item.day }
+  }
+}
+
+pub spec fn are_good(group: [Placed]) -> Bool {
+  item.agree(group) and have_distinct_paydays(group) and total_of(group) <= Int.max_value()
+}
+
+pub spec fn is_average_of(source: Source, group: [Placed]) -> Bool {
+  item.is_named_for(source, group)
+    and source.pay == total_of(group) / group.size
+    and source.basis is :stubs(stubs)
+    and stubs.rows == group.map(stub => stub.place)
+    and stubs.total == total_of(group)
+    and item.is_range_of(stubs.earliest, stubs.latest, group)
+}
+
+pub fn average(member: Str, group: [Placed]) -> Source {
+  proved require item.is_group_of(group, :stub)
+  claim succeeds == are_good(group)
+  claim if succeeds { is_average_of(result, group) }
+
+  // Nobody is put down for less than their smallest paycheck, or for more than their largest.
+  claim if succeeds {
+    (any stub in group { stub.item.cents <= result.pay })
+      and any stub in group { result.pay <= stub.item.cents }
+  }
+
+  item.check_agreement(member, group)
+  check_paydays(member, group)
+  first = group[0]
+  total = Cents.of(group.sum(stub => i128(stub.item.cents)))
+    else fail Problem.source_too_large(member, first.place)
+  (earliest, latest) = item.ends(group)
+  Source {
+    name: first.item.name,
+    income_type: first.item.income_type,
+    pay: Pay(total / group.size),
+    frequency: first.item.frequency,
+    period: first.item.period,
+    basis: :stubs(Stubs {
+      rows: group.map(stub => stub.place),
+      total,
+      earliest: earliest.item.day,
+      latest: latest.item.day,
+    }),
+  }
+}
+
+// A second stub for one payday is probably a copy, and would pull the average toward itself.
+fn check_paydays(member: Str, group: [Placed]) {
+  claim succeeds == have_distinct_paydays(group)
+
+  var seen = Map<Date, Place>()
+  for stub in group {
+    if seen.get(stub.item.day) is some(earlier) {
+      fail Problem.clash(member, earlier, stub.place, :same_payday)
+    }
+
+    seen[stub.item.day] = stub.place
+  }
+}

@@ -1,0 +1,76 @@
+import ./item { Item }
+import ./pay { max_pay }
+import ./year { Period }
+
+const payday = Date { year: 2026, month: 11, day: 6 }
+
+fn line(number: Int) -> Place { Place { file: "stubs.csv", line: number } }
+
+// One stub for each amount, from line 2 on. Each was paid a day before the one above it.
+fn stubs_of(amounts: [Pay]) -> List<Placed> {
+  List.filled_by(amounts.size, at => Placed {
+    place: line(at + 2),
+    item: Item {
+      kind: :stub,
+      name: if at == 0 { "Diner" } else { "DINER" },
+      income_type: "wages",
+      frequency: :weekly,
+      cents: amounts[at],
+      day: payday.plus_days(-at) else panic("a test has few stubs"),
+      period: Period {},
+    },
+  })
+}
+
+test "a job is spelled as its first stub, and keeps the rows and the paydays behind it" {
+  expect average("Ana", stubs_of([41_250, 39_000, 43_000])) == Source {
+    name: "Diner",
+    income_type: "wages",
+    pay: 41_083,
+    frequency: :weekly,
+    period: Period {},
+    basis: :stubs(Stubs {
+      rows: [line(2), line(3), line(4)],
+      total: 123_250,
+      earliest: Date { ..payday, day: 4 },
+      latest: payday,
+    }),
+  }
+}
+
+fn pay_of(amounts: [Pay]) -> Int { average("Ana", stubs_of(amounts)).pay }
+
+test pay_of {
+  [7]                => 7
+  [0]                => 0
+  [1, 2]             => 1
+  [10, 0]            => 5
+  [max_pay, max_pay] => max_pay
+}
+
+// 52 of the largest stub leave room for 7 more cents.
+test "stubs are refused only once their sum doesn't fit" {
+  largest = List<Pay>.filled(52, max_pay)
+  expect pay_of(largest + [7]) == Int.max_value() / 53
+  expect pay_of(largest + [8]) fails :source_too_large("Ana", Place { line: 2, .. })
+}
+
+fn complaint_with_last(last: Item) -> Text {
+  var group = stubs_of([1, 2, 3])
+  group[2].item = last
+  _ = average("Ana", group) catch e { return "{e}" }
+  "accepted"
+}
+
+test "stubs that clash are both named, with the reason" {
+  last = stubs_of([1, 2, 3])[2].item
+  both = "Ana/stubs.csv, line 2 and Ana/stubs.csv, line 4 are for one source, but"
+  expect complaint_with_last(Item { ..last, frequency: :biweekly })
+    == "{both} don't agree on frequency"
+  expect complaint_with_last(Item { ..last, period: Period { started: payday } })
+    == "{both} don't agree on started"
+  expect complaint_with_last(Item { ..last, period: Period { ended: payday } })
+    == "{both} don't agree on ended"
+  expect complaint_with_last(Item { ..last, day: payday })
+    == "{both} have the same paid_on, so one may be a copy"
+}
