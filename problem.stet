@@ -52,6 +52,9 @@ pub table Clash       | wording: Str {
   different_started   | "don't agree on started"
   different_ended     | "don't agree on ended"
   same_payday         | "have the same paid_on, so one may be a copy"
+  same_month          | "are in the same month in different files, so one may be a copy"
+  // The first row is the earliest entry, and the second is the latest.
+  too_many_months     | "cover more than 12 calendar months"
 }
 
 pub type Problem =
