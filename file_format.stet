@@ -5,12 +5,14 @@ import csv
 import system
 import time
 import unicode
+import ./gather { Row }
 import ./income { Source }
+import ./item { Item }
 import ./pay { Frequency }
 import ./spelling
 import ./year { Period }
 
-// CSV in UTF-8, with a header and then at least one row, each of which is a valid source.
+// CSV in UTF-8, with a header and then at least one row, each of which is valid.
 pub spec fn is_good_file(contents: [u8]) -> Bool {
   opaque
 
@@ -20,16 +22,16 @@ pub spec fn is_good_file(contents: [u8]) -> Bool {
     and is_csv(text)
     and rows.size >= 2
     and has_each_column_once(names_in(rows[0]))
-    and every row in rows[1..] { source_in(names_in(rows[0]), row) is not none }
+    and every row in rows[1..] { row_in(names_in(rows[0]), row) is not none }
 }
 
-// Whether `sources` has one source for each row below the header, in order, and no others.
-pub spec fn lists(contents: [u8], sources: [Source]) -> Bool {
+// Whether `parsed` has what each row below the header says, in order, and nothing else.
+pub spec fn lists(contents: [u8], parsed: [Row]) -> Bool {
   opaque
 
   rows = rows_in(csv.without_bom(contents, true))
-  sources.size == rows.size - 1
-    and every at, source in sources { source_in(names_in(rows[0]), rows[at + 1]) == source }
+  parsed.size == rows.size - 1
+    and every at, row in parsed { row_in(names_in(rows[0]), rows[at + 1]) == row }
 }
 
 pub spec fn is_csv(text: [u8]) -> Bool { csv.is_table(text, ',', system.no_limit) }
@@ -52,13 +54,29 @@ pub spec fn names_in(header: [[u8]]) -> [[u8]] {
 pub spec fn has_each_column_once(names: [[u8]]) -> Bool {
   names.count_of("source") == 1
     and names.count_of("type") == 1
-    and names.count_of("frequency") == 1
-    and names.count_of("amount_cents") == 1
     and names.count_of("started") == 1
     and names.count_of("ended") == 1
+    and if names.has("amount_cents") {
+      names.count_of("amount_cents") == 1 and names.count_of("frequency") == 1
+    } else if names.has("gross_cents") {
+      names.count_of("gross_cents") == 1
+        and names.count_of("frequency") == 1
+        and names.count_of("paid_on") == 1
+        and not names.has("entry_cents")
+    } else {
+      names.count_of("entry_cents") == 1 and names.count_of("entered_on") == 1
+    }
 }
 
-// The source in a row, or none if the row isn't valid. `names` has its columns' names.
+// What a row says, or none if it isn't valid. `names` has its columns' names.
+pub spec fn row_in(names: [[u8]], row: [[u8]]) -> Row? {
+  opaque
+
+  if names.has("amount_cents") { return Row.whole(try source_in(names, row)) }
+  if names.has("gross_cents") { return Row.item(try stub_in(names, row)) }
+  Row.item(try entry_in(names, row))
+}
+
 pub spec fn source_in(names: [[u8]], row: [[u8]]) -> Source? {
   opaque
 
@@ -70,6 +88,40 @@ pub spec fn source_in(names: [[u8]], row: [[u8]]) -> Source? {
     income_type,
     pay: try pay_in(cell_in(names, row, "amount_cents")),
     frequency: try frequency_in(cell_in(names, row, "frequency").map(byte => byte.lower_ascii())),
+    period: try period_in(cell_in(names, row, "started"), cell_in(names, row, "ended")),
+  }
+}
+
+pub spec fn stub_in(names: [[u8]], row: [[u8]]) -> Item? {
+  opaque
+
+  name = text_of(cell_in(names, row, "source"))
+  income_type = text_of(cell_in(names, row, "type"))
+  if row.size != names.size or looks_blank(name) or looks_blank(income_type) { return none }
+  Item {
+    kind: :stub,
+    name,
+    income_type,
+    frequency: try frequency_in(cell_in(names, row, "frequency").map(byte => byte.lower_ascii())),
+    cents: try pay_in(cell_in(names, row, "gross_cents")),
+    day: try time.parsed_date(cell_in(names, row, "paid_on")),
+    period: try period_in(cell_in(names, row, "started"), cell_in(names, row, "ended")),
+  }
+}
+
+pub spec fn entry_in(names: [[u8]], row: [[u8]]) -> Item? {
+  opaque
+
+  name = text_of(cell_in(names, row, "source"))
+  income_type = text_of(cell_in(names, row, "type"))
+  if row.size != names.size or looks_blank(name) or looks_blank(income_type) { return none }
+  Item {
+    kind: :entry,
+    name,
+    income_type,
+    frequency: :monthly,
+    cents: try signed_cents_in(cell_in(names, row, "entry_cents")),
+    day: try time.parsed_date(cell_in(names, row, "entered_on")),
     period: try period_in(cell_in(names, row, "started"), cell_in(names, row, "ended")),
   }
 }
@@ -92,6 +144,10 @@ pub spec fn pay_in(cell: [u8]) -> Int? {
   if cell == "" or not every byte in cell { '0' <= byte <= '9' } { return none }
   cents = value_of_digits(cell, 10)
   if cents * 52 <= Int.max_value() { cents } else { none }
+}
+
+pub spec fn signed_cents_in(cell: [u8]) -> Int? {
+  if cell.size > 0 and cell[0] == '-' { -(try pay_in(cell[1..])) } else { pay_in(cell) }
 }
 
 pub spec fn frequency_in(cell: [u8]) -> Frequency? {

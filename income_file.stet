@@ -1,4 +1,4 @@
-// Reads the sources in a member's income files, which are CSV with one source in each row.
+// Reads a member's income files, which are CSV with a source, a pay stub or an entry in each row.
 
 must only panic explicitly
 
@@ -8,26 +8,35 @@ import time { Date }
 import unicode
 import ./file_format {
   is_good_file, lists, is_csv, rows_in, is_blank_row, names_in, has_each_column_once, cell_in,
-  pay_in, period_in, source_in,
+  pay_in, signed_cents_in, period_in, row_in, source_in, stub_in, entry_in,
 }
-import ./household { Household, Sources }
+import ./gather { Row, Rows }
 import ./income { Source }
-import ./pay { Frequency, Pay }
+import ./item { Item }
+import ./pay { Amount, Frequency, Pay }
 import ./problem { Mistake, Place, Problem }
 import ./spelling
 import ./year { Period }
 
-// The dates' cells may be blank, but their columns have to be there. Otherwise a misspelled heading
-// would count a partial-year job in full.
-const columns: [Str; 6] = ["source", "type", "frequency", "amount_cents", "started", "ended"]
+type Layout = whole_sources | pay_stubs | ledger
+
+// The cells of started and ended may be blank, but their columns have to be there. Otherwise a
+// misspelled heading would count a partial-year job in full.
+const source_columns: [Str; 6] = ["source", "type", "frequency", "amount_cents", "started", "ended"]
+
+const stub_columns: [Str; 7] = [
+  "source", "type", "frequency", "gross_cents", "paid_on", "started", "ended",
+]
+
+const entry_columns: [Str; 6] = ["source", "type", "entry_cents", "entered_on", "started", "ended"]
 
 // The contents of a member's files, by name.
 pub type Files = Map<Text, List<u8>>
 
 // The same members, each with the rows of their own files, which are all good.
-pub spec fn is_parsed_from(household: Household, members: Map<Text, Files>) -> Bool {
+pub spec fn is_parsed_from(household: Map<Text, Rows>, members: Map<Text, Files>) -> Bool {
   (every name, _ in household { members.has(name) }) and every name, files in members {
-    household.get(name) is some(sources) and are_good(files) and are_rows_of(sources, files)
+    household.get(name) is some(placed) and are_good(files) and are_rows_of(placed, files)
   }
 }
 
@@ -35,26 +44,26 @@ pub spec fn are_good(files: Files) -> Bool {
   every _, contents in files { is_good_file(contents) }
 }
 
-// Each row of each file is in `sources` once, under that file's name, and nothing else is.
-spec fn are_rows_of(sources: Sources, files: Files) -> Bool {
-  (every place, _ in sources { files.has(place.file) })
-    and every file, contents in files { lists(contents, filed_under(sources, file)) }
+// Each row of each file is in `placed` once, under that file's name, and nothing else is.
+spec fn are_rows_of(placed: Rows, files: Files) -> Bool {
+  (every place, _ in placed { files.has(place.file) })
+    and every file, contents in files { lists(contents, filed_under(placed, file)) }
 }
 
-spec fn filed_under(sources: Sources, file: Text) -> [Source] {
-  sources.entry_list().filter(entry => entry.key.file == file).map(entry => entry.value)
+spec fn filed_under(placed: Rows, file: Text) -> [Row] {
+  placed.entry_list().filter(entry => entry.key.file == file).map(entry => entry.value)
 }
 
-pub fn parse_household(members: Map<Text, Files>) -> Household {
+pub fn parse_household(members: Map<Text, Files>) -> Map<Text, Rows> {
   claim succeeds == every _, files in members { are_good(files) }
   claim if succeeds { is_parsed_from(result, members) }
 
-  var household = Map<Text, Sources>()
+  var household = Map<Text, Rows>()
   for name, files in members { household[name] = parse_member(name, files) }
   household
 }
 
-fn parse_member(member: Str, files: Files) -> Sources {
+fn parse_member(member: Str, files: Files) -> Rows {
   claim succeeds == are_good(files)
   claim if succeeds { are_rows_of(result, files) }
 
@@ -66,62 +75,62 @@ fn parse_member(member: Str, files: Files) -> Sources {
       and not is_good_file(contents)
   }
 
-  var sources = Map<Place, Source>()
+  var placed = Map<Place, Row>()
   for file, contents in files {
-    invariant every place, _ in sources { files.has(place.file) and not _rest.has(place.file) }
+    invariant every place, _ in placed { files.has(place.file) and not _rest.has(place.file) }
 
     // A later file never replaces a row of one that's done.
     invariant every done, bytes in files {
-      _rest.has(done) or lists(bytes, filed_under(sources, done))
+      _rest.has(done) or lists(bytes, filed_under(placed, done))
     }
 
     rows = parse_file(contents) catch bad {
       fail Problem.bad_file(member, Place { file, line: bad.line }, bad.mistake)
     }
 
-    add_rows(edit sources, file, rows)
+    add_rows(edit placed, file, rows)
   }
 
-  sources
+  placed
 }
 
-fn add_rows(edit sources: Sources, file: Text, take rows: List<(Int, Source)>) {
-  proved require every place, _ in sources { place.file != file }
+fn add_rows(edit placed: Rows, file: Text, take rows: List<(Int, Row)>) {
+  proved require every place, _ in placed { place.file != file }
   proved require is_in_line_order(rows)
-  claim filed_under(sources, file) == (old rows).map(row => row.1)
+  claim filed_under(placed, file) == (old rows).map(row => row.1)
   claim every other: Text {
-    other == file or filed_under(sources, other) == filed_under(old sources, other)
+    other == file or filed_under(placed, other) == filed_under(old placed, other)
   }
 
-  claim every place, _ in sources { place.file == file or (old sources).has(place) }
+  claim every place, _ in placed { place.file == file or (old placed).has(place) }
 
-  for at, (line, source) in take rows {
-    invariant filed_under(sources, file) == (old rows)[..at].map(row => row.1)
+  for at, (line, row) in take rows {
+    invariant filed_under(placed, file) == (old rows)[..at].map(row => row.1)
     invariant every other: Text {
-      other == file or filed_under(sources, other) == filed_under(old sources, other)
+      other == file or filed_under(placed, other) == filed_under(old placed, other)
     }
 
-    invariant every place, _ in sources {
+    invariant every place, _ in placed {
       if place.file == file {
         at > 0 and place.line <= (old rows)[at - 1].0
       } else {
-        (old sources).has(place)
+        (old placed).has(place)
       }
     }
 
-    prove not sources.has(Place { file, line })
-    sources[Place { file, line }] = source
+    prove not placed.has(Place { file, line })
+    placed[Place { file, line }] = row
   }
 }
 
-spec fn is_in_line_order(rows: [(Int, Source)]) -> Bool {
+spec fn is_in_line_order(rows: [(Int, Row)]) -> Bool {
   every at in 1..rows.size { rows[at - 1].0 < rows[at].0 }
 }
 
 type BadLine { line: Int, mistake: Mistake }
 
-// Returns each source with the line that it starts on.
-fn parse_file(contents: [u8]) -> List<(Int, Source)> {
+// Returns each row with the line that it starts on.
+fn parse_file(contents: [u8]) -> List<(Int, Row)> {
   claim succeeds == is_good_file(contents)
   claim if succeeds {
     lists(contents, result.map(row => row.1)) and is_in_line_order(result)
@@ -143,7 +152,7 @@ fn first_line_not_utf8(contents: [u8]) -> Int {
 
 // `csv.named_reader` isn't used, since it refuses a short blank row, and a repeated heading over
 // columns that are ignored.
-fn parse_rows(text: Str) -> List<(Int, Source)> {
+fn parse_rows(text: Str) -> List<(Int, Row)> {
   claim succeeds == is_good_file(text)
   claim if succeeds {
     lists(text, result.map(row => row.1)) and is_in_line_order(result)
@@ -154,24 +163,25 @@ fn parse_rows(text: Str) -> List<(Int, Source)> {
   var reader = csv.reader(text, ',')
   header = if next_filled_row(edit reader) { reader.row } else { [] }
   header_line = reader.line
-  names = parse_header(header, header_line)
+  (layout, names) = parse_header(header, header_line)
 
-  var rows = List<(Int, Source)>()
+  var rows = List<(Int, Row)>()
   prove table.size > 0 and names == names_in(table[0])
   while next_filled_row(edit reader) {
     invariant is_reading(reader) and is_csv(reader.remaining()) == is_csv(whole)
     invariant rows.size < table.size and rows_in(reader.remaining()) == table[rows.size + 1..]
-    invariant every at, done in rows { source_in(names, table[at + 1]) == done.1 }
+    invariant every at, done in rows { row_in(names, table[at + 1]) == done.1 }
 
     prove reader.row == table[rows.size + 1]
     line = reader.line
     if reader.row.size != names.size { fail csv.ParseError { line, kind: :wrong_cell_count } }
-    row = Row { names, cells: reader.row }
-    source = parse_source(row) catch mistake { fail BadLine { line, mistake } }
+    row = parse_row(CsvRow { names, cells: reader.row }, layout) catch mistake {
+      fail BadLine { line, mistake }
+    }
 
-    // A source is kept under its line, and csv has no claim that two rows can't share one.
+    // A row is kept under its line, and csv has no claim that two rows can't share one.
     if rows.last() is some(last) and line <= last.0 { panic("each row starts on a later line") }
-    rows.push((line, source))
+    rows.push((line, row))
   }
 
   // This is what an export that went wrong leaves, and it mustn't pass for no income.
@@ -209,15 +219,37 @@ fn next_filled_row(edit reader: csv.Reader) -> Bool {
   false
 }
 
-// Returns the name of each column.
-fn parse_header(header: [Text], line: Size) -> List<Text> {
+// Returns the kind of file, and the name of each column.
+fn parse_header(header: [Text], line: Size) -> (Layout, List<Text>) {
   claim succeeds == has_each_column_once(names_in(header))
-  claim if succeeds { result == names_in(header) }
-  claim if succeeds {
-    every column in columns { result.has(column) }
-  }
+  claim if succeeds { result.1 == names_in(header) and fits(result.0, result.1) }
 
   names = header.map(heading => unicode.trim(heading).lower_ascii())
+  layout = layout_of(names) catch mistake { fail BadLine { line, mistake } }
+  match layout {
+    :whole_sources => check_columns(names, source_columns, line)
+    :pay_stubs => check_columns(names, stub_columns, line)
+    :ledger => check_columns(names, entry_columns, line)
+  }
+
+  (layout, names)
+}
+
+fn layout_of(names: [Text]) -> Layout {
+  if names.has("amount_cents") { return :whole_sources }
+  (has_gross, has_entry) = (names.has("gross_cents"), names.has("entry_cents"))
+  if has_gross and has_entry { fail Mistake.both_stubs_and_ledger }
+  if has_gross { return :pay_stubs }
+  if has_entry { return :ledger }
+
+  // An empty file, or one with no header, lacks more than an amount.
+  if not names.has("source") { fail Mistake.missing_column("source") }
+  fail Mistake.no_amount_column
+}
+
+fn check_columns(names: [Text], columns: [Str], line: Size) {
+  claim succeeds == every column in columns { names.count_of(column) == 1 }
+
   if columns.any(column => names.count(name => name == column) > 1) {
     fail csv.ParseError { line, kind: :duplicate_column }
   }
@@ -225,15 +257,39 @@ fn parse_header(header: [Text], line: Size) -> List<Text> {
   if columns.first_where(column => not names.has(column)) is some(column) {
     fail BadLine { line, mistake: :missing_column(column) }
   }
-
-  prove every at in 0..6 { names.count_of(columns[at]) == 1 }
-  names
 }
 
-type Row { names: [Text], cells: [Text] } where names.size == cells.size
-  claim every column in columns { @names.has(column) }
+// The header is that of this kind of file, and has every column that its rows are read from.
+spec fn fits(layout: Layout, names: [Text]) -> Bool {
+  match layout {
+    :whole_sources => has_all(names, source_columns)
+    :pay_stubs => has_all(names, stub_columns) and not names.has("amount_cents")
+    :ledger => has_all(names, entry_columns)
+      and not names.has("amount_cents")
+      and not names.has("gross_cents")
+  }
+}
 
-fn parse_source(row: Row) -> Source {
+spec fn has_all(names: [Text], columns: [Str]) -> Bool {
+  every column in columns { names.has(column) }
+}
+
+type CsvRow { names: [Text], cells: [Text] } where names.size == cells.size
+
+fn parse_row(row: CsvRow, layout: Layout) -> Row {
+  proved require fits(layout, row.names)
+  spec parsed = row_in(row.names, row.cells)
+  claim if succeeds { parsed == result } else { parsed is none }
+
+  match layout {
+    :whole_sources => :whole(parse_source(row))
+    :pay_stubs => :item(parse_stub(row))
+    :ledger => :item(parse_entry(row))
+  }
+}
+
+fn parse_source(row: CsvRow) -> Source {
+  proved require has_all(row.names, source_columns)
   claim if succeeds {
     source_in(row.names, row.cells) == result
   } else {
@@ -242,23 +298,47 @@ fn parse_source(row: Row) -> Source {
 
   name = visible_cell(row, "source")
   income_type = visible_cell(row, "type")
-  how_often = required_cell(row, "frequency")
-  frequency =
-    frequency_named(how_often.lower_ascii()) else fail Mistake.unknown_frequency(how_often)
+  frequency = parse_frequency(required_cell(row, "frequency"))
   pay = parse_pay(required_cell(row, "amount_cents"))
   Source { name, income_type, pay, frequency, period: parse_period(row) }
 }
 
-fn cell(row: Row, column: Str) -> Text {
-  proved require columns.has(column)
+fn parse_stub(row: CsvRow) -> Item {
+  proved require has_all(row.names, stub_columns)
+  spec stub = stub_in(row.names, row.cells)
+  claim if succeeds { stub == result } else { stub is none }
+
+  name = visible_cell(row, "source")
+  income_type = visible_cell(row, "type")
+  frequency = parse_frequency(required_cell(row, "frequency"))
+  cents = parse_gross(required_cell(row, "gross_cents"))
+  day = required_date(row, "paid_on")
+  Item { kind: :stub, name, income_type, frequency, cents, day, period: parse_period(row) }
+}
+
+fn parse_entry(row: CsvRow) -> Item {
+  proved require has_all(row.names, entry_columns)
+  spec entry = entry_in(row.names, row.cells)
+  claim if succeeds { entry == result } else { entry is none }
+
+  name = visible_cell(row, "source")
+  income_type = visible_cell(row, "type")
+  cents = parse_amount(required_cell(row, "entry_cents"), "entry_cents")
+  day = required_date(row, "entered_on")
+  period = parse_period(row)
+  Item { kind: :entry, name, income_type, frequency: :monthly, cents, day, period }
+}
+
+fn cell(row: CsvRow, column: Str) -> Text {
+  proved require row.names.has(column)
   claim result == cell_in(row.names, row.cells, column)
 
   at = row.names.find_where(name => name == column) else never
   unicode.trim(row.cells[at])
 }
 
-fn required_cell(row: Row, column: Str) -> Text {
-  proved require columns.has(column)
+fn required_cell(row: CsvRow, column: Str) -> Text {
+  proved require row.names.has(column)
 
   text = cell(row, column)
   if text.is_empty() { fail Mistake.blank(column) }
@@ -266,12 +346,16 @@ fn required_cell(row: Row, column: Str) -> Text {
 }
 
 // A type that only looked blank would match a blank entry in the exclusion list.
-fn visible_cell(row: Row, column: Str) -> Text {
-  proved require columns.has(column)
+fn visible_cell(row: CsvRow, column: Str) -> Text {
+  proved require row.names.has(column)
 
   text = required_cell(row, column)
   if spelling.key(text).is_empty() { fail Mistake.blank(column) }
   text
+}
+
+fn parse_frequency(text: Str) -> Frequency {
+  frequency_named(text.lower_ascii()) else fail Mistake.unknown_frequency(text)
 }
 
 // "Bimonthly" isn't here, since it means both twice a month and every two months.
@@ -293,11 +377,27 @@ fn parse_pay(text: Str) -> Pay {
   Pay.of(cents) else fail Mistake.amount_too_large
 }
 
+fn parse_gross(text: Str) -> Pay {
+  claim if succeeds { pay_in(text) == result } else { pay_in(text) is none }
+
+  if text.strip_prefix("-") is some(rest) and is_digits(rest) { fail Mistake.negative_stub }
+  Pay(parse_amount(text, "gross_cents"))
+}
+
+fn parse_amount(text: Str, column: Str) -> Amount {
+  claim if succeeds { signed_cents_in(text) == result } else { signed_cents_in(text) is none }
+
+  if not is_digits(text.strip_prefix("-") else text) { fail Mistake.not_cents_in(column, text) }
+  cents = text.to_int() else fail Mistake.too_large_in(column)
+  Amount.of(cents) else fail Mistake.too_large_in(column)
+}
+
 fn is_digits(text: Str) -> Bool {
   not text.is_empty() and text.bytes.all(byte => byte.is_digit())
 }
 
-fn parse_period(row: Row) -> Period {
+fn parse_period(row: CsvRow) -> Period {
+  proved require row.names.has("started") and row.names.has("ended")
   spec period =
     period_in(cell_in(row.names, row.cells, "started"), cell_in(row.names, row.cells, "ended"))
   claim if succeeds { period == result } else { period is none }
@@ -311,10 +411,16 @@ fn parse_period(row: Row) -> Period {
   Period { started, ended }
 }
 
-fn parse_date(row: Row, column: Str) -> Date? {
-  proved require columns.has(column)
+fn parse_date(row: CsvRow, column: Str) -> Date? {
+  proved require row.names.has(column)
 
   text = cell(row, column)
   if text.is_empty() { return none }
   Date.parse(text) else fail Mistake.not_a_date(column, text)
+}
+
+fn required_date(row: CsvRow, column: Str) -> Date {
+  proved require row.names.has(column)
+
+  parse_date(row, column) else fail Mistake.blank(column)
 }

@@ -2,7 +2,7 @@ import ./pay { max_pay }
 
 const header = "source,type,frequency,amount_cents,started,ended\n"
 
-fn parse(contents: [u8]) -> Sources {
+fn parse(contents: [u8]) -> Rows {
   parse_member("Ana", Map.of_pairs([("a.csv", copy contents)]))
 }
 
@@ -20,13 +20,13 @@ test "a spreadsheet's export is read, whatever its columns' order and case" {
   ]))
 
   expect sources.keys().map(place => place.line) == [2, 5]
-  expect sources[Place { file: "a.csv", line: 2 }] == Source {
+  expect sources[Place { file: "a.csv", line: 2 }] == :whole(Source {
     name: "Diner, Inc.",
     income_type: "Wages",
     pay: 41_250,
     frequency: :biweekly,
     period: Period { started: Date { year: 2027, month: 7, day: 1 } },
-  }
+  })
 }
 
 test "other columns are ignored, even if their headings are alike" {
@@ -48,7 +48,7 @@ test "any source that's written is read back" (pay: Pay, frequency: Frequency, p
     expect parse(file) fails :bad_file(_, _, :ended_before_started)
   } else {
     expect parse(file).values()
-      == [Source { name: "Job", income_type: "wages", pay, frequency, period }]
+      == [:whole(Source { name: "Job", income_type: "wages", pay, frequency, period })]
   }
 }
 
@@ -127,4 +127,78 @@ test "a file that isn't a table of sources is refused, at its line" {
   )
   expect complaint(concat([header, "Caf", [0xe9], ",wages,weekly,1,,"]))
     == "Ana/a.csv, line 2: the text isn't UTF-8; export the file as CSV UTF-8"
+}
+
+const stubs_header = "source,type,frequency,gross_cents,paid_on,started,ended\n"
+const ledger_header = "source,type,entry_cents,entered_on,started,ended\n"
+
+test "any stub or entry that's written is read back" (cents: Amount, day: Date, started: Date) {
+  entry = Item {
+    kind: :entry,
+    name: "Job",
+    income_type: "wages",
+    frequency: :monthly,
+    cents,
+    day,
+    period: Period { started },
+  }
+
+  expect parse("{ledger_header}Job,wages,{cents},{day},{started},").values() == [:item(entry)]
+  expect parse("{stubs_header}Job,wages,Weekly, {cents.abs()} , {day} ,{started},").values()
+    == [:item(Item { ..entry, kind: :stub, frequency: :weekly, cents: cents.abs() })]
+}
+
+// Each header is tried with no rows, so a good one gets as far as "the file lists no source".
+fn header_complaint(columns: Str) -> Text {
+  complaint("source,type,started,ended,{columns}").trim_prefix("Ana/a.csv, line 1: ")
+}
+
+test header_complaint {
+  "frequency, GROSS_CENTS ,Paid_On,entered_on,entered_on" => "the file lists no source"
+  "entry_cents,entered_on,frequency,frequency,paid_on"    => "the file lists no source"
+  "frequency,amount_cents,gross_cents,gross_cents,entry_cents" => "the file lists no source"
+  "amount_cents,entry_cents,entered_on"                   => "there's no frequency column"
+  "frequency,gross_cents"                                 => "there's no paid_on column"
+  "gross_cents,paid_on"                                   => "there's no frequency column"
+  "entry_cents,paid_on"                                   => "there's no entered_on column"
+  "frequency,paid_on"                                     => "there's no amount_cents, gross_cents or entry_cents column"
+  "frequency,gross_cents,paid_on,entry_cents,entered_on"  => "there are gross_cents and entry_cents columns, so this could be pay stubs or a ledger"
+}
+
+test "a stub's or an entry's own column can't be there twice" {
+  columns = each("paid_on,{stubs_header}", "Entry_Cents,{ledger_header}")
+  expect parse(columns) fails :bad_file(_, Place { line: 1, .. }, :not_csv(_))
+}
+
+fn stub_complaint(cells: Str) -> Text {
+  complaint("{stubs_header}A,wages,weekly,{cells},,").trim_prefix("Ana/a.csv, line 2: ")
+}
+
+test stub_complaint {
+  "0,2026-11-06"             => "accepted"
+  "-1,2026-11-06"            => "gross_cents is negative"
+  "-0,2026-11-06"            => "gross_cents is negative"
+  ",2026-11-06"              => "gross_cents is blank"
+  "4.5,2026-11-06"           => `gross_cents "4.5" isn't whole cents, such as 41250 for $412.50`
+  "{max_pay},2026-11-06"     => "accepted"
+  "{max_pay + 1},2026-11-06" => "gross_cents is too large to annualize"
+  "1, "                      => "paid_on is blank"
+  "1,soon"                   => `paid_on "soon" isn't a date such as 2027-03-31`
+}
+
+fn entry_complaint(cells: Str) -> Text {
+  complaint("{ledger_header}A,business,{cells},,").trim_prefix("Ana/a.csv, line 2: ")
+}
+
+test entry_complaint {
+  "-0,2026-11-06"                    => "accepted"
+  "-{max_pay},2026-11-06"            => "accepted"
+  "-{max_pay + 1},2026-11-06"        => "entry_cents is too large to annualize"
+  "{max_pay + 1},2026-11-06"         => "entry_cents is too large to annualize"
+  "-99999999999999999999,2026-11-06" => "entry_cents is too large to annualize"
+  "-,2026-11-06"                     => `entry_cents "-" isn't whole cents, such as 41250 for $412.50`
+  "--5,2026-11-06"                   => `entry_cents "--5" isn't whole cents, such as 41250 for $412.50`
+  "+5,2026-11-06"                    => `entry_cents "+5" isn't whole cents, such as 41250 for $412.50`
+  "(5),2026-11-06"                   => `entry_cents "(5)" isn't whole cents, such as 41250 for $412.50`
+  "1,"                               => "entered_on is blank"
 }

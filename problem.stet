@@ -13,13 +13,22 @@ pub type Mistake =
   | not_utf8
   | not_csv(reason: Text)
   | missing_column(column: Text)
+  // The header has none of amount_cents, gross_cents and entry_cents.
+  | no_amount_column
+  // It has gross_cents and entry_cents, and no amount_cents.
+  | both_stubs_and_ledger
   // The file has a header and nothing else.
   | no_sources
   | blank(column: Text)
   | unknown_frequency(cell: Text)
+  // These three are about amount_cents.
   | not_cents(cell: Text)
   | negative_amount
   | amount_too_large
+  // These three are about gross_cents and entry_cents.
+  | not_cents_in(column: Text, cell: Text)
+  | negative_stub
+  | too_large_in(column: Text)
   | not_a_date(column: Text, cell: Text)
   | ended_before_started
 
@@ -31,6 +40,9 @@ pub Mistake is Shown {
       :not_utf8 => "the text isn't UTF-8; export the file as CSV UTF-8"
       :not_csv(reason) => reason
       :missing_column(column) => "there's no {column} column"
+      :no_amount_column => "there's no amount_cents, gross_cents or entry_cents column"
+      :both_stubs_and_ledger =>
+        "there are gross_cents and entry_cents columns, so this could be pay stubs or a ledger"
       :no_sources => "the file lists no source"
       :blank(column) => "{column} is blank"
       :unknown_frequency(cell) =>
@@ -38,6 +50,10 @@ pub Mistake is Shown {
       :not_cents(cell) => "amount_cents \"{cell}\" isn't whole cents, such as 41250 for $412.50"
       :negative_amount => "amount_cents is negative"
       :amount_too_large => "amount_cents is too large to annualize"
+      :not_cents_in(column, cell) =>
+        "{column} \"{cell}\" isn't whole cents, such as 41250 for $412.50"
+      :negative_stub => "gross_cents is negative"
+      :too_large_in(column) => "{column} is too large to annualize"
       :not_a_date(column, cell) => "{column} \"{cell}\" isn't a date such as 2027-03-31"
       :ended_before_started => "ended is before started"
     }

@@ -4,6 +4,7 @@ must only panic explicitly
 
 import system
 import ./folder
+import ./gather
 import ./household { Household, HouseholdIncome }
 import ./income_file
 import ./problem { Problem }
@@ -38,13 +39,14 @@ export fn recertify(
     any read_household returned found { are_in_folder(found, path) and result.accounts_for(found) }
   }
 
-  // A good folder of good files is read, and then it's accepted exactly if it has no repeat and
-  // fits.
+  // A good folder of good files and sources is read, and then it's accepted exactly if it has no
+  // repeat and fits.
   claim if fails {
     read_household returned _
       or fails Problem.interrupted
       or folder.is_at_fault(path)
       or has_bad_file(path)
+      or has_bad_source(path)
   }
 
   claim every read_household returned found {
@@ -93,9 +95,23 @@ fn assess(members: Household, year: Year, exclusions: [Text]) -> HouseholdIncome
 }
 
 // These are just the members that the disk listed, each with the rows of the files that it gave.
-spec fn are_in_folder(members: Household, path: Path) -> Bool {
+spec fn are_rows_in_folder(members: Map<Text, gather.Rows>, path: Path) -> Bool {
   any folder.read returned files {
     folder.are_members_in(files, path) and income_file.is_parsed_from(members, files)
+  }
+}
+
+// These are those members, each with the sources that their rows make.
+spec fn are_in_folder(members: Household, path: Path) -> Bool {
+  any income_file.parse_household returned rows {
+    are_rows_in_folder(rows, path) and gather.is_gathered_from(members, rows)
+  }
+}
+
+// Some job's stubs or business's entries clash, or are too large.
+spec fn has_bad_source(path: Path) -> Bool {
+  any income_file.parse_household returned members {
+    are_rows_in_folder(members, path) and any _, rows in members { not gather.can_gather(rows) }
   }
 }
 
@@ -109,8 +125,12 @@ spec fn has_bad_file(path: Path) -> Bool {
 fn read_household(path: Path) -> Household {
   claim if succeeds { are_in_folder(result, path) }
   claim if fails {
-    fails Problem.interrupted or folder.is_at_fault(path) or has_bad_file(path)
+    fails Problem.interrupted
+      or folder.is_at_fault(path)
+      or has_bad_file(path)
+      or has_bad_source(path)
   }
 
-  income_file.parse_household(folder.read(path))
+  rows = income_file.parse_household(folder.read(path))
+  gather.gather_household(rows)
 }
