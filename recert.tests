@@ -2,7 +2,9 @@ import system { FakeDisk }
 import tasks
 import time { Date }
 import unicode
+import ./income { SourceIncome }
 import ./pay { Frequency }
+import ./problem { Place }
 
 const header = "source,type,frequency,amount_cents,started,ended\n"
 const new_year = Date { year: 2027, month: 1, day: 1 }
@@ -437,4 +439,221 @@ test "a gap that's added inside a word makes another type" (disguise: Disguise) 
   income_type.insert(each(1, 2, 3, 4, 5, 8, 9, 10), " ")
   write_cal("a.csv", "County", disguise.of(income_type))
   expect cal_cents("foster care") == 700
+}
+
+const stubs_header = "source,type,frequency,gross_cents,paid_on,started,ended\n"
+const ledger_header = "source,type,entry_cents,entered_on,started,ended\n"
+
+const stubs: List<Text> = [
+  "Diner,wages,weekly,41250,2026-11-06,,",
+  "Diner,wages,weekly,39000,2026-11-13,,",
+  "Diner,wages,weekly,43000,2026-11-20,,",
+]
+
+const books: List<Text> = [
+  "Salon,business,250000,2026-09-05,,",
+  "Salon,business,-40000,2026-09-20,,",
+  "Salon,business,100000,2026-11-03,,",
+  "Salon,business,100000,2026-11-03,,",
+  "Salon,business,-130000,2026-11-28,,",
+]
+
+fn write_stubs(rows: [Text], file: Str = "Ana/stubs.csv") {
+  Fs.write_file("home/{file}", stubs_header + rows.join("\n"))
+}
+
+fn write_books(rows: [Text], file: Str = "Ana/books.csv") {
+  Fs.write_file("home/{file}", ledger_header + rows.join("\n"))
+}
+
+fn ending_on(day: Str, rows: [Text]) -> List<Text> { rows.map(row => "{row}{day}") }
+
+fn home_cents() -> Int { recertify_home().total.cents }
+
+fn listed_at(file: Str, line: Int) -> SourceIncome {
+  recertify_home().members["Ana"].sources[Place { file, line }]
+}
+
+fn rows_behind(income: SourceIncome) -> List<Place> {
+  match income.source.basis {
+    :whole_source => []
+    :stubs(job) => job.rows
+    :ledger(business) => business.rows
+  }
+}
+
+test "a job's stubs are one source, at the first of them" {
+  write_stubs(stubs)
+  expect home_cents() == 2_136_316 and recertify_home().members["Ana"].sources.size == 1
+  job = listed_at("stubs.csv", 2)
+  expect rows_behind(job) == [2, 3, 4].map(line => Place { file: "stubs.csv", line })
+  expect job.full_year.explanation
+    == "$1,232.50 over 3 stubs (2026-11-06 to 2026-11-20) averages $410.83, rounded down; "
+      + "$410.83 weekly x 52 = $21,363.16 a year"
+}
+
+test "stubs in files of their own are one source, in any order, spelled as in the first file" {
+  order = each("abc", "acb", "bac", "bca", "cab", "cba")
+  for at, letter in order.char_list() {
+    write_stubs([if at == 1 { stubs[at].upper_ascii() } else { stubs[at] }], "Ana/{letter}.csv")
+  }
+
+  expect home_cents() == 2_136_316
+  job = listed_at("a.csv", 2)
+  expect job.source.name == if order[1] == 'a' { "DINER" } else { "Diner" }
+  expect rows_behind(job).map(place => place.file) == ["a.csv", "b.csv", "c.csv"]
+}
+
+test "one stub is enough" {
+  write_stubs(stubs[..1])
+  expect listed_at("stubs.csv", 2).full_year.explanation
+    == "$412.50 over 1 stub (2026-11-06 to 2026-11-06) averages $412.50; "
+      + "$412.50 weekly x 52 = $21,450.00 a year"
+}
+
+fn cents_with_stub(fourth: Str) -> Int {
+  write_stubs(stubs + [fourth])
+  home_cents()
+}
+
+test cents_with_stub {
+  "Diner,wages,weekly,0,2026-11-27,,"   => 1_602_224
+  "Diner,tips,weekly,5000,2026-11-06,," => 2_396_316
+}
+
+test "two members may have the same stubs" {
+  write_stubs(stubs)
+  write_stubs(stubs, "Ben/stubs.csv")
+  expect home_cents() == 4_272_632
+}
+
+test "stubs are prorated by their job's dates, and checked against a whole-source row" {
+  write_stubs(ending_on("2027-06-30", stubs))
+  expect home_cents() == 1_059_378
+  expect listed_at("stubs.csv", 2).counted.explanation
+    == `"wages" isn't on the exclusion list; `
+      + "$21,363.16 x 181 of 365 days (2027-01-01 to 2027-06-30) = $10,593.78, rounded down"
+
+  expect total_of_rows("Diner,wages,weekly,45000,2027-07-01,") == 2_238_994
+  expect total_of_rows("Diner,wages,weekly,45000,2027-06-30,") fails :listed_twice("Ana", _, _)
+}
+
+test "stubs of an excluded type count as zero, and still show their full year" {
+  write_stubs(stubs.map(row => row.replace("wages", "foster care")))
+  expect home_cents() == 0 and listed_at("stubs.csv", 2).full_year.cents == 2_136_316
+}
+
+test "yearly stubs whose job lasts one day are a single payment" {
+  write_stubs(["Fair,prize,annual,120000,2028-02-01,2027-10-01,2027-10-01"])
+  expect home_cents() == 120_000
+}
+
+test "a copied file of stubs is refused" {
+  write_stubs(stubs)
+  write_stubs(stubs, "Ana/stubs2.csv")
+  expect complaint("home")
+    == "Ana/stubs.csv, line 2 and Ana/stubs2.csv, line 2 are for one source, "
+      + "but have the same paid_on, so one may be a copy"
+}
+
+fn complaint_with_last_stub(last: Str) -> Text {
+  write_stubs(stubs[..2] + [last])
+  complaint("home").trim_prefix("Ana/stubs.csv, ")
+}
+
+test complaint_with_last_stub {
+  "Diner,wages,biweekly,43000,2026-11-20,,"         => "line 2 and Ana/stubs.csv, line 4 are for one source, but don't agree on frequency"
+  "Diner,wages,weekly,43000,2026-11-20,,2027-06-30" => "line 2 and Ana/stubs.csv, line 4 are for one source, but don't agree on ended"
+  "Diner,wages,weekly,-1,2026-11-20,,"              => "line 4: gross_cents is negative"
+  "Diner,wages,weekly,43000,,,"                     => "line 4: paid_on is blank"
+}
+
+test "two spellings of a frequency agree" {
+  write_stubs([
+    stubs[0].replace("weekly", "biweekly"),
+    stubs[1].replace("weekly", "every two weeks"),
+  ])
+  expect home_cents() == 40_125 * 26
+}
+
+test "a ledger is netted over its months" {
+  write_books(books)
+  expect home_cents() == 1_119_996
+  expect listed_at("books.csv", 2).full_year.explanation
+    == "$4,500.00 in and $1,700.00 out over 3 months (2026-09 to 2026-11) averages $933.33, "
+      + "rounded down; $933.33 monthly x 12 = $11,199.96 a year"
+}
+
+test "a ledger is prorated by its business's dates, which every entry has to give" {
+  write_books(ending_on("2027-03-31", books))
+  expect home_cents() == 276_163
+
+  var rows = copy books
+  rows[each(0..5)].add("2027-03-31")
+  write_books(rows)
+  expect home_cents() fails :clash("Ana", _, _, :different_ended)
+}
+
+test "a ledger may have 12 months, and not 13" {
+  write_books(books + ["Salon,business,0,2025-12-31,,"])
+  expect home_cents() == 279_996 and listed_at("books.csv", 2).source.pay == 23_333
+
+  write_books(books + ["Salon,business,0,2025-11-30,,"])
+  expect complaint("home")
+    == "Ana/books.csv, line 7 and Ana/books.csv, line 6 are for one source, "
+      + "but cover more than 12 calendar months"
+}
+
+test "a ledger may be split between months, and not within one" {
+  write_books(books[..2])
+  write_books(books[2..], "Ana/more.csv")
+  expect home_cents() == 1_119_996
+
+  (first, second) = each((books[..4], books[4..]), (books[..], books[..]))
+  write_books(first)
+  write_books(second, "Ana/more.csv")
+  expect home_cents() fails :clash(
+    "Ana",
+    Place { file: "books.csv", .. },
+    Place { file: "more.csv", .. },
+    :same_month,
+  )
+}
+
+test "a business that loses money or breaks even counts as zero, and lowers nothing" {
+  (spent, outcome) = each(
+    (90_000, "$900.00 out over 1 month (2026-11 to 2026-11) is a loss, taken as $0.00"),
+    (50_000, "$500.00 out over 1 month (2026-11 to 2026-11) averages $0.00"),
+  )
+
+  write_stubs(stubs)
+  write_books(
+    books + ["Crafts,business,50000,2026-11-02,,", "Crafts,business,-{spent},2026-11-09,,"]
+  )
+  expect home_cents() == 3_256_312
+  crafts = listed_at("books.csv", 7)
+  expect crafts.counted.cents == 0
+  expect crafts.full_year.explanation
+    == "$500.00 in and {outcome}; $0.00 monthly x 12 = $0.00 a year"
+}
+
+test "stubs and a ledger for one source are a repeat" {
+  write_stubs(stubs)
+  write_books(["Diner,wages,10000,2026-11-02,,"])
+  expect home_cents() fails :listed_twice("Ana", _, _)
+}
+
+test "a file with amount_cents has whole sources, whatever else it has" {
+  columns = "source,type,frequency,amount_cents,started,ended,gross_cents,paid_on"
+  Fs.write_file("home/Ana/job.csv", "{columns}\nDiner,wages,weekly,41250,,,99,soon")
+  expect home_cents() == 2_145_000
+  expect listed_at("job.csv", 2).full_year.explanation == "$412.50 weekly x 52 = $21,450.00 a year"
+}
+
+test "a header that's for both stubs and a ledger, or lacks paid_on, is refused" {
+  Fs.write_file("home/Ana/job.csv", "entry_cents,{stubs_header}5,{stubs[0]}")
+  expect home_cents() fails :bad_file("Ana", _, :both_stubs_and_ledger)
+
+  Fs.write_file("home/Ana/job.csv", stubs_header.replace("paid_on", "date") + stubs[0])
+  expect home_cents() fails :bad_file("Ana", _, :missing_column("paid_on"))
 }
