@@ -1,6 +1,6 @@
 //! Prints a household's income worksheet. It stands in for the agency's case tool.
 use std::{env, ffi::OsString, process::ExitCode};
-use stet_recert::{one_line, recertify, stet, HouseholdIncome, TimeDate};
+use stet_recert::{one_line, recertify, stet, Basis, HouseholdIncome, Place, TimeDate};
 
 fn main() -> ExitCode {
     let Ok(args) = env::args_os().skip(1).map(OsString::into_string).collect::<Result<Vec<_>, _>>() else {
@@ -42,12 +42,27 @@ fn print_worksheet(household: &HouseholdIncome) {
         println!("{}", shown(name));
         for (place, income) in &member.sources {
             println!("  {} ({}, line {})", shown(&income.source.name), shown(&place.file), place.line);
+            match &income.source.basis {
+                Basis::WholeSource => {}
+                Basis::Stubs(stubs) => println!("    Stubs: {}", list_rows(&stubs.rows)),
+                Basis::Ledger(ledger) => println!("    Entries: {}", list_rows(&ledger.rows)),
+            }
             println!("    {}", income.full_year.explanation);
             println!("    {}", income.counted.explanation);
         }
         println!("  Total: {}", member.total.explanation);
     }
     println!("Household: {}", household.total.explanation);
+}
+
+/// Lists the lines of each file, as in "a.csv, lines 2, 3; b.csv, line 2".
+fn list_rows(rows: &[Place]) -> String {
+    let files = rows.chunk_by(|a, b| a.file == b.file).map(|rows| {
+        let lines: Vec<_> = rows.iter().map(|row| row.line.to_string()).collect();
+        let noun = if lines.len() == 1 { "line" } else { "lines" };
+        format!("{}, {noun} {}", shown(&rows[0].file), lines.join(", "))
+    });
+    files.collect::<Vec<_>>().join("; ")
 }
 
 /// Explanations are safe to print, but names come just as they were in the folder.

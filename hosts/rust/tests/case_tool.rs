@@ -19,6 +19,11 @@ fn prints_the_worksheet() {
 }
 
 #[test]
+fn prints_the_rows_behind_stubs_and_ledgers() {
+    assert_eq!(run(&["chen", "2027-01-01"]), (0, include_str!("chen.txt").into(), "".into()));
+}
+
+#[test]
 fn a_problem_prints_no_figures() {
     let message = "case_tool: can't read nobody: no such file or folder\n";
     assert_eq!(run(&["nobody", "2027-01-01"]), (1, "".into(), message.into()));
@@ -77,4 +82,13 @@ fn no_text_from_the_folder_can_break_a_line_or_control_the_screen() {
     for control in ('\x01'..='\x1f').chain('\x7f'..='\u{9f}').chain(['\u{2028}', '\u{2029}']) {
         assert_eq!(with_gap(control), plain, "{control:?}");
     }
+}
+
+#[test]
+fn the_name_of_a_file_of_stubs_cannot_break_a_line() {
+    let folder = PathBuf::from(env!("CARGO_TARGET_TMPDIR")).join("stub_file");
+    fs::create_dir_all(folder.join("Ana")).unwrap();
+    let contents = "source,type,frequency,gross_cents,paid_on,started,ended\nDiner,wages,weekly,1,2026-11-06,,";
+    fs::write(folder.join("Ana/pay\nstubs.csv"), contents).unwrap();
+    assert!(run(&[folder.to_str().unwrap(), "2027-01-01"]).1.contains("\n    Stubs: pay stubs.csv, line 2\n"));
 }

@@ -1,6 +1,6 @@
 //! Compares a household far larger than any real one with a plain model, written from the spec.
 use std::{fmt::Write, fs, path::PathBuf};
-use stet_recert::{recertify, stet, TimeDate};
+use stet_recert::{recertify, stet, Basis, TimeDate};
 
 const MEMBERS: usize = 20;
 const FILES_EACH: usize = 50;
@@ -80,4 +80,39 @@ fn a_hundred_thousand_sources_agree_with_the_model() {
         assert_eq!((income.sources.len(), income.total.cents), (FILES_EACH * ROWS_EACH, *total));
     }
     assert_eq!(household.total.cents, totals.iter().sum());
+}
+
+/// One job and one business, so that checking each row against every other would be far too slow.
+#[test]
+fn a_hundred_thousand_stubs_and_as_many_entries_agree_with_the_model() {
+    const ROWS: i64 = 100_000;
+    let folder = PathBuf::from(env!("CARGO_TARGET_TMPDIR")).join("large_sources");
+    fs::create_dir_all(folder.join("Ana")).unwrap();
+    let mut random = Random(2);
+    let (mut gross, mut net) = (0, 0);
+
+    for month in 1..=10 {
+        let mut stubs = String::from("source,type,frequency,gross_cents,paid_on,started,ended\n");
+        let mut entries = String::from("source,type,entry_cents,entered_on,started,ended\n");
+        for row in 0..ROWS / 10 {
+            let (stub, entry) = (random.below(100_000) as i64, random.below(100_000) as i64 - 40_000);
+            let (year, day) = (2026 - row / 28, row % 28 + 1);
+            writeln!(stubs, "Diner,wages,weekly,{stub},{year}-{month:02}-{day:02},,").unwrap();
+            writeln!(entries, "Salon,business,{entry},2026-{month:02}-{day:02},,").unwrap();
+            gross += stub;
+            net += entry;
+        }
+        fs::write(folder.join(format!("Ana/stubs-{month}.csv")), stubs).unwrap();
+        fs::write(folder.join(format!("Ana/books-{month}.csv")), entries).unwrap();
+    }
+
+    let first_day = TimeDate { year: 2027, month: 1, day: 1 };
+    let household = stet::block_on(recertify(folder.to_str().unwrap(), &first_day, &[])).unwrap();
+    assert_eq!(household.total.cents, gross / ROWS * 52 + net / 10 * 12);
+    let rows_behind = household.members["Ana"].sources.values().map(|income| match &income.source.basis {
+        Basis::WholeSource => 1,
+        Basis::Stubs(stubs) => stubs.rows.len() as i64,
+        Basis::Ledger(ledger) => ledger.rows.len() as i64,
+    });
+    assert_eq!(rows_behind.collect::<Vec<_>>(), [ROWS, ROWS]);
 }

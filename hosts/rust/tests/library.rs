@@ -1,8 +1,9 @@
 //! Calls the built library on real folders.
 use std::{fs, os::unix::fs::symlink, path::PathBuf, process::Command, thread};
-use stet_recert::{recertify, stet, HouseholdIncome, Mistake, Place, Problem, TimeDate};
+use stet_recert::{recertify, stet, Basis, Clash, HouseholdIncome, Mistake, Place, Problem, TimeDate};
 
 const HEADER: &str = "source,type,frequency,amount_cents,started,ended\n";
+const STUBS_HEADER: &str = "source,type,frequency,gross_cents,paid_on,started,ended\n";
 const NEW_YEAR: TimeDate = TimeDate { year: 2027, month: 1, day: 1 };
 
 struct Folder(PathBuf);
@@ -18,9 +19,13 @@ impl Folder {
     }
 
     fn write(&self, file: &str, rows: &str) {
+        self.write_under(HEADER, file, rows);
+    }
+
+    fn write_under(&self, header: &str, file: &str, rows: &str) {
         let path = self.0.join(file);
         fs::create_dir_all(path.parent().unwrap()).unwrap();
-        fs::write(path, format!("{HEADER}{rows}")).unwrap();
+        fs::write(path, format!("{header}{rows}")).unwrap();
     }
 
     fn recertify(&self, first_day: &TimeDate) -> Result<HouseholdIncome, stet::Error<Problem>> {
@@ -57,6 +62,31 @@ fn a_bad_row_arrives_as_its_own_type() {
     let place = Place { file: "ledger.csv".into(), line: 2 };
     let expected = Problem::BadFile { member: "Ana".into(), place, mistake: Mistake::NegativeAmount };
     assert_eq!(folder.problem(), expected);
+}
+
+#[test]
+fn stubs_arrive_by_file_name_whatever_order_they_were_written_in() {
+    let folder = Folder::new("stubs");
+    for (day, file) in (1..).zip(["a.csv", "é.csv", "Z.csv", "a 2.csv"]) {
+        folder.write_under(STUBS_HEADER, &format!("Ana/{file}"), &format!("Diner,wages,weekly,{day},2026-11-0{day},,"));
+    }
+
+    let rows = ["Z.csv", "a 2.csv", "a.csv", "é.csv"].map(|file| Place { file: file.into(), line: 2 });
+    let household = folder.recertify(&NEW_YEAR).unwrap();
+    let source = &household.members["Ana"].sources[&rows[0]].source;
+    assert!(matches!(&source.basis, Basis::Stubs(stubs) if stubs.rows == rows && stubs.total == 10));
+    assert_eq!(household.total.cents, 2 * 52);
+}
+
+#[test]
+fn a_clash_arrives_with_both_rows_and_its_reason() {
+    let folder = Folder::new("clash");
+    for file in ["Ana/a.csv", "Ana/b.csv"] {
+        folder.write_under(STUBS_HEADER, file, "Diner,wages,weekly,41250,2026-11-06,,");
+    }
+
+    let [first, second] = ["a.csv", "b.csv"].map(|file| Place { file: file.into(), line: 2 });
+    assert_eq!(folder.problem(), Problem::Clash { member: "Ana".into(), first, second, reason: Clash::SamePayday });
 }
 
 #[test]
