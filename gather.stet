@@ -16,15 +16,33 @@ pub type Row = whole(Source) | item(Item)
 // A member's rows, by file name and then line.
 pub type Rows = Map<Place, Row>
 
-spec fn belong_together(a: Item, b: Item) -> Bool {
-  a.kind == b.kind
-    and spelling.key(a.name) == spelling.key(b.name)
-    and spelling.key(a.income_type) == spelling.key(b.income_type)
+// Items are for the same source if they have the same kind, and their names and types match.
+type Identity = (Kind, Text, Text)
+
+spec fn identity_of(item: Item) -> Identity {
+  opaque
+
+  claim result.0 == item.kind
+
+  (item.kind, spelling.key(item.name), spelling.key(item.income_type))
 }
+
+spec fn belong_together(a: Item, b: Item) -> Bool { identity_of(a) == identity_of(b) }
 
 // All the items that are for the same source as `item`.
 spec fn group_of(item: Item, items: [Placed]) -> [Placed] {
+  opaque
+
+  claim every each in result { items.has(each) and belong_together(each.item, item) }
+  claim every each in items {
+    if belong_together(each.item, item) { result.has(each) }
+  }
+
   items.filter(each => belong_together(each.item, item))
+}
+
+spec fn starts_group(place: Place, item: Item, items: [Placed]) -> Bool {
+  group_of(item, items).first() is some(first) and first.place == place
 }
 
 spec fn is_good_group(group: [Placed], kind: Kind) -> Bool {
@@ -63,9 +81,8 @@ spec fn is_listing_of(listed: Source?, place: Place, row: Row, items: [Placed]) 
   match row {
     :whole(source) => listed == source
     :item(item) => {
-      group = group_of(item, items)
-      if group.first() is some(first) and first.place == place {
-        listed is some(source) and is_made_from(source, group, item.kind)
+      if starts_group(place, item, items) {
+        listed is some(source) and is_made_from(source, group_of(item, items), item.kind)
       } else {
         listed is none
       }
@@ -93,26 +110,71 @@ fn gather_member(member: Str, rows: Rows) -> Sources {
   claim succeeds == can_gather(rows)
   claim if succeeds { are_sources_of(result, rows) }
 
-  groups = items_in(rows).group_by(each => key_of(each.item))
+  items = items_in(rows)
+  groups = group_items(items)
   var sources = Map<Place, Source>()
   for place, row in rows {
+    invariant every done, _ in sources { rows.has(done) and not _rest.has(done) }
+    invariant every done, done_row in rows {
+      _rest.has(done) or is_listing_of(sources.get(done), done, done_row, items)
+    }
+
+    // A group is checked at its first row.
+    invariant every done, done_row in rows {
+      if not _rest.has(done) and done_row is :item(item) and starts_group(done, item, items) {
+        is_good_group(group_of(item, items), item.kind)
+      }
+    }
+
     match row {
       :whole(source) => sources[place] = source
       :item(item) => {
+        prove items.has(Placed { place, item })
         group = groups[key_of(item)]
+        prove group == group_of(item, items)
         if group[0].place == place { sources[place] = combine(member, group, item.kind) }
       }
     }
+  }
+
+  prove every _, row in rows {
+    if row is :item(item) { is_good_group(group_of(item, items), item.kind) }
+  } by {
+    if row is :item(each) { has_a_first_row(each, rows) }
   }
 
   sources
 }
 
 fn items_in(rows: Rows) -> List<Placed> {
+  claim every each in result { rows.get(each.place) == :item(each.item) }
+  claim every place, row in rows {
+    if row is :item(item) { result.has(Placed { place, item }) }
+  }
+
   rows.filter_map((place, row) => if row is :item(item) { Placed { place, item } } else { none })
 }
 
-fn key_of(item: Item) -> (Kind, Text, Text) {
+fn group_items(items: [Placed]) -> Map<Identity, List<Placed>> {
+  claim every each in items {
+    result.get(identity_of(each.item)) == group_of(each.item, items)
+  }
+
+  var groups = Map<Identity, List<Placed>>()
+  for at, each in items {
+    invariant every key: Identity {
+      (groups.get(key) else []) == items[..at].filter(done => identity_of(done.item) == key)
+    }
+
+    groups.get_or_insert(key_of(each.item), []).push(each)
+  }
+
+  groups
+}
+
+fn key_of(item: Item) -> Identity {
+  claim result == identity_of(item)
+
   (item.kind, spelling.key(item.name), spelling.key(item.income_type))
 }
 
@@ -125,4 +187,26 @@ fn combine(member: Str, group: [Placed], kind: Kind) -> Source {
     :stub => stubs.average(member, group)
     :entry => ledger.net(member, group)
   }
+}
+
+proof fn share_a_group(a: Item, b: Item, items: [Placed]) {
+  require belong_together(a, b)
+  claim group_of(a, items) == group_of(b, items)
+
+  filter_same(items, each => belong_together(each.item, a), each => belong_together(each.item, b))
+}
+
+// An item's group starts at a row of the same kind, which has the same group.
+proof fn has_a_first_row(item: Item, rows: Rows) {
+  require any _, row in rows { row == :item(item) }
+
+  spec items = items_in(rows)
+  spec group = group_of(item, items)
+  claim group.first() is some(first)
+    and rows.get(first.place) == :item(first.item)
+    and first.item.kind == item.kind
+    and group_of(first.item, items) == group
+
+  prove group.size > 0
+  share_a_group(group[0].item, item, items)
 }

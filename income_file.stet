@@ -225,6 +225,8 @@ fn parse_header(header: [Text], line: Size) -> (Layout, List<Text>) {
   claim if succeeds { result.1 == names_in(header) and fits(result.0, result.1) }
 
   names = header.map(heading => unicode.trim(heading).lower_ascii())
+  prove names == names_in(header)
+  proof columns_are_as_specified(names)
   layout = layout_of(names) catch mistake { fail BadLine { line, mistake } }
   match layout {
     :whole_sources => check_columns(names, source_columns, line)
@@ -233,6 +235,49 @@ fn parse_header(header: [Text], line: Size) -> (Layout, List<Text>) {
   }
 
   (layout, names)
+}
+
+proof fn columns_are_as_specified(names: [Text]) {
+  spec is_good = has_each_column_once(names)
+  claim if names.has("amount_cents") { is_good == has_once(names, source_columns) }
+  claim if not names.has("amount_cents") and names.has("gross_cents") {
+    is_good == (has_once(names, stub_columns) and not names.has("entry_cents"))
+  }
+
+  claim if not names.has("amount_cents") and not names.has("gross_cents") {
+    is_good == has_once(names, entry_columns)
+  }
+
+  claim if not names.has("entry_cents") { not has_once(names, entry_columns) }
+
+  prove has_once(names, source_columns)
+    == (names.count_of("source") == 1
+      and names.count_of("type") == 1
+      and names.count_of("frequency") == 1
+      and names.count_of("amount_cents") == 1
+      and names.count_of("started") == 1
+      and names.count_of("ended") == 1)
+  prove has_once(names, stub_columns)
+    == (names.count_of("source") == 1
+      and names.count_of("type") == 1
+      and names.count_of("frequency") == 1
+      and names.count_of("gross_cents") == 1
+      and names.count_of("paid_on") == 1
+      and names.count_of("started") == 1
+      and names.count_of("ended") == 1)
+  prove has_once(names, entry_columns)
+    == (names.count_of("source") == 1
+      and names.count_of("type") == 1
+      and names.count_of("entry_cents") == 1
+      and names.count_of("entered_on") == 1
+      and names.count_of("started") == 1
+      and names.count_of("ended") == 1)
+}
+
+spec fn has_once(names: [Text], columns: [Str]) -> Bool {
+  opaque
+
+  every column in columns { names.count_of(column) == 1 }
 }
 
 fn layout_of(names: [Text]) -> Layout {
@@ -248,7 +293,7 @@ fn layout_of(names: [Text]) -> Layout {
 }
 
 fn check_columns(names: [Text], columns: [Str], line: Size) {
-  claim succeeds == every column in columns { names.count_of(column) == 1 }
+  claim succeeds == has_once(names, columns)
 
   if columns.any(column => names.count(name => name == column) > 1) {
     fail csv.ParseError { line, kind: :duplicate_column }

@@ -72,15 +72,24 @@ pub fn net(member: Str, group: [Placed]) -> Source {
   check_files(member, group)
   (earliest, latest) = item.ends(group)
   months = count_months(earliest.item.day, latest.item.day)
+  prove months == months_of(group) by {
+    prove every entry in group { month_of(earliest) <= month_of(entry) <= month_of(latest) } by {
+      months_follow_days(earliest, entry)
+      months_follow_days(entry, latest)
+    }
+  }
+
   if months > max_months {
     fail Problem.clash(member, earliest.place, latest.place, :too_many_months)
   }
 
   first = group[0]
+  proof sums_add_up(group)
   too_large = Problem.source_too_large(member, first.place)
   money_in = Cents.of(group.sum(entry => i128(max(entry.item.cents, 0)))) else fail too_large
   money_out = Cents.of(group.sum(entry => i128(max(-entry.item.cents, 0)))) else fail too_large
   average = if money_in < money_out { 0 } else { (money_in - money_out) / months }
+  prove average == pay_of(group)
   Source {
     name: first.item.name,
     income_type: first.item.income_type,
@@ -102,10 +111,29 @@ fn check_files(member: Str, group: [Placed]) {
   claim succeeds == has_each_month_in_one_file(group)
 
   var firsts = Map<YearMonth, Place>()
-  for entry in group {
+  for at, entry in group {
+    // `firsts` has just the months that are done, each with the file that has all of it so far.
+    invariant every month, place in firsts {
+      any done in group[..at] { done.item.day.year_month() == month and done.place == place }
+    }
+
+    invariant every done in group[..at] {
+      firsts.get(done.item.day.year_month()) is some(place) and place.file == done.place.file
+    }
+
     first = firsts.get_or_insert(entry.item.day.year_month(), entry.place)
     if first.file != entry.place.file {
       fail Problem.clash(member, first, entry.place, :same_month)
     }
   }
+}
+
+proof fn months_follow_days(a: Placed, b: Placed) {
+  claim if a.item.day.day_number() <= b.item.day.day_number() { month_of(a) <= month_of(b) }
+}
+
+proof fn sums_add_up(group: [Placed]) {
+  claim group.sum(entry => max(entry.item.cents, 0)) == money_in_of(group)
+  claim group.sum(entry => max(-entry.item.cents, 0)) == money_out_of(group)
+  claim group.sum(entry => entry.item.cents) == money_in_of(group) - money_out_of(group)
 }

@@ -67,7 +67,15 @@ fn check_paydays(member: Str, group: [Placed]) {
   claim succeeds == have_distinct_paydays(group)
 
   var seen = Map<Date, Place>()
-  for stub in group {
+  for at, stub in group {
+    // `seen` has just the paydays that are done.
+    invariant every day, _ in seen {
+      any done in 0..at { group[done].item.day == day }
+    }
+
+    invariant every done in 0..at { seen.has(group[done].item.day) }
+    invariant have_distinct_paydays(group[..at])
+
     if seen.get(stub.item.day) is some(earlier) {
       fail Problem.clash(member, earlier, stub.place, :same_payday)
     }
