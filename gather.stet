@@ -11,7 +11,9 @@ import ./problem { Place }
 import ./spelling
 import ./stubs
 
-pub type Row = whole(Source) | item(Item)
+pub type WholeSource = Source where it.basis is :whole_source
+
+pub type Row = whole(WholeSource) | item(Item)
 
 // A member's rows, by file name and then line.
 pub type Rows = Map<Place, Row>
@@ -38,6 +40,8 @@ spec fn group_of(item: Item, items: [Placed]) -> [Placed] {
     if belong_together(each.item, item) { result.has(each) }
   }
 
+  claim result.size <= items.size
+
   items.filter(each => belong_together(each.item, item))
 }
 
@@ -56,6 +60,8 @@ spec fn is_good_group(group: [Placed], kind: Kind) -> Bool {
 
 spec fn is_made_from(source: Source, group: [Placed], kind: Kind) -> Bool {
   opaque
+
+  claim if result { rows_behind(source) == group.map(each => each.place) }
 
   match kind {
     :stub => stubs.is_average_of(source, group)
@@ -87,6 +93,61 @@ spec fn is_listing_of(listed: Source?, place: Place, row: Row, items: [Placed]) 
         listed is none
       }
     }
+  }
+}
+
+spec fn rows_behind(source: Source) -> [Place] {
+  match source.basis {
+    :whole_source => []
+    :stubs(job) => job.rows
+    :ledger(business) => business.rows
+  }
+}
+
+// One source has this row behind it, once, and no other has it at all.
+spec fn is_in_one_source(place: Place, sources: Sources) -> Bool {
+  any at, source in sources {
+    rows_behind(source).count_of(place) == 1
+      and every other_at, other in sources { other_at == at or not rows_behind(other).has(place) }
+  }
+}
+
+// However items are matched, no stub or entry is lost or counted twice.
+pub proof fn each_item_is_in_one_source(sources: Sources, rows: Rows, place: Place, item: Item) {
+  require are_sources_of(sources, rows), rows.get(place) == :item(item)
+  claim is_in_one_source(place, sources)
+
+  spec items = items_in(rows)
+  spec group = group_of(item, items)
+  has_a_first_row(item, rows)
+  spec at = group[0].place
+  prove starts_group(at, group[0].item, items)
+  prove sources.get(at) is some(source) and is_made_from(source, group, item.kind)
+  prove group.has(Placed { place, item })
+  prove group.count(each => each.place == place) <= 1 by { unfold group_of(item, items) }
+  prove rows_behind(sources[at]).count_of(place) == 1
+  prove every other_at, other in sources {
+    other_at == at or not rows_behind(other).has(place)
+  } by {
+    if rows_behind(other).has(place) { is_listed_at_first(sources, rows, place, item, other_at) }
+  }
+}
+
+// A source that has an item behind it is the one at the start of that item's group.
+proof fn is_listed_at_first(sources: Sources, rows: Rows, place: Place, item: Item, at: Place) {
+  require are_sources_of(sources, rows), rows.get(place) == :item(item)
+  require sources.get(at) is some(source) and rows_behind(source).has(place)
+
+  spec items = items_in(rows)
+  claim starts_group(at, item, items)
+
+  prove is_listing_of(sources.get(at), at, rows[at], items)
+  prove rows[at] is :item(_)
+  if rows[at] is :item(first) {
+    prove is_made_from(sources[at], group_of(first, items), first.kind)
+    prove any each in group_of(first, items) { each.place == place }
+    prove belong_together(item, first)
+    share_a_group(item, first, items)
   }
 }
 
@@ -147,6 +208,7 @@ fn gather_member(member: Str, rows: Rows) -> Sources {
 }
 
 fn items_in(rows: Rows) -> List<Placed> {
+  claim every place: Place { result.count(each => each.place == place) <= 1 }
   claim every each in result { rows.get(each.place) == :item(each.item) }
   claim every place, row in rows {
     if row is :item(item) { result.has(Placed { place, item }) }

@@ -137,3 +137,17 @@ proof fn sums_add_up(group: [Placed]) {
   claim group.sum(entry => max(-entry.item.cents, 0)) == money_out_of(group)
   claim group.sum(entry => entry.item.cents) == money_in_of(group) - money_out_of(group)
 }
+
+// Entries can be put in any order and any files, and any pay amount that they get is the same.
+pub proof fn order_is_ignored(a: [Placed], b: [Placed], of_a: Source, of_b: Source) {
+  require is_permutation(a.map(entry => entry.item), b.map(entry => entry.item))
+  require is_net_of(of_a, a), is_net_of(of_b, b)
+  claim of_a.pay == of_b.pay
+
+  permutation_sum(a.map(entry => entry.item), b.map(entry => entry.item), each => each.cents)
+  prove every entry in a { b.map(other => other.item).has(entry.item) }
+  prove every entry in b { a.map(other => other.item).has(entry.item) }
+  prove every entry in a { b.map(other => month_of(other)).has(month_of(entry)) }
+  prove every entry in b { a.map(other => month_of(other)).has(month_of(entry)) }
+  prove months_of(a) == months_of(b)
+}

@@ -83,3 +83,12 @@ fn check_paydays(member: Str, group: [Placed]) {
     seen[stub.item.day] = stub.place
   }
 }
+
+// Stubs can be put in any order and any files, and their average is the same.
+pub proof fn order_is_ignored(a: [Placed], b: [Placed], of_a: Source, of_b: Source) {
+  require is_permutation(a.map(stub => stub.item), b.map(stub => stub.item))
+  require is_average_of(of_a, a), is_average_of(of_b, b)
+  claim of_a.pay == of_b.pay
+
+  permutation_sum(a.map(stub => stub.item), b.map(stub => stub.item), each => each.cents)
+}
