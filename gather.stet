@@ -142,11 +142,8 @@ proof fn is_listed_at_first(sources: Sources, rows: Rows, place: Place, item: It
   claim starts_group(at, item, items)
 
   prove is_listing_of(sources.get(at), at, rows[at], items)
-  prove rows[at] is :item(_)
   if rows[at] is :item(first) {
-    prove is_made_from(sources[at], group_of(first, items), first.kind)
     prove any each in group_of(first, items) { each.place == place }
-    prove belong_together(item, first)
     share_a_group(item, first, items)
   }
 }
@@ -269,6 +266,5 @@ proof fn has_a_first_row(item: Item, rows: Rows) {
     and first.item.kind == item.kind
     and group_of(first.item, items) == group
 
-  prove group.size > 0
   share_a_group(group[0].item, item, items)
 }

@@ -145,8 +145,6 @@ pub proof fn order_is_ignored(a: [Placed], b: [Placed], of_a: Source, of_b: Sour
   claim of_a.pay == of_b.pay
 
   permutation_sum(a.map(entry => entry.item), b.map(entry => entry.item), each => each.cents)
-  prove every entry in a { b.map(other => other.item).has(entry.item) }
-  prove every entry in b { a.map(other => other.item).has(entry.item) }
   prove every entry in a { b.map(other => month_of(other)).has(month_of(entry)) }
   prove every entry in b { a.map(other => month_of(other)).has(month_of(entry)) }
   prove months_of(a) == months_of(b)

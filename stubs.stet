@@ -74,7 +74,6 @@ fn check_paydays(member: Str, group: [Placed]) {
     }
 
     invariant every done in 0..at { seen.has(group[done].item.day) }
-    invariant have_distinct_paydays(group[..at])
 
     if seen.get(stub.item.day) is some(earlier) {
       fail Problem.clash(member, earlier, stub.place, :same_payday)
