@@ -1,9 +1,9 @@
 # recert
 
 A library that a housing agency's Rust case tool calls to recertify a household's income. It reads
-the household's folder, annualizes each source, prorates those that cover part of the year and
-leaves out the excluded types. It returns a total for each member and for the household, in whole
-cents, and each figure has a line that explains it.
+the household's folder, averages pay stubs, nets ledgers, annualizes each source, prorates those that
+cover part of the year and leaves out the excluded types. It returns a total for each member and for
+the household, in whole cents, and each figure has a line that explains it.
 
 ## Try it
 Build the crate, and run the small caller in hosts/rust on the sample household:
@@ -17,6 +17,12 @@ It prints a worksheet, with lines like these:
         $412.50 weekly x 52 = $21,450.00 a year
         "wages" isn't on the exclusion list; $21,450.00 x 181 of 365 days (2027-01-01 to 2027-06-30) = $10,636.84, rounded down
     Household: $27,413.60 (Ana) + $8,400.00 (Luis) = $35,813.60
+
+The household in examples/chen has pay stubs and a ledger:
+
+      Corner Bakery (stubs-2026-11.csv, line 2)
+        Stubs: stubs-2026-11.csv, lines 2, 3; stubs-2026-12.csv, line 2
+        $1,232.50 over 3 stubs (2026-11-20 to 2026-12-04) averages $410.83, rounded down; $410.83 weekly x 52 = $21,363.16 a year
 
 ## Call it
 Add `stet_recert = { path = "dist/rust" }` to your dependencies.
@@ -37,12 +43,19 @@ The year is the twelve months from `first_day`. Each of `household.members` has 
 or understood, you get a `Problem` that says where, and no figures. The call runs on any executor,
 or on `stet::block_on`, and reading a file blocks the thread that it's on.
 
+A source is listed under the file and line of its first row. If it was worked out from stubs or a
+ledger, its `source.basis` is `Basis::Stubs` or `Basis::Ledger`, whose `rows` has the file and line
+of every row behind it. Otherwise it's `Basis::WholeSource`.
+
 Explanations and a `Problem`'s message are safe to print. Names and cells come as they were in the
 folder, so pass one through `one_line` before you print it, or it could pass for another line.
 
 ## A household's folder
 It has a folder for each member, which is empty if they have no income. A member's files are UTF-8
-CSV, such as `rivera/Ana/pay-stubs.csv`:
+CSV, of three kinds that are told apart by the header.
+
+### Whole sources
+A file with `amount_cents` has these, whatever other columns it has:
 
     source,type,frequency,amount_cents,started,ended
     Main Street Diner,wages,weekly,41250,2024-05-06,2027-06-30
@@ -55,12 +68,38 @@ CSV, such as `rivera/Ana/pay-stubs.csv`:
 | source | The employer, benefit or business |
 | type | The type of income, which is looked up in the exclusion list |
 | frequency | weekly, biweekly, semimonthly, monthly or annual |
-| amount_cents | One payment, so 41250 is $412.50. For a ledger, the net income for the period that `frequency` names |
+| amount_cents | One payment, so 41250 is $412.50. For a business, the net income for the period that `frequency` names |
 | started, ended | The source's first and last days, as YYYY-MM-DD, and not a pay period's. Either may be blank |
 
 A once-a-year row whose `started` and `ended` are the same day is a *single payment*, such as a
 dividend. It counts in full if that day is in the year, and as zero if it isn't. Every other row
 with dates is prorated, including a yearly salary that starts in October.
+
+### Pay stubs
+A row is one paycheck:
+
+    source,type,frequency,gross_cents,paid_on,started,ended
+    Corner Bakery,wages,weekly,41250,2026-11-20,2025-03-03,
+    Corner Bakery,wages,weekly,39000,2026-11-27,2025-03-03,
+
+A member's stubs with matching source and type are one source, whichever files they're in, and its
+pay amount is their average, rounded down. They must agree on frequency, `started` and `ended`, and
+no two may have the same `paid_on`.
+
+### Ledgers
+A row is money in or, with a minus sign, money out:
+
+    source,type,entry_cents,entered_on,started,ended
+    Bike repair,self-employment,250000,2026-09-05,,
+    Bike repair,self-employment,-40000,2026-09-20,,
+
+A member's entries with matching source and type are one business, which is paid monthly. Its pay
+amount is money in less money out, divided by the calendar months from its earliest entry through
+its latest, and rounded down. A loss is taken as zero. The entries must agree on `started` and
+`ended` and cover at most 12 months, and no month may be in two files.
+
+`paid_on` and `entered_on` can't be blank, and never prorate anything. Once its pay amount is found,
+a job or a business is treated as a whole-source row with that amount would be.
 
 NOTES.md has the finer rules.
 
@@ -68,6 +107,15 @@ NOTES.md has the finer rules.
 Each of these can give a wrong total with no refusal.
 - **A misspelled type counts.** There's no list of all types, so `foster_care` counts in full even
   if `foster care` is excluded. The source's explanation begins with its type, so check it there.
+- **A misspelled source is another source.** A stub from `Corner Bakry` is annualized by itself, on
+  top of those from `Corner Bakery`.
+- **A part month counts as whole.** A ledger from September 30 to October 1 is divided by two months.
+- **A missing month counts as idle.** If October's file is left out, September's and November's
+  entries are still divided by three months.
+- **A seasonal business needs zero entries to mark its idle first and last months.** Otherwise a
+  summer's monthly average is counted twelve times.
+- **A yearly salary row that covers one day is taken for a single payment,** so the whole salary
+  counts.
 - **A file that's cut short can pass,** since a file needn't end with a line break. If its last cell
   is 41250 cut to 412, that's what is counted.
 - **A hidden folder isn't looked into,** so `Ana/.old/job.csv` is left out.
@@ -81,6 +129,12 @@ These hold for every call of `recertify` that returns.
 **The figures**
 - The year runs from the given day up to the day before that date comes round again. It has 366
   days if it includes a February 29, and otherwise 365.
+- A job's pay is the sum of its stubs over their number, rounded down, and is never below its
+  smallest stub or above its largest.
+- A business's pay is its money in less its money out, over its months, rounded down, or zero for a
+  loss. It comes from that business's entries alone, and no source counts for less than zero, so a
+  loss never lowers other income.
+- The same stubs or entries never give a different pay amount in another order or in other files.
 - A source's full year is exactly 52, 26, 24, 12 or 1 times its pay.
 - A source counts as zero if its type matches any entry of the exclusion list.
 - Otherwise a single payment counts for exactly its amount if its day is in the year, and as zero if
@@ -91,26 +145,30 @@ These hold for every call of `recertify` that returns.
 - A member's total is the sum of their sources, and the household's is the sum of its members'.
 - Each explanation shows its own figure, and the amounts, multiplier, days and dates that it came
   from. The line for what a source counts for begins with its type, and says whether that's on the
-  exclusion list. wording.stet gives each line's exact text.
+  exclusion list. The line for a full year first shows how any stubs or entries gave the pay amount.
+  wording.stet gives each line's exact text.
 
 **Nothing is left out or counted twice**
 - The members are just the names that the disk listed in the folder, and each file that it listed
   for a member is read. Only names that start with a dot are passed over, and there's no total if
   one of those ends in `.csv`, in any case, unless it starts with `._`.
-- Each row below a file's header, unless it's blank, is in the result once, under its own member
-  and file, with what its cells say. Nothing else is. file_format.stet says what a good file is and
-  what its cells mean.
-- There's no total if a file isn't good, or if two of a member's rows have matching names and types
-  and share a day of the year.
+- Each whole-source row is in the result once, under its own member and file, with what its cells
+  say. Each stub and entry is behind exactly one of its member's sources, once, along with just the
+  others of its kind that have a matching source and type. Nothing else is in the result.
+  file_format.stet says what a good file is and what its cells mean.
+- There's no total if a file isn't good, or if two of a member's sources have matching names and
+  types and share a day of the year.
+- There's none if a source's stubs or entries clash: they disagree on frequency or dates, two stubs
+  share a payday, two files share a month of entries, or a ledger has more than 12 months.
 - Nor is there one if two members' names match, the folder has no members, or a member has a file
   that doesn't end in `.csv`.
 - Inside the folder, nothing is opened unless the disk has said that it's a plain file or folder,
   and not a link.
 
-**A good household gets its total.** A call is refused only for a bad file, a source that's listed
-twice, two members whose names match, a total that doesn't fit in 64 bits, a folder with no members
-or with a hidden `.csv` or something misplaced in it, or a failing disk, unless it reports that it
-was interrupted.
+**A good household gets its total.** A call is refused only for a bad file, stubs or entries that
+clash, a source that's listed twice, two members whose names match, an average that's over the limit
+on a pay amount, a sum that doesn't fit in 64 bits, a folder with no members or with a hidden `.csv`
+or something misplaced in it, or a failing disk, unless it reports that it was interrupted.
 
 A refusal's message is one line, with no control characters.
 
@@ -127,10 +185,13 @@ The library's own arithmetic never overflows, and the compiler checks that it wr
 
 ## What's only tested
 - That line numbers are right, and that a refusal gives the right reason, place and wording.
+- That the row a source is listed at is its first by file name and then line.
+- That the order of rows and files never changes a household's total. That's proved only of each
+  pay amount.
 - That a call reports an interruption only if there was one. The code that reads the folder is
   proved never to make one up, but the code that waits for it isn't.
 - The Rust caller, and the passing of values to and from Rust.
 
 The tests include a failing disk, calls on several threads at once, generated households compared
-with a calendar, and 100,000 sources compared with a plain model. test/hosts.sh runs those that are
-in Rust.
+with a calendar, generated stubs and ledgers in two orders, and 100,000 each of sources, stubs and
+entries compared with a plain model. test/hosts.sh runs those that are in Rust.

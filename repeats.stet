@@ -1,5 +1,5 @@
 // Finds what would be counted twice: a member whose folder was copied, or a source that a member's
-// files list twice, as a copied file or a run of pay stubs would.
+// files list twice, as a copied file would, or a whole-source row beside the same job's stubs.
 
 must only panic explicitly
 
@@ -74,8 +74,8 @@ spec fn key_of(source: Source) -> (Text, Text) {
   (spelling.key(source.name), spelling.key(source.income_type))
 }
 
-// Returns two rows that have the same name and type, and share a day of the year. Rows that don't
-// share one are fine, since that's how a raise or a return to a job is written.
+// Returns two sources that have the same name and type, and share a day of the year. Those that
+// don't share one are fine, since that's how a raise or a return to a job is written.
 pub fn find(sources: Sources, year: Year) -> (Place, Place)? {
   claim if result is some((first, second)) { is_repeat_at(sources, first, second, year) }
   claim if result is none { has_no_repeat(sources, year) }
