@@ -1,13 +1,19 @@
 # Notes
 
 ## Open questions about the spec
-None.
+**Should a year's extra payday count?** A year can have 53 weekly paydays or 27 biweekly ones, as
+2027 has for a job that pays on Friday, January 1. One that starts on February 29 can have 13 monthly
+ones. Counting every payday would then come to more than the full-year amount, which SPEC.md and
+rule 5 forbid. So such a source counts for 52, 26 or 12 payments, and its explanation says that it
+was capped. The cap is on each row, so a job that's split in two for a raise can count all 53. To
+count the extra payday everywhere, SPEC.md's rule would have to change.
 
 ## Rules that must always hold
 1. A year's pay is exactly 52, 26, 24, 12 or 1 times the pay amount, by how often it's paid.
 2. Income of an excluded type adds nothing to a family's total, and all other income counts.
 3. A single payment made in the year counts for exactly its amount, unless its type is excluded.
-4. Any other source that's paid for part of the year counts for its share of the days.
+4. Any other source that's paid for part of the year counts for its share of the days, unless it has
+   a `payday`.
 5. No source counts for more than its full-year amount.
 6. A member's total is the sum of their sources, and the household's is the sum of its members'.
 7. No source is left out or counted twice. If a file can't be understood, there's no total.
@@ -17,6 +23,8 @@ None.
     a total.
 11. A job's average pay is never below its smallest stub or above its largest.
 12. A business's loss never lowers any other income.
+13. A source with a `payday` counts for a whole number of its payments.
+14. A payday outside the year, or outside the source's dates, never counts.
 
 ## Other rules
 - A file with an `amount_cents` column has whole sources, whatever else it has. Otherwise
@@ -37,7 +45,15 @@ None.
 - A negative `amount_cents` or `gross_cents` is refused, even `-0`. An `entry_cents` of `-0` is zero.
 - The year is the twelve months from the caller's first day.
 - Proration is by calendar days, counting the first and the last, out of the year's 365 or 366, and
-  is rounded down to a cent. It's for benefits as well as jobs. Paydays aren't counted.
+  is rounded down to a cent. It's for benefits as well as jobs.
+- A whole source with a `payday` isn't prorated. It counts for its pay amount times its paydays in
+  the year, from `started` through `ended`, up to its full-year amount. Its explanation gives their
+  number, the first and the last, including any that the cap leaves out.
+- A `payday` only fixes the schedule, so it may be any date. Paydays are every 7 or 14 days before
+  and after it, or on that day of each month, or the last day of a month that's too short. So
+  November 30 means the 30th, and not each month's end. Nothing moves for a weekend or a holiday.
+- A `payday` on a twice-a-month or once-a-year row is refused. The column may be left out or blank,
+  and can't be there twice. Files of stubs and ledgers ignore it.
 - The caller passes the exclusion list. There's no list of all types, so any other type counts.
 - A file needn't end with a line break.
 - The case tool must keep the folder from changing during a call.
@@ -49,8 +65,8 @@ None.
 - An excluded source still shows its full-year figure, and its rows still have to be valid.
 - A source that ended before the year or starts after it is listed, and counts as zero.
 - Two of a member's sources with the same name and type are refused if they share a day of the year,
-  even if they're single payments. Stubs, a ledger and a whole-source row never merge, so they can
-  repeat each other. Two real jobs with one employer need different names.
+  even if they're single payments or share no payday. Stubs, a ledger and a whole-source row never
+  merge, so they can repeat each other. Two real jobs with one employer need different names.
 - Each source is rounded by itself, so splitting a job into two can lower its total by a cent.
 - A year that starts on February 29 runs through February 28. The first day has to be before 9999.
 - A name that starts with a dot and ends in `.csv`, in any case, is refused and named, in the
