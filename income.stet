@@ -5,6 +5,7 @@ must only panic explicitly
 import time { Date }
 import ./basis { Basis }
 import ./pay { Cents, Frequency, Pay, annualize, dollars, full_year_of }
+import ./paydays { Cycle, paydays_of }
 import ./spelling
 import ./wording
 import ./year { Period, Year, days_covered }
@@ -16,8 +17,10 @@ pub data Source {
   pay: Pay,
   frequency: Frequency,
   period: Period,
+  // Any one day on which it's paid, which fixes all the others. It may be outside `period`.
+  payday: Date? = none,
   basis: Basis = :whole_source,
-}
+} where payday is none or frequency is :weekly | :biweekly | :monthly
 
 // An amount, and one line that says how it was computed.
 pub data Figure { cents: Cents, explanation: Text }
@@ -66,6 +69,11 @@ pub spec fn counted_of(source: Source, year: Year, exclusions: [Text]) -> Int {
   }
 
   full_year = full_year_of(source.pay, source.frequency)
+  if source.payday is some(payday) {
+    count = paydays_of(payday, source.frequency, source.period, year).size
+    return min(source.pay * count, full_year)
+  }
+
   full_year * days_covered(year, source.period) / (year.last - year.first + 1)
 }
 
@@ -84,6 +92,9 @@ spec fn SourceIncome.is_explained(self, year: Year) -> Bool {
 
   share_line = if @source.period.started is some(day) and is_paid_once_on(@source, day) {
     wording.single_payment_line(day, year, @counted.cents)
+  } else if @source.payday is some(payday) {
+    days = paydays_of(payday, @source.frequency, @source.period, year)
+    wording.paydays_line(@source.pay, @source.frequency, days, year, @counted.cents)
   } else {
     wording.prorated_line(@full_year.cents, @source.period, year, @counted.cents)
   }
@@ -116,12 +127,20 @@ pub fn assess(source: Source, year: Year, exclusions: [Text]) -> SourceIncome {
     }
   }
 
+  // A family with a payday can match the figure to its checks: it never has a part of one.
+  claim if source.payday is not none {
+    any payments in 0..=52 { result.counted.cents == source.pay * payments }
+  }
+
   full_year = annualized(source)
   excluded = is_excluded(source.income_type, exclusions)
   counted = if excluded {
     left_out(source)
   } else if single_payment_day(source) is some(day) {
     included(source, paid_once(source.pay, day, year))
+  } else if source.payday is some(payday) {
+    days = paydays.list(payday, Cycle(source.frequency), source.period, year)
+    included(source, paid_on_days(source.pay, source.frequency, days, year))
   } else {
     included(source, prorated(full_year.cents, source.period, year))
   }
@@ -168,6 +187,30 @@ fn paid_once(pay: Pay, day: Date, year: Year) -> Figure {
   }
 
   Figure { cents: pay, explanation: "paid once, on {day}, so it counts in full as {dollars(pay)}" }
+}
+
+fn paid_on_days(pay: Pay, frequency: Frequency, days: [time.DayNumber], year: Year) -> Figure {
+  claim result.explanation == wording.paydays_line(pay, frequency, days, year, result.cents)
+
+  if days.is_empty() {
+    whole_year = dates(year.first, year.last)
+    return Figure {
+      cents: 0,
+      explanation: "no payday in the year ({whole_year}), so it counts as $0.00",
+    }
+  }
+
+  // A year can have a 53rd, 27th or 13th payday, but no source counts for more than its full year.
+  payments = min(days.size, frequency.payments_per_year)
+  cents = pay * payments
+  span = "{days.size.with_noun("payday")} ({dates(days[0], days[days.size - 1])})"
+  explanation = if payments == days.size {
+    "{dollars(pay)} x {span} = {dollars(cents)}"
+  } else {
+    "{span}, capped at a full year: {dollars(pay)} x {payments} = {dollars(cents)}"
+  }
+
+  Figure { cents, explanation }
 }
 
 fn prorated(full_year: Cents, period: Period, year: Year) -> Figure {

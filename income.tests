@@ -1,4 +1,5 @@
 import ./basis { Stubs }
+import ./pay { max_pay }
 import ./problem { Place }
 
 const diner = Source {
@@ -92,6 +93,50 @@ test "a single payment shows its day, or that it's outside the year" {
     explanation: `"dividend" isn't on the exclusion list; `
       + "paid on no day of the year (2027-01-01 to 2027-12-31), so it counts as $0.00",
   }
+}
+
+fn counted_by_payday(payday: Str, started: Str, ended: Str) -> Figure {
+  period = Period { started: Date.parse(started), ended: Date.parse(ended) }
+  in_2027(Source { ..diner, period, payday: Date.parse(payday) }).counted
+}
+
+test "a source with a payday shows how many it has, and the first and the last" {
+  expect counted_by_payday("2026-11-05", "", "") == Figure {
+    cents: 2_145_000,
+    explanation: `"Wages" isn't on the exclusion list; `
+      + "$412.50 x 52 paydays (2027-01-07 to 2027-12-30) = $21,450.00",
+  }
+
+  expect counted_by_payday("2026-11-05", "2027-03-04", "2027-03-04") == Figure {
+    cents: 41_250,
+    explanation: `"Wages" isn't on the exclusion list; `
+      + "$412.50 x 1 payday (2027-03-04 to 2027-03-04) = $412.50",
+  }
+
+  expect counted_by_payday("2026-11-05", "2027-12-31", "") == Figure {
+    cents: 0,
+    explanation: `"Wages" isn't on the exclusion list; `
+      + "no payday in the year (2027-01-01 to 2027-12-31), so it counts as $0.00",
+  }
+}
+
+// The source is held all year, and is paid on the year's first day.
+fn line_with_extra_payday(frequency: Frequency, first_day: Str) -> Text {
+  payday = Date.parse(first_day) else panic("a test's date is valid")
+  income = assess(Source { ..diner, frequency, payday }, Year.starting(payday), [])
+  expect income.counted.cents == income.full_year.cents
+  income.counted.explanation.trim_prefix(`"Wages" isn't on the exclusion list; `)
+}
+
+test line_with_extra_payday {
+  :weekly, "2027-01-01"   => "53 paydays (2027-01-01 to 2027-12-31), capped at a full year: $412.50 x 52 = $21,450.00"
+  :biweekly, "2027-01-01" => "27 paydays (2027-01-01 to 2027-12-31), capped at a full year: $412.50 x 26 = $10,725.00"
+  :monthly, "2028-02-29"  => "13 paydays (2028-02-29 to 2029-02-28), capped at a full year: $412.50 x 12 = $4,950.00"
+}
+
+test "53 paydays of the largest pay amount don't overflow" {
+  source = Source { ..diner, pay: max_pay, payday: Date.parse("2027-01-01") }
+  expect in_2027(source).counted.cents == max_pay * 52
 }
 
 test "an excluded type counts for nothing, and still shows its full year" {

@@ -36,10 +36,12 @@ pub spec fn agree(group: [Placed]) -> Bool {
 }
 
 // The source is spelled as its first item is, and has the frequency and dates that they all give.
+// It has no payday, so it's prorated by its days.
 pub spec fn is_named_for(source: Source, group: [Placed]) -> Bool {
   group.size > 0
     and source.name == group[0].item.name
     and source.income_type == group[0].item.income_type
+    and source.payday is none
     and every each in group {
       source.frequency == each.item.frequency and source.period == each.item.period
     }

@@ -3,7 +3,7 @@
 
 import time
 import ./basis { Basis, Ledger, Stubs }
-import ./pay { Frequency }
+import ./pay { Frequency, full_year_of }
 import ./year { Period, Year, days_covered }
 
 pub spec fn money(cents: Int) -> [u8] {
@@ -113,6 +113,28 @@ pub spec fn prorated_line(full_year: Int, period: Period, year: Year, cents: Int
 pub spec fn single_payment_line(day: time.Date, year: Year, cents: Int) -> [u8] {
   if not (year.first <= time.epoch_day(day) <= year.last) { return unpaid_line(year, cents) }
   "paid once, on " + time.date_text(day) + ", so it counts in full as " + money(cents)
+}
+
+// `days` has every payday in the year, even if there's one more than a full year has payments.
+pub spec fn paydays_line(
+  pay: Int,
+  frequency: Frequency,
+  days: [Int],
+  year: Year,
+  cents: Int,
+) -> [u8] {
+  opaque
+
+  if days.size == 0 {
+    whole_year = day_range(year.first, year.last)
+    return "no payday in the year (" + whole_year + "), so it counts as " + money(cents)
+  }
+
+  span = counted(days.size, "payday") + " (" + day_range(days[0], days[days.size - 1]) + ")"
+  most = full_year_of(1, frequency)
+  if days.size <= most { return money(pay) + " x " + span + " = " + money(cents) }
+  product = money(pay) + " x " + signed_decimal(most) + " = " + money(cents)
+  span + ", capped at a full year: " + product
 }
 
 spec fn unpaid_line(year: Year, cents: Int) -> [u8] {
