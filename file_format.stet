@@ -57,7 +57,9 @@ pub spec fn has_each_column_once(names: [[u8]]) -> Bool {
     and names.count_of("started") == 1
     and names.count_of("ended") == 1
     and if names.has("amount_cents") {
-      names.count_of("amount_cents") == 1 and names.count_of("frequency") == 1
+      names.count_of("amount_cents") == 1
+        and names.count_of("frequency") == 1
+        and names.count_of("payday") <= 1
     } else if names.has("gross_cents") {
       names.count_of("gross_cents") == 1
         and names.count_of("frequency") == 1
@@ -83,12 +85,17 @@ pub spec fn source_in(names: [[u8]], row: [[u8]]) -> Source? {
   name = text_of(cell_in(names, row, "source"))
   income_type = text_of(cell_in(names, row, "type"))
   if row.size != names.size or looks_blank(name) or looks_blank(income_type) { return none }
+  frequency = try frequency_in(cell_in(names, row, "frequency").map(byte => byte.lower_ascii()))
+  payday = time.parsed_date(cell_in(names, row, "payday"))
+  if payday is none and cell_in(names, row, "payday") != "" { return none }
+  if payday is not none and frequency is :semimonthly | :annual { return none }
   Source {
     name,
     income_type,
     pay: try pay_in(cell_in(names, row, "amount_cents")),
-    frequency: try frequency_in(cell_in(names, row, "frequency").map(byte => byte.lower_ascii())),
+    frequency,
     period: try period_in(cell_in(names, row, "started"), cell_in(names, row, "ended")),
+    payday,
   }
 }
 
@@ -128,6 +135,7 @@ pub spec fn entry_in(names: [[u8]], row: [[u8]]) -> Item? {
 
 spec fn looks_blank(text: Text) -> Bool { text == "" or spelling.key(text) == "" }
 
+// A column that's left out is blank.
 pub spec fn cell_in(names: [[u8]], row: [[u8]], column: [u8]) -> [u8] {
   opaque
 

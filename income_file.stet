@@ -14,6 +14,7 @@ import ./gather { Row, Rows }
 import ./income { Source }
 import ./item { Item }
 import ./pay { Amount, Frequency, Pay }
+import ./paydays { Cycle }
 import ./problem { Mistake, Place, Problem }
 import ./spelling
 import ./year { Period }
@@ -229,7 +230,14 @@ fn parse_header(header: [Text], line: Size) -> (Layout, List<Text>) {
   proof columns_are_as_specified(names)
   layout = layout_of(names) catch mistake { fail BadLine { line, mistake } }
   match layout {
-    :whole_sources => check_columns(names, source_columns, line)
+    :whole_sources => {
+      // The payday column may be left out.
+      if names.count(name => name == "payday") > 1 {
+        fail csv.ParseError { line, kind: :duplicate_column }
+      }
+
+      check_columns(names, source_columns, line)
+    }
     :pay_stubs => check_columns(names, stub_columns, line)
     :ledger => check_columns(names, entry_columns, line)
   }
@@ -239,7 +247,10 @@ fn parse_header(header: [Text], line: Size) -> (Layout, List<Text>) {
 
 proof fn columns_are_as_specified(names: [Text]) {
   spec is_good = has_each_column_once(names)
-  claim if names.has("amount_cents") { is_good == has_once(names, source_columns) }
+  claim if names.has("amount_cents") {
+    is_good == (has_once(names, source_columns) and names.count_of("payday") <= 1)
+  }
+
   claim if not names.has("amount_cents") and names.has("gross_cents") {
     is_good == (has_once(names, stub_columns) and not names.has("entry_cents"))
   }
@@ -345,7 +356,13 @@ fn parse_source(row: CsvRow) -> Source {
   income_type = visible_cell(row, "type")
   frequency = parse_frequency(required_cell(row, "frequency"))
   pay = parse_pay(required_cell(row, "amount_cents"))
-  Source { name, income_type, pay, frequency, period: parse_period(row) }
+  period = parse_period(row)
+  payday = if row.names.has("payday") { parse_date(row, "payday") } else { none }
+  if payday is not none and Cycle.of(frequency) is none {
+    fail Mistake.payday_not_allowed(frequency)
+  }
+
+  Source { name, income_type, pay, frequency, period, payday }
 }
 
 fn parse_stub(row: CsvRow) -> Item {

@@ -129,6 +129,42 @@ test "a file that isn't a table of sources is refused, at its line" {
     == "Ana/a.csv, line 2: the text isn't UTF-8; export the file as CSV UTF-8"
 }
 
+test "any payday that's written is read back" (payday: Date?, frequency: Cycle) {
+  cell = payday.map(date => "{date}") else ""
+  source = Source {
+    name: "Job",
+    income_type: "wages",
+    pay: 1,
+    frequency,
+    period: Period {},
+    payday,
+  }
+
+  expect parse(" PayDay ,{header} {cell} ,Job,wages,{frequency.name},1,,").values()
+    == [:whole(source)]
+}
+
+fn payday_complaint(frequency: Str, payday: Str) -> Text {
+  complaint("payday,{header}{payday},A,wages,{frequency},1,,").trim_prefix("Ana/a.csv, line 2: ")
+}
+
+test payday_complaint {
+  "semimonthly", " "          => "accepted"
+  "annual", ""                => "accepted"
+  "monthly", "2027-02-30"     => `payday "2027-02-30" isn't a date such as 2027-03-31`
+  "weekly", "Friday"          => `payday "Friday" isn't a date such as 2027-03-31`
+  "semimonthly", "2027-01-15" => "payday is only for weekly, biweekly or monthly pay, and this is paid twice a month"
+  "yearly", "2027-01-15"      => "payday is only for weekly, biweekly or monthly pay, and this is paid once a year"
+}
+
+test "whole sources can't have payday twice, even if it's blank" {
+  expect parse("payday,Payday,{header},,A,wages,weekly,1,,") fails :bad_file(
+    _,
+    Place { line: 1, .. },
+    :not_csv(_),
+  )
+}
+
 const stubs_header = "source,type,frequency,gross_cents,paid_on,started,ended\n"
 const ledger_header = "source,type,entry_cents,entered_on,started,ended\n"
 
@@ -146,6 +182,16 @@ test "any stub or entry that's written is read back" (cents: Amount, day: Date, 
   expect parse("{ledger_header}Job,wages,{cents},{day},{started},").values() == [:item(entry)]
   expect parse("{stubs_header}Job,wages,Weekly, {cents.abs()} , {day} ,{started},").values()
     == [:item(Item { ..entry, kind: :stub, frequency: :weekly, cents: cents.abs() })]
+}
+
+test "stubs and ledgers ignore payday, whatever it says and however often it's there" {
+  (columns, row) = each(
+    (stubs_header, "Job,wages,semimonthly,1,2026-11-06,,"),
+    (ledger_header, "Job,wages,1,2026-11-06,,"),
+  )
+
+  payday = each("soon", "2027-01-15")
+  expect parse("payday,payday,{columns}{payday},,{row}") == parse("{columns}{row}")
 }
 
 // Each header is tried with no rows, so a good one gets as far as "the file lists no source".

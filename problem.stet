@@ -2,6 +2,7 @@
 
 must only panic explicitly
 
+import ./pay { Frequency }
 import ./spelling { one_line }
 import ./wording
 
@@ -31,6 +32,8 @@ pub type Mistake =
   | too_large_in(column: Text)
   | not_a_date(column: Text, cell: Text)
   | ended_before_started
+  // A twice-a-month or once-a-year row has a payday.
+  | payday_not_allowed(frequency: Frequency)
 
 pub Mistake is Shown {
   fn text(self) -> Text {
@@ -56,6 +59,8 @@ pub Mistake is Shown {
       :too_large_in(column) => "{column} is too large to annualize"
       :not_a_date(column, cell) => "{column} \"{cell}\" isn't a date such as 2027-03-31"
       :ended_before_started => "ended is before started"
+      :payday_not_allowed(frequency) =>
+        "payday is only for weekly, biweekly or monthly pay, and this is paid {frequency.wording}"
     }
 
     one_line(message)
