@@ -8,6 +8,7 @@ import ./pay { Frequency }
 import ./problem { Mistake, Place }
 
 const header = "source,type,frequency,amount_cents,started,ended\n"
+const payday_header = "source,type,frequency,amount_cents,started,ended,payday\n"
 const new_year = Date { year: 2027, month: 1, day: 1 }
 
 fn disk_with_household() -> FakeDisk {
@@ -246,6 +247,7 @@ type Member = ana | ben
 type Job = diner | shop | lawns
 type Kind = wages | tips | snap
 type Edge = Int where 0 <= it < edges.size
+type DaysAway = Int where -365 <= it <= 730
 type Start = Date where 1 <= it.year < 9998
 
 data Entry {
@@ -258,6 +260,7 @@ data Entry {
   frequency: Frequency,
   from: Edge,
   to: Edge,
+  payday_after: DaysAway?,
 }
 
 type Entries = List<Entry> where it.size <= 8
@@ -271,16 +274,40 @@ fn Entry.dates(self, first_day: Date) -> (Date?, Date?) {
 
 fn date_at(edge: Edge, first_day: Date) -> Date? { first_day.plus_days(try edges[edge]) }
 
+// Only the second file has the column, and only some frequencies may use it.
+fn Entry.payday(self, first_day: Date) -> Date? {
+  if not @in_second_file or @frequency is :semimonthly | :annual { return none }
+  date_after(first_day, try @payday_after)
+}
+
 fn Entry.row(self, first_day: Date) -> Text {
   (started, ended) = @dates(first_day)
   dates = "{started.map(date => "{date}") else ""},{ended.map(date => "{date}") else ""}"
-  row = "{@job.name},{@kind.name},{@frequency.name},{@pay},{dates}\n"
+  payday = if @in_second_file { ",{@payday(first_day).map(date => "{date}") else ""}" } else { "" }
+  row = "{@job.name},{@kind.name},{@frequency.name},{@pay},{dates}{payday}\n"
   if @in_capitals { row.upper_ascii() } else { row }
 }
 
 fn Entry.days_paid(self, calendar: [Date]) -> List<Date> {
   (started, ended) = @dates(calendar[0])
   calendar.filter(day => (started else day) <= day <= (ended else day))
+}
+
+// Steps away from the known payday in both directions, far enough to cross the whole year.
+fn Entry.count_paydays(self, payday: Date, calendar: [Date]) -> Int {
+  days = Set.of(@days_paid(calendar))
+  var count = 0
+  for step in -110..=110 {
+    day = match @frequency {
+      :weekly => payday.plus_days(7 * step)
+      :biweekly => payday.plus_days(14 * step)
+      else => payday.plus_months(step)
+    }
+
+    if day is some(date) and days.has(date) { count += 1 }
+  }
+
+  count
 }
 
 fn Entry.cents(self, calendar: [Date]) -> Int {
@@ -296,6 +323,10 @@ fn Entry.cents(self, calendar: [Date]) -> Int {
   (started, ended) = @dates(calendar[0])
   if @frequency == :annual and started is some(day) and ended == day {
     return if calendar.has(day) { Int(@pay) } else { 0 }
+  }
+
+  if @payday(calendar[0]) is some(payday) {
+    return Int(@pay) * min(@count_paydays(payday, calendar), payments)
   }
 
   Int(@pay) * payments * @days_paid(calendar).size / calendar.size
@@ -326,7 +357,8 @@ test "any household gets what a caseworker with a calendar would work out" (
   var files = Map<Text, Text>()
   for entry in entries {
     file = "made/{entry.member.name}/{Int(entry.in_second_file)}.csv"
-    files.get_or_insert(file, header).add(entry.row(first_day))
+    columns = if entry.in_second_file { payday_header } else { header }
+    files.get_or_insert(file, columns).add(entry.row(first_day))
   }
 
   for member in Member.all { Fs.write_file("made/{member.name}/.keep", "") }
@@ -791,9 +823,7 @@ test "any stubs and entries get what a caseworker would work out, in any order" 
   }
 }
 
-fn write_with_paydays(rows: Str) {
-  Fs.write_file("home/Ana/job.csv", "{header.replace("\n", ",payday\n")}{rows}")
-}
+fn write_with_paydays(rows: Str) { Fs.write_file("home/Ana/job.csv", "{payday_header}{rows}") }
 
 fn income_of(row: Str) -> SourceIncome {
   write_with_paydays(row)

@@ -30,6 +30,17 @@ impl Random {
     }
 }
 
+/// Lists every payday in `dates`, given the position of one of them.
+fn schedule<'a>(frequency: &str, known: usize, dates: &'a [String]) -> Vec<&'a String> {
+    let every = |days: usize| dates.iter().skip(known % days).step_by(days).collect();
+    let day: usize = dates[known][8..].parse().unwrap();
+    match frequency {
+        "weekly" => every(7),
+        "biweekly" => every(14),
+        _ => dates.chunk_by(|a, b| a[..7] == b[..7]).map(|month| &month[day.min(month.len()) - 1]).collect(),
+    }
+}
+
 /// Makes up a row, and returns it with the cents that it should count for in `year`.
 fn made_up_row(name: &str, dates: &[String], year: &[&str], random: &mut Random) -> (String, i64) {
     let income_type = ["wages", "pension", "snap"][random.below(3)];
@@ -39,16 +50,22 @@ fn made_up_row(name: &str, dates: &[String], year: &[&str], random: &mut Random)
     let b = if random.below(10) == 0 { a } else { b };
     let started = if random.below(3) == 0 { "" } else { a.min(b) };
     let ended = if random.below(3) == 0 { "" } else { a.max(b) };
+    let has_payday = !["semimonthly", "annual"].contains(&frequency) && random.below(2) == 0;
+    let known = has_payday.then(|| random.below(dates.len()));
 
-    let days = year.iter().filter(|&&day| started <= day && (ended.is_empty() || day <= ended)).count();
+    let days: Vec<_> = year.iter().copied().filter(|&day| started <= day && (ended.is_empty() || day <= ended)).collect();
     let cents = if income_type == "snap" {
         0
     } else if frequency == "annual" && !started.is_empty() && started == ended {
         if year.contains(&started) { pay } else { 0 }
+    } else if let Some(known) = known {
+        let paydays = schedule(frequency, known, dates).into_iter().filter(|day| days.binary_search(&day.as_str()).is_ok());
+        pay * payments.min(paydays.count() as i64)
     } else {
-        pay * payments * days as i64 / year.len() as i64
+        pay * payments * days.len() as i64 / year.len() as i64
     };
-    (format!("{name},{income_type},{frequency},{pay},{started},{ended}"), cents)
+    let payday = known.map_or("", |known| &dates[known]);
+    (format!("{name},{income_type},{frequency},{pay},{started},{ended},{payday}"), cents)
 }
 
 #[test]
@@ -63,7 +80,7 @@ fn a_hundred_thousand_sources_agree_with_the_model() {
     for (member, total) in totals.iter_mut().enumerate() {
         fs::create_dir_all(folder.join(member.to_string())).unwrap();
         for file in 0..FILES_EACH {
-            let mut text = String::from("source,type,frequency,amount_cents,started,ended\n");
+            let mut text = String::from("source,type,frequency,amount_cents,started,ended,payday\n");
             for row in 0..ROWS_EACH {
                 let (line, cents) = made_up_row(&format!("Job {file}-{row}"), &dates, &year, &mut random);
                 writeln!(text, "{line}").unwrap();

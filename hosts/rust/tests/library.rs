@@ -1,8 +1,9 @@
 //! Calls the built library on real folders.
 use std::{fs, os::unix::fs::symlink, path::PathBuf, process::Command, thread};
-use stet_recert::{recertify, stet, Basis, Clash, HouseholdIncome, Mistake, Place, Problem, TimeDate};
+use stet_recert::{recertify, stet, Basis, Clash, Frequency, HouseholdIncome, Mistake, Place, Problem, TimeDate};
 
 const HEADER: &str = "source,type,frequency,amount_cents,started,ended\n";
+const PAYDAY_HEADER: &str = "source,type,frequency,amount_cents,started,ended,payday\n";
 const STUBS_HEADER: &str = "source,type,frequency,gross_cents,paid_on,started,ended\n";
 const NEW_YEAR: TimeDate = TimeDate { year: 2027, month: 1, day: 1 };
 
@@ -62,6 +63,20 @@ fn a_bad_row_arrives_as_its_own_type() {
     let place = Place { file: "ledger.csv".into(), line: 2 };
     let expected = Problem::BadFile { member: "Ana".into(), place, mistake: Mistake::NegativeAmount };
     assert_eq!(folder.problem(), expected);
+}
+
+#[test]
+fn a_payday_arrives_with_its_source_or_its_refusal() {
+    let folder = Folder::new("payday");
+    let place = Place { file: "award.csv".into(), line: 2 };
+    folder.write_under(PAYDAY_HEADER, "Ana/award.csv", "State,ssi,monthly,100000,2027-02-01,2027-02-28,2026-12-03");
+    let household = folder.recertify(&NEW_YEAR).unwrap();
+    assert_eq!(household.members["Ana"].sources[&place].source.payday, Some(TimeDate { year: 2026, month: 12, day: 3 }));
+    assert_eq!(household.total.cents, 100_000);
+
+    folder.write_under(PAYDAY_HEADER, "Ana/award.csv", "State,ssi,annual,100000,,,2026-12-03");
+    let mistake = Mistake::PaydayNotAllowed { frequency: Frequency::Annual };
+    assert_eq!(folder.problem(), Problem::BadFile { member: "Ana".into(), place, mistake });
 }
 
 #[test]
