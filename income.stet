@@ -71,10 +71,19 @@ pub spec fn counted_of(source: Source, year: Year, exclusions: [Text]) -> Int {
   full_year = full_year_of(source.pay, source.frequency)
   if source.payday is some(payday) {
     count = paydays_of(payday, source.frequency, source.period, year).size
-    return min(source.pay * count, full_year)
+    return paid_of(source.pay, source.frequency, count)
   }
 
   full_year * days_covered(year, source.period) / (year.last - year.first + 1)
+}
+
+// The rule for `count` paydays: a payment for each, up to the full year.
+spec fn paid_of(pay: Int, frequency: Frequency, count: Int) -> Int {
+  opaque
+
+  claim if pay >= 0 and count >= 0 { 0 <= result <= full_year_of(pay, frequency) }
+
+  min(pay * count, full_year_of(pay, frequency))
 }
 
 // The rules for one source's figures.
@@ -190,6 +199,7 @@ fn paid_once(pay: Pay, day: Date, year: Year) -> Figure {
 }
 
 fn paid_on_days(pay: Pay, frequency: Frequency, days: [time.DayNumber], year: Year) -> Figure {
+  claim result.cents == paid_of(pay, frequency, days.size)
   claim result.explanation == wording.paydays_line(pay, frequency, days, year, result.cents)
 
   if days.is_empty() {

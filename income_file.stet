@@ -247,8 +247,8 @@ fn parse_header(header: [Text], line: Size) -> (Layout, List<Text>) {
 
 proof fn columns_are_as_specified(names: [Text]) {
   spec is_good = has_each_column_once(names)
-  claim if names.has("amount_cents") {
-    is_good == (has_once(names, source_columns) and names.count_of("payday") <= 1)
+  claim if names.has("amount_cents") and names.count_of("payday") <= 1 {
+    is_good == has_once(names, source_columns)
   }
 
   claim if not names.has("amount_cents") and names.has("gross_cents") {

@@ -11,6 +11,8 @@ pub type Cycle = Frequency where it is :weekly | :biweekly | :monthly
 
 // The rule for schedules, kept apart from `is_payday` so that it checks it.
 pub spec fn is_on_schedule(day: Int, payday: Date, frequency: Frequency) -> Bool {
+  opaque
+
   date = time.date_of_epoch_day(day)
   ends_month = date.day == time.month_length(date.year, date.month)
   match frequency {
@@ -23,6 +25,8 @@ pub spec fn is_on_schedule(day: Int, payday: Date, frequency: Frequency) -> Bool
 
 // Marks a source's paydays on the year's calendar, as a caseworker would.
 pub spec fn paydays_of(payday: Date, frequency: Frequency, period: Period, year: Year) -> [Int] {
+  opaque
+
   range_list(year.first, year.last + 1)
     .filter(day => period.covers(day) and is_on_schedule(day, payday, frequency))
 }
@@ -39,9 +43,13 @@ pub fn list(payday: Date, cycle: Cycle, period: Period, year: Year) -> List<DayN
   days = year.days_in(period) else return []
   var paydays = List<DayNumber>()
   for day in days.first..days.last + 1 {
+    invariant paydays == range_list(year.first, day)
+      .filter(done => period.covers(done) and is_on_schedule(done, payday, cycle))
+
     if is_payday(day, payday, cycle) { paydays.push(day) }
   }
 
+  proof range_list_join(year.first, days.last + 1, year.last + 1)
   paydays
 }
 
