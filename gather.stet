@@ -119,6 +119,8 @@ pub proof fn each_item_is_in_one_source(sources: Sources, rows: Rows, place: Pla
 
   spec items = items_in(rows)
   spec group = group_of(item, items)
+
+  // The source that has this item is the one that's listed at its group's first row.
   has_a_first_row(item, rows)
   spec at = group[0].place
   prove starts_group(at, group[0].item, items)
