@@ -2,8 +2,8 @@
 
 A library that a housing agency's Rust case tool calls to recertify a household's income. It reads
 the household's folder, averages pay stubs, nets ledgers, annualizes each source, prorates those that
-cover part of the year and leaves out the excluded types. It returns a total for each member and for
-the household, in whole cents, and each figure has a line that explains it.
+cover part of the year or counts their paydays, and leaves out the excluded types. It returns a total
+for each member and for the household, in whole cents, and each figure has a line that explains it.
 
 ## Try it
 Build the crate, and run the small caller in hosts/rust on the sample household:
@@ -70,10 +70,30 @@ A file with `amount_cents` has these, whatever other columns it has:
 | frequency | weekly, biweekly, semimonthly, monthly or annual |
 | amount_cents | One payment, so 41250 is $412.50. For a business, the net income for the period that `frequency` names |
 | started, ended | The source's first and last days, as YYYY-MM-DD, and not a pay period's. Either may be blank |
+| payday | Any one day on which the source is paid, as YYYY-MM-DD. It may be blank, and the column may be left out |
 
 A once-a-year row whose `started` and `ended` are the same day is a *single payment*, such as a
 dividend. It counts in full if that day is in the year, and as zero if it isn't. Every other row
-with dates is prorated, including a yearly salary that starts in October.
+with dates and no `payday` is prorated, including a yearly salary that starts in October.
+
+A row with a `payday` counts for its pay amount times its paydays in the year, from `started` through
+`ended`:
+
+    source,type,frequency,amount_cents,started,ended,payday
+    State,ssi,monthly,100000,2027-02-01,2027-02-28,2026-12-03
+
+    "ssi" isn't on the exclusion list; $1,000.00 x 1 payday (2027-02-03 to 2027-02-03) = $1,000.00
+
+The date only fixes the schedule, so it may be outside the year or the source's dates. A weekly
+source is paid every 7 days before and after it, and a biweekly one every 14. A monthly one is paid
+on that day of each month, or on the last day of a month that's too short, so give a 31st for one
+that's paid at each month's end. Nothing moves for a weekend or a holiday. A `payday` on a
+twice-a-month or once-a-year row is refused, and files of stubs and ledgers ignore the column.
+
+No source counts for more than its full year, so a 53rd weekly, 27th biweekly or 13th monthly payday
+adds nothing:
+
+    "wages" isn't on the exclusion list; 53 paydays (2027-01-01 to 2027-12-31), capped at a full year: $412.50 x 52 = $21,450.00
 
 ### Pay stubs
 A row is one paycheck:
@@ -116,6 +136,8 @@ Each of these can give a wrong total with no refusal.
   summer's monthly average is counted twelve times.
 - **A yearly salary row that covers one day is taken for a single payment,** so the whole salary
   counts.
+- **A last check that arrives after `ended` isn't counted** for a source with a `payday`, even if
+  it's for work that was done before then.
 - **A file that's cut short can pass,** since a file needn't end with a line break. If its last cell
   is 41250 cut to 412, that's what is counted.
 - **A hidden folder isn't looked into,** so `Ana/.old/job.csv` is left out.
@@ -139,14 +161,17 @@ These hold for every call of `recertify` that returns.
 - A source counts as zero if its type matches any entry of the exclusion list.
 - Otherwise a single payment counts for exactly its amount if its day is in the year, and as zero if
   it isn't.
+- A source with a `payday` counts for its pay times the days of its schedule that are both in the
+  year and within its own dates, or for its full year if that's less. That's always a whole number
+  of payments. A source that's made from stubs or a ledger never has a `payday`.
 - Any other counts for its full year times the days that it covers, over the year's days, rounded
   down. That's all of it for a job that's held all year.
 - No source counts for more than its full year.
 - A member's total is the sum of their sources, and the household's is the sum of its members'.
 - Each explanation shows its own figure, and the amounts, multiplier, days and dates that it came
-  from. The line for what a source counts for begins with its type, and says whether that's on the
-  exclusion list. The line for a full year first shows how any stubs or entries gave the pay amount.
-  wording.stet gives each line's exact text.
+  from, or the number of paydays with the first and the last. The line for what a source counts for
+  begins with its type, and says whether that's on the exclusion list. The line for a full year first
+  shows how any stubs or entries gave the pay amount. wording.stet gives each line's exact text.
 
 **Nothing is left out or counted twice**
 - The members are just the names that the disk listed in the folder, and each file that it listed
@@ -159,7 +184,7 @@ These hold for every call of `recertify` that returns.
 - There's no total if a file isn't good, or if two of a member's sources have matching names and
   types and share a day of the year.
 - There's none if a source's stubs or entries clash: they disagree on frequency or dates, two stubs
-  share a payday, two files share a month of entries, or a ledger has more than 12 months.
+  share a `paid_on`, two files share a month of entries, or a ledger has more than 12 months.
 - Nor is there one if two members' names match, the folder has no members, or a member has a file
   that doesn't end in `.csv`.
 - Inside the folder, nothing is opened unless the disk has said that it's a plain file or folder,
