@@ -161,9 +161,9 @@ These hold for every call of `recertify` that returns.
 - A source counts as zero if its type matches any entry of the exclusion list.
 - Otherwise a single payment counts for exactly its amount if its day is in the year, and as zero if
   it isn't.
-- A source with a `payday` counts for its pay times the days of its schedule that are both in the
-  year and within its own dates, or for its full year if that's less. That's always a whole number
-  of payments. A source that's made from stubs or a ledger never has a `payday`.
+- Otherwise a source with a `payday` counts for its pay times the days of its schedule that are both
+  in the year and within its own dates, or for its full year if that's less. That's always a whole
+  number of payments. A source that's made from stubs or a ledger never has a `payday`.
 - Any other counts for its full year times the days that it covers, over the year's days, rounded
   down. That's all of it for a job that's held all year.
 - No source counts for more than its full year.
