@@ -90,7 +90,7 @@ on that day of each month, or on the last day of a month that's too short, so gi
 that's paid at each month's end. Nothing moves for a weekend or a holiday. A `payday` on a
 twice-a-month or once-a-year row is refused, and files of stubs and ledgers ignore the column.
 
-No source counts for more than its full year, so a 53rd weekly, 27th biweekly or 13th monthly payday
+No row counts for more than its full year, so its 53rd weekly, 27th biweekly or 13th monthly payday
 adds nothing:
 
     "wages" isn't on the exclusion list; 53 paydays (2027-01-01 to 2027-12-31), capped at a full year: $412.50 x 52 = $21,450.00
@@ -146,7 +146,8 @@ Each of these can give a wrong total with no refusal.
   or not at all.
 
 ## What's proved
-These hold for every call of `recertify` that returns.
+These hold for every call of `recertify` that returns. A *source* here is one whole-source row, or
+a member's stubs or ledger entries that have a matching source and type.
 
 **The figures**
 - The year runs from the given day up to the day before that date comes round again. It has 366
@@ -161,28 +162,31 @@ These hold for every call of `recertify` that returns.
 - A source counts as zero if its type matches any entry of the exclusion list.
 - Otherwise a single payment counts for exactly its amount if its day is in the year, and as zero if
   it isn't.
-- Otherwise a source with a `payday` counts for its pay times the days of its schedule that are both
-  in the year and within its own dates, or for its full year if that's less. That's always a whole
-  number of payments. A source that's made from stubs or a ledger never has a `payday`.
-- Any other counts for its full year times the days that it covers, over the year's days, rounded
-  down. That's all of it for a job that's held all year.
-- No source counts for more than its full year.
+- Otherwise a source with a `payday` counts for one payment on each payday that's both in the year
+  and within its own dates, up to its full year. That's always a whole number of payments. A source
+  that's made from stubs or a ledger never has a `payday`.
+- Any other source counts for its full year times the days that it covers, over the year's days,
+  rounded down. That's all of it for a job that's held all year.
+- No source counts for more than its full year. A job that's split into two rows is two sources, so
+  with paydays the two together can count for more, such as 53 weekly payments.
 - A member's total is the sum of their sources, and the household's is the sum of its members'.
 - Each explanation shows its own figure, and the amounts, multiplier, days and dates that it came
   from, or the number of paydays with the first and the last. The line for what a source counts for
   begins with its type, and says whether that's on the exclusion list. The line for a full year first
   shows how any stubs or entries gave the pay amount. wording.stet gives each line's exact text.
 
-**Nothing is left out or counted twice**
-- The members are just the names that the disk listed in the folder, and each file that it listed
-  for a member is read. Only names that start with a dot are passed over, and there's no total if
-  one of those ends in `.csv`, in any case, unless it starts with `._`.
+**Every row that's read is used once**
+- Each folder in the household's folder is a member, there are no other members, and each of their
+  files is read. Only names that start with a dot are passed over.
+- There's no total if a name that starts with a dot ends in `.csv`, in any case, unless it starts
+  with `._`.
 - Each whole-source row is in the result once, under its own member and file, with what its cells
-  say. Each stub and entry is behind exactly one of its member's sources, once, along with just the
-  others of its kind that have a matching source and type. Nothing else is in the result.
-  file_format.stet says what a good file is and what its cells mean.
-- There's no total if a file isn't good, or if two of a member's sources have matching names and
-  types and share a day of the year.
+  say. Each stub and entry goes into exactly one of its member's sources, once. Nothing else is in
+  the result.
+- There's no total if a file is bad. file_format.stet says which files are good, and what their
+  cells mean.
+- There's none if two of a member's sources have matching names and types and share a day of the
+  year.
 - There's none if a source's stubs or entries clash: they disagree on frequency or dates, two stubs
   share a `paid_on`, two files share a month of entries, or a ledger has more than 12 months.
 - Nor is there one if two members' names match, the folder has no members, or a member has a file
@@ -190,16 +194,19 @@ These hold for every call of `recertify` that returns.
 - Inside the folder, nothing is opened unless the disk has said that it's a plain file or folder,
   and not a link.
 
-**A good household gets its total.** A call is refused only for a bad file, stubs or entries that
-clash, a source that's listed twice, two members whose names match, an average that's over the limit
-on a pay amount, a sum that doesn't fit in 64 bits, a folder with no members or with a hidden `.csv`
-or something misplaced in it, or a failing disk, unless it reports that it was interrupted.
+**A call is refused only for one of these reasons**
+- One that's given above, or something in the folder that isn't a member's folder or a `.csv` file
+  in one.
+- An average is over the limit on a pay amount, or a sum doesn't fit in 64 bits.
+- A file or folder that it asked for couldn't be read, or it reports that it was interrupted.
 
 A refusal's message is one line, with no control characters.
 
 The library's own arithmetic never overflows, and the compiler checks that it writes no file.
 
 ## Where the proofs stop
+- They're about rows, so income that was entered twice can still count twice: under two spellings,
+  under two members, in a copied folder such as `Ana (1)`, or as ledger entries repeated in one file.
 - They go by what the disk answered, so they don't cover a folder that changes during the call.
 - They assume the claims of Stet's CSV, date and text libraries. Two names or types *match* if
   spelling.stet gives both the same key, and one with an empty key is blank. Which spellings get
@@ -213,8 +220,8 @@ The library's own arithmetic never overflows, and the compiler checks that it wr
 - That the row a source is listed at is its first by file name and then line.
 - That the order of rows and files never changes a household's total. That's proved only of each
   pay amount.
-- That a call reports an interruption only if there was one. The code that reads the folder is
-  proved never to make one up, but the code that waits for it isn't.
+- That a good household gets its total. The proofs leave two ways to refuse one: asking the disk for
+  something that isn't there, and reporting an interruption when there was none.
 - The Rust caller, and the passing of values to and from Rust.
 
 The tests include a failing disk, calls on several threads at once, generated households compared
