@@ -918,3 +918,36 @@ test "whole sources with payday twice are refused, and stubs ignore it" {
   Fs.write_file("home/Ana/job.csv", "payday,{stubs_header}soon,{stubs.join("\nsoon,")}")
   expect listed_at("job.csv", 2) == without
 }
+
+const sale = "Bike repair,sales,300000,2026-11-05,,"
+const expense = "Bike repair,expense,-200000,2026-11-20,,"
+
+const two_types =
+  "are for one source, but don't agree on type, which all of a business's entries need to share"
+
+test "a ledger with two types for one business is refused, even if one is excluded" {
+  write_books([sale, expense])
+  expect complaint("home") == "Ana/books.csv, line 2 and Ana/books.csv, line 3 {two_types}"
+  expect recertify("home", new_year, [each("expense", "sales")]) fails :clash("Ana", _, _, _)
+
+  write_books([sale])
+  write_books([expense.replace("2026-11-20", each("2026-11-20", "2026-12-20"))], "Ana/more.csv")
+  expect complaint("home") == "Ana/books.csv, line 2 and Ana/more.csv, line 2 {two_types}"
+}
+
+test "two spellings of a ledger's type agree" {
+  write_books([sale, expense.replace("expense", "SALES")])
+  expect home_cents() == 1_200_000
+}
+
+test "another member's ledger may have another type" {
+  write_books([sale])
+  write_books([expense], "Ben/books.csv")
+  expect home_cents() == 3_600_000
+}
+
+test "stubs and whole sources may have several types from one source" {
+  write_stubs([stubs[0], "Diner,tips,weekly,5000,2026-11-06,,"])
+  expect home_cents() == 2_405_000
+  expect total_of_rows("Diner,bonus,annual,100,,\nDiner,gift,annual,20,,") == 2_405_120
+}
