@@ -150,6 +150,30 @@ proof fn is_listed_at_first(sources: Sources, rows: Rows, place: Place, item: It
   }
 }
 
+// A business is the net of all its member's entries that have its name, so none of its money out is
+// left to make a loss somewhere else.
+pub proof fn each_business_is_netted_whole(sources: Sources, rows: Rows, at: Place) {
+  require are_sources_of(sources, rows), sources.has(at), sources[at].basis is :ledger(_)
+
+  spec name = spelling.key(sources[at].name)
+  spec entries =
+    items_in(rows).filter(each => each.item.kind == :entry and spelling.key(each.item.name) == name)
+  claim ledger.is_net_of(sources[at], entries)
+
+  spec items = items_in(rows)
+  prove is_listing_of(sources.get(at), at, rows[at], items)
+  if rows[at] is :item(first) {
+    prove is_made_from(sources[at], group_of(first, items), first.kind)
+    prove first.kind == :entry and ledger.is_net_of(sources[at], group_of(first, items))
+    prove spelling.key(first.name) == name
+    filter_same(
+      items,
+      each => belong_together(each.item, first),
+      each => each.item.kind == :entry and spelling.key(each.item.name) == name,
+    )
+  }
+}
+
 // The same members, each with the sources that their own rows make.
 pub spec fn is_gathered_from(household: Household, members: Map<Text, Rows>) -> Bool {
   (every name, _ in household { members.has(name) }) and every name, rows in members {
