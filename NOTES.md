@@ -25,19 +25,20 @@ count the extra payday everywhere, SPEC.md's rule would have to change.
 12. A business's loss never lowers any other income.
 13. A source with a `payday` counts for a whole number of its payments.
 14. A payday outside the year, or outside the source's dates, never counts.
+15. A business's money out is always set against its money in, or there's no total.
 
 ## Other rules
 - A file with an `amount_cents` column has whole sources, whatever else it has. Otherwise
   `gross_cents` means pay stubs and `entry_cents` a ledger, and both or neither is refused.
 - A member's stubs with matching source and type are one source, in whichever files, and so are their
-  ledger entries. It's listed at its first row, by file name and then line, and spelled as there.
-  File names are in the order of their bytes, so `Z.csv` comes before `a.csv`.
+  ledger entries with matching source. It's listed at its first row, by file name and then line, and
+  spelled as there. File names are in the order of their bytes, so `Z.csv` comes before `a.csv`.
 - A job's pay amount is the average of its stubs, rounded down. They must agree on frequency,
   `started` and `ended`, and no two may have the same `paid_on`.
 - A business is paid monthly: money in less money out, over the calendar months from its earliest
-  entry through its latest, rounded down, or zero for a loss. Its entries must agree on `started`
-  and `ended`, cover at most 12 months, and have each month in one file. An entry of zero is held to
-  those rules too. Identical entries in one file all count.
+  entry through its latest, rounded down, or zero for a loss. Its entries must agree on type,
+  `started` and `ended`, cover at most 12 months, and have each month in one file. An entry of zero
+  is held to those rules too. Identical entries in one file all count.
 - `paid_on` and `entered_on` can't be blank, and never prorate anything. `started` and `ended` are
   never taken for a pay period's.
 - Once its pay amount is found, a source is treated as a whole-source row would be. So yearly stubs

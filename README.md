@@ -113,10 +113,11 @@ A row is money in or, with a minus sign, money out:
     Bike repair,self-employment,250000,2026-09-05,,
     Bike repair,self-employment,-40000,2026-09-20,,
 
-A member's entries with matching source and type are one business, which is paid monthly. Its pay
-amount is money in less money out, divided by the calendar months from its earliest entry through
-its latest, and rounded down. A loss is taken as zero. The entries must agree on `started` and
-`ended` and cover at most 12 months, and no month may be in two files.
+A member's entries with matching source are one business, which is paid monthly. Its pay amount is
+money in less money out, divided by the calendar months from its earliest entry through its latest,
+and rounded down. A loss is taken as zero. The entries must agree on type, so `sales` beside
+`expense` is refused. They must also agree on `started` and `ended` and cover at most 12 months, and
+no month may be in two files.
 
 `paid_on` and `entered_on` can't be blank, and never prorate anything. Once its pay amount is found,
 a job or a business is treated as a whole-source row with that amount would be.
@@ -146,8 +147,8 @@ Each of these can give a wrong total with no refusal.
   or not at all.
 
 ## What's proved
-These hold for every call of `recertify` that returns. A *source* here is one whole-source row, or
-a member's stubs or ledger entries that have a matching source and type.
+These hold for every call of `recertify` that returns. A *source* here is one whole-source row, a
+member's stubs that have a matching source and type, or their entries that have a matching source.
 
 **The figures**
 - The year runs from the given day up to the day before that date comes round again. It has 366
@@ -155,8 +156,8 @@ a member's stubs or ledger entries that have a matching source and type.
 - A job's pay is the sum of its stubs over their number, rounded down, and is never below its
   smallest stub or above its largest.
 - A business's pay is its money in less its money out, over its months, rounded down, or zero for a
-  loss. It comes from that business's entries alone, and no source counts for less than zero, so a
-  loss never lowers other income.
+  loss. It comes from all of the member's entries that have its name, and from no others. No source
+  counts for less than zero, so a loss never lowers other income.
 - The same stubs or entries never give a different pay amount in another order or in other files.
 - A source's full year is exactly 52, 26, 24, 12 or 1 times its pay.
 - A source counts as zero if its type matches any entry of the exclusion list.
@@ -188,7 +189,8 @@ a member's stubs or ledger entries that have a matching source and type.
 - There's none if two of a member's sources have matching names and types and share a day of the
   year.
 - There's none if a source's stubs or entries clash: they disagree on frequency or dates, two stubs
-  share a `paid_on`, two files share a month of entries, or a ledger has more than 12 months.
+  share a `paid_on`, two files share a month of entries, or a ledger has two types or more than 12
+  months.
 - Nor is there one if two members' names match, the folder has no members, or a member has a file
   that doesn't end in `.csv`.
 - Inside the folder, nothing is opened unless the disk has said that it's a plain file or folder,

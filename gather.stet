@@ -18,7 +18,8 @@ pub type Row = whole(WholeSource) | item(Item)
 // A member's rows, by file name and then line.
 pub type Rows = Map<Place, Row>
 
-// Items are for the same source if they have the same kind, and their names and types match.
+// Stubs are for the same job if their names and types match. Entries are for the same business if
+// their names do, so that a second type can't take its money out away from its money in.
 type Identity = (Kind, Text, Text)
 
 spec fn identity_of(item: Item) -> Identity {
@@ -26,7 +27,10 @@ spec fn identity_of(item: Item) -> Identity {
 
   claim result.0 == item.kind
 
-  (item.kind, spelling.key(item.name), spelling.key(item.income_type))
+  match item.kind {
+    :stub => (item.kind, spelling.key(item.name), spelling.key(item.income_type))
+    :entry => (item.kind, spelling.key(item.name), "")
+  }
 }
 
 spec fn belong_together(a: Item, b: Item) -> Bool { identity_of(a) == identity_of(b) }
@@ -260,7 +264,8 @@ fn group_items(items: [Placed]) -> Map<Identity, List<Placed>> {
 fn key_of(item: Item) -> Identity {
   claim result == identity_of(item)
 
-  (item.kind, spelling.key(item.name), spelling.key(item.income_type))
+  income_type = if item.kind == :stub { spelling.key(item.income_type) } else { "" }
+  (item.kind, spelling.key(item.name), income_type)
 }
 
 fn combine(member: Str, group: [Placed], kind: Kind) -> Source {

@@ -26,7 +26,7 @@ fn listing(sources: Sources) -> List<Text> {
   sources.map((place, source) => "{place.line}: {source.name} {source.pay}")
 }
 
-test "items make one source only if their kind, name and type match, and it's at the first" {
+test "items make one source only if their kind, name and a stub's type match, at the first of them" {
   whole = Source {
     name: "Diner",
     income_type: "wages",

@@ -8,6 +8,7 @@ import ./income { Source }
 import ./item { Placed }
 import ./pay { Cents, Pay }
 import ./problem { Place, Problem }
+import ./spelling
 
 const max_months = 12
 
@@ -38,8 +39,15 @@ spec fn has_each_month_in_one_file(group: [Placed]) -> Bool {
   }
 }
 
+spec fn has_one_type(group: [Placed]) -> Bool {
+  every entry in group {
+    spelling.key(entry.item.income_type) == spelling.key(group[0].item.income_type)
+  }
+}
+
 pub spec fn is_good(group: [Placed]) -> Bool {
-  item.agree(group)
+  has_one_type(group)
+    and item.agree(group)
     and has_each_month_in_one_file(group)
     and months_of(group) <= 12
     and money_in_of(group) <= Int.max_value()
@@ -68,6 +76,7 @@ pub fn net(member: Str, group: [Placed]) -> Source {
     0 <= result.pay <= max(group.sum(entry => entry.item.cents), 0)
   }
 
+  check_types(member, group)
   item.check_agreement(member, group)
   check_files(member, group)
   (earliest, latest) = item.ends(group)
@@ -103,6 +112,20 @@ pub fn net(member: Str, group: [Placed]) -> Source {
       earliest: earliest.item.day,
       latest: latest.item.day,
     }),
+  }
+}
+
+// With two types, there's no telling which to look up in the exclusion list.
+fn check_types(member: Str, group: [Placed]) {
+  proved require group.size > 0
+  claim succeeds == has_one_type(group)
+
+  first = group[0]
+  income_type = spelling.key(first.item.income_type)
+  for entry in group {
+    if spelling.key(entry.item.income_type) != income_type {
+      fail Problem.clash(member, first.place, entry.place, :different_type)
+    }
   }
 }
 

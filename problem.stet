@@ -76,6 +76,7 @@ pub table Clash       | wording: Str {
   same_month          | "are in the same month in different files, so one may be a copy"
   // The first row is the earliest entry, and the second is the latest.
   too_many_months     | "cover more than 12 calendar months"
+  different_type      | "don't agree on type, which all of a business's entries need to share"
 }
 
 pub type Problem =

@@ -746,7 +746,8 @@ fn Slip.row(self) -> Text {
 }
 
 fn Slip.is_refused_with(self, other: Slip) -> Bool {
-  if (@member, @is_tips) != (other.member, other.is_tips) { return false }
+  if @member != other.member { return false }
+  if @is_tips != other.is_tips { return @paper == :entry and other.paper == :entry }
   if @paper != other.paper { return @period().1 + other.period().1 > 365 }
   if @period() != other.period() or @is_biweekly() != other.is_biweekly() { return true }
   if @paper == :stub { return @day == other.day }
