@@ -27,8 +27,8 @@ with Fs, Disk, FileInfo, FileControl = disk_with_household()
 
 fn recertify_case() -> HouseholdIncome { recertify("case", new_year, ["snap"]) }
 
-fn complaint(path: Str = "case") -> Text {
-  _ = recertify(path, new_year, []) catch e { return "{e}" }
+fn complaint(path: Str = "case", exclusions: [Text] = []) -> Text {
+  _ = recertify(path, new_year, exclusions) catch e { return "{e}" }
   "accepted"
 }
 
@@ -951,4 +951,68 @@ test "stubs and whole sources may have several types from one source" {
   write_stubs([stubs[0], "Diner,tips,weekly,5000,2026-11-06,,"])
   expect home_cents() == 2_405_000
   expect total_of_rows("Diner,bonus,annual,100,,\nDiner,gift,annual,20,,") == 2_405_120
+}
+
+const paychecks: List<Text> = [
+  "Diner,wages,weekly,41250,2026-11-20,,",
+  "Diner,wages,weekly,41250,2026-11-27,,",
+]
+
+const bonus = "Diner,wages,weekly,200000,2026-11-30,,"
+
+fn too_close(frequency: Str) -> Text {
+  "are for one source, but were paid too close together for {frequency} pay, "
+    + "so one may be a bonus or void, or the frequency may be wrong"
+}
+
+test "a bonus or a voided stub just after a paycheck is refused, wherever it's written" {
+  write_stubs(paychecks + [bonus])
+  expect complaint("home")
+    == "Ana/stubs.csv, line 3 and Ana/stubs.csv, line 4 {too_close("weekly")}"
+
+  write_stubs([bonus] + paychecks)
+  expect complaint("home")
+    == "Ana/stubs.csv, line 4 and Ana/stubs.csv, line 2 {too_close("weekly")}"
+
+  write_stubs(paychecks + ["Diner,wages,weekly,0,2026-11-21,,"])
+  expect complaint("home")
+    == "Ana/stubs.csv, line 2 and Ana/stubs.csv, line 4 {too_close("weekly")}"
+
+  write_stubs(paychecks)
+  write_stubs([bonus], "Ana/bonus.csv")
+  expect complaint("home")
+    == "Ana/stubs.csv, line 3 and Ana/bonus.csv, line 2 {too_close("weekly")}"
+}
+
+test "stubs that are too close are refused even if their type is excluded" {
+  write_stubs(paychecks + [bonus])
+  expect complaint("home", ["wages"]).ends_with(too_close("weekly"))
+}
+
+test "a paycheck that comes a few days early is accepted" {
+  write_stubs(paychecks)
+  expect home_cents() == 2_145_000
+
+  write_stubs(paychecks + ["Diner,wages,weekly,41250,2026-12-01,,"])
+  expect home_cents() == 2_145_000
+}
+
+// The first stub is paid on 2026-01-01. Returns none if the two are refused as too close.
+fn cents_with_second_stub(frequency: Str, day: Str) -> Int? {
+  write_stubs(["2026-01-01", day].map(paid_on => "Diner,wages,{frequency},100000,{paid_on},,"))
+  if complaint("home").ends_with(too_close(frequency)) { none } else { home_cents() }
+}
+
+test cents_with_second_stub {
+  "weekly", "2026-01-04"      => none
+  "weekly", "2026-01-05"      => 5_200_000
+  "weekly", "2026-01-15"      => 5_200_000
+  "biweekly", "2026-01-08"    => none
+  "biweekly", "2026-01-09"    => 2_600_000
+  "semimonthly", "2026-01-08" => none
+  "semimonthly", "2026-01-09" => 2_400_000
+  "monthly", "2026-01-17"     => none
+  "monthly", "2026-01-18"     => 1_200_000
+  "annual", "2026-07-04"      => none
+  "annual", "2026-07-05"      => 100_000
 }
