@@ -6,7 +6,7 @@ import time { Date }
 import ./basis { Stubs }
 import ./income { Source }
 import ./item { Placed }
-import ./pay { Cents, Pay }
+import ./pay { Cents, Pay, full_year_of }
 import ./problem { Place, Problem }
 
 spec fn total_of(group: [Placed]) -> Int { group.sum(stub => stub.item.cents) }
@@ -15,6 +15,10 @@ spec fn have_distinct_paydays(group: [Placed]) -> Bool {
   every at, stub in group {
     every before in 0..at { group[before].item.day != stub.item.day }
   }
+}
+
+spec fn days_between(a: Placed, b: Placed) -> Int {
+  (a.item.day.day_number() - b.item.day.day_number()).abs()
 }
 
 pub spec fn are_good(group: [Placed]) -> Bool {
@@ -39,6 +43,15 @@ pub fn average(member: Str, group: [Placed]) -> Source {
   claim if succeeds {
     (any stub in group { stub.item.cents <= result.pay })
       and any stub in group { result.pay <= stub.item.cents }
+  }
+
+  // Each stub stands for a pay period of its own: any two are more than half of one apart.
+  claim if succeeds {
+    every at, stub in group {
+      every before in 0..at {
+        2 * full_year_of(days_between(group[before], stub), result.frequency) > 365
+      }
+    }
   }
 
   item.check_agreement(member, group)
