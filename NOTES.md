@@ -34,7 +34,9 @@ count the extra payday everywhere, SPEC.md's rule would have to change.
   ledger entries with matching source. It's listed at its first row, by file name and then line, and
   spelled as there. File names are in the order of their bytes, so `Z.csv` comes before `a.csv`.
 - A job's pay amount is the average of its stubs, rounded down. They must agree on frequency,
-  `started` and `ended`, and no two may have the same `paid_on`.
+  `started` and `ended`, and no two may be paid within 3 days of each other if they're weekly, 7 if
+  they're biweekly or twice a month, 16 if monthly or 184 if yearly. The refusal names the earliest
+  such pair and the frequency. Two with the same `paid_on` are refused first, as a likely copy.
 - A business is paid monthly: money in less money out, over the calendar months from its earliest
   entry through its latest, rounded down, or zero for a loss. Its entries must agree on type,
   `started` and `ended`, cover at most 12 months, and have each month in one file. An entry of zero

@@ -103,8 +103,15 @@ A row is one paycheck:
     Corner Bakery,wages,weekly,39000,2026-11-27,2025-03-03,
 
 A member's stubs with matching source and type are one source, whichever files they're in, and its
-pay amount is their average, rounded down. They must agree on frequency, `started` and `ended`, and
-no two may have the same `paid_on`.
+pay amount is their average, rounded down. They must agree on frequency, `started` and `ended`. So
+that a bonus or a voided stub isn't taken for a paycheck, the job is refused if any two are this many
+days apart or fewer:
+
+| weekly | biweekly | semimonthly | monthly | annual |
+|-|-|-|-|-|
+| 3 | 7 | 7 | 16 | 184 |
+
+Stubs that are far apart are accepted, since some may be missing.
 
 ### Ledgers
 A row is money in or, with a minus sign, money out:
@@ -154,7 +161,7 @@ member's stubs that have a matching source and type, or their entries that have 
 - The year runs from the given day up to the day before that date comes round again. It has 366
   days if it includes a February 29, and otherwise 365.
 - A job's pay is the sum of its stubs over their number, rounded down, and is never below its
-  smallest stub or above its largest.
+  smallest stub or above its largest. Any two of them are more than half a pay period apart.
 - A business's pay is its money in less its money out, over its months, rounded down, or zero for a
   loss. It comes from all of the member's entries that have its name, and from no others. No source
   counts for less than zero, so a loss never lowers other income.
@@ -189,8 +196,8 @@ member's stubs that have a matching source and type, or their entries that have 
 - There's none if two of a member's sources have matching names and types and share a day of the
   year.
 - There's none if a source's stubs or entries clash: they disagree on frequency or dates, two stubs
-  share a `paid_on`, two files share a month of entries, or a ledger has two types or more than 12
-  months.
+  are too close for their frequency, two files share a month of entries, or a ledger has two types or
+  more than 12 months.
 - Nor is there one if two members' names match, the folder has no members, or a member has a file
   that doesn't end in `.csv`.
 - Inside the folder, nothing is opened unless the disk has said that it's a plain file or folder,

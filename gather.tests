@@ -41,7 +41,7 @@ test "items make one source only if their kind, name and a stub's type match, at
     item_row(:entry, "diner", "wages", 40, 1),
     item_row(:stub, "Diner", "tips", 5, 1),
     item_row(:stub, "Shop", "wages", 7, 1),
-    item_row(:stub, "Diner\u{200b}", "Wages", 200, 2),
+    item_row(:stub, "Diner\u{200b}", "Wages", 200, 31),
     item_row(:entry, "Diner", "wages", 40, 1),
   ]))
 

@@ -91,6 +91,8 @@ pub type Problem =
   | same_member(first: Text, second: Text)
   | bad_file(member: Text, place: Place, mistake: Mistake)
   | clash(member: Text, first: Place, second: Place, reason: Clash)
+  // Two of a job's stubs can't both be regular paychecks. The first was paid before the second.
+  | stubs_too_close(member: Text, first: Place, second: Place, frequency: Frequency)
   // The stubs or entries of the source that starts at this row are too large to add up or
   // annualize.
   | source_too_large(member: Text, place: Place)
@@ -113,6 +115,10 @@ pub Problem is Shown {
       :same_member(first, second) => "the folders \"{first}\" and \"{second}\" have matching names, so one member might be counted twice"
       :bad_file(member, place, mistake) => "{locate(member, place)}: {mistake}"
       :clash(member, first, second, reason) => "{locate(member, first)} and {locate(member, second)} are for one source, but {reason.wording}"
+      :stubs_too_close(member, first, second, frequency) =>
+        "{locate(member, first)} and {locate(member, second)} are for one source, "
+          + "but were paid too close together for {frequency.name} pay, "
+          + "so one may be a bonus or void, or the frequency may be wrong"
       :source_too_large(member, place) =>
         "{locate(member, place)}: this source's amounts are too large to add up and annualize"
       :listed_twice(member, first, second) => "{locate(member, second)}: this source is already at {locate(member, first)}, for some of the same days"

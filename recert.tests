@@ -604,9 +604,9 @@ test complaint_with_last_stub {
 test "two spellings of a frequency agree" {
   write_stubs([
     stubs[0].replace("weekly", "biweekly"),
-    stubs[1].replace("weekly", "every two weeks"),
+    stubs[2].replace("weekly", "every two weeks"),
   ])
-  expect home_cents() == 40_125 * 26
+  expect home_cents() == 42_125 * 26
 }
 
 test "a ledger is netted over its months" {
@@ -728,6 +728,10 @@ fn Slip.source(self) -> (Member, Paper, Bool) { (@member, @paper, @is_tips) }
 fn Slip.month(self) -> Int { slip_days[@day].1 }
 fn Slip.is_biweekly(self) -> Bool { @paper == :stub and @oddity == 7 }
 
+fn Slip.day_number(self) -> Int {
+  (Date.parse(slip_days[@day].0) else panic("a test's dates are valid")).day_number()
+}
+
 // Its dates, and their days in 2027. A job usually ends just before the business starts.
 fn Slip.period(self) -> (Text, Int) {
   if @oddity == 11 { return (",", 365) }
@@ -750,7 +754,10 @@ fn Slip.is_refused_with(self, other: Slip) -> Bool {
   if @is_tips != other.is_tips { return @paper == :entry and other.paper == :entry }
   if @paper != other.paper { return @period().1 + other.period().1 > 365 }
   if @period() != other.period() or @is_biweekly() != other.is_biweekly() { return true }
-  if @paper == :stub { return @day == other.day }
+  if @paper == :stub {
+    return (@day_number() - other.day_number()).abs() <= if @is_biweekly() { 7 } else { 3 }
+  }
+
   (@month() - other.month()).abs() >= 12 or (@month() == other.month() and @file != other.file)
 }
 
@@ -802,7 +809,9 @@ test "any stubs and entries get what a caseworker would work out, in any order" 
   for folder in ["first", "shuffled"] {
     places = write_slips(folder, slips, letters)
     if has_clash {
-      expect recertify(folder, new_year, []) fails :clash(_, _, _, _) | :listed_twice(_, _, _)
+      expect recertify(folder, new_year, []) fails :clash(_, _, _, _)
+        | :stubs_too_close(_, _, _, _)
+        | :listed_twice(_, _, _)
     } else {
       result = recertify(folder, new_year, [])
       expect result.total.cents == groups.sum(group => cents_of_slips(group))

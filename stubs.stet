@@ -6,7 +6,7 @@ import time { Date }
 import ./basis { Stubs }
 import ./income { Source }
 import ./item { Placed }
-import ./pay { Cents, Pay, full_year_of }
+import ./pay { Cents, Frequency, Pay, full_year_of }
 import ./problem { Place, Problem }
 
 spec fn total_of(group: [Placed]) -> Int { group.sum(stub => stub.item.cents) }
@@ -21,8 +21,29 @@ spec fn days_between(a: Placed, b: Placed) -> Int {
   (a.item.day.day_number() - b.item.day.day_number()).abs()
 }
 
+// The rule for spacing, kept apart from `least_days_apart` so that it checks it.
+spec fn is_too_close(days: Int, frequency: Frequency) -> Bool {
+  match frequency {
+    :weekly => days <= 3
+    :biweekly | :semimonthly => days <= 7
+    :monthly => days <= 16
+    :annual => days <= 184
+  }
+}
+
+spec fn are_spaced(group: [Placed], frequency: Frequency) -> Bool {
+  every at, stub in group {
+    every before in 0..at {
+      not is_too_close(days_between(group[before], stub), frequency)
+    }
+  }
+}
+
 pub spec fn are_good(group: [Placed]) -> Bool {
-  item.agree(group) and have_distinct_paydays(group) and total_of(group) <= Int.max_value()
+  item.agree(group)
+    and have_distinct_paydays(group)
+    and (group.first() is some(first) and are_spaced(group, first.item.frequency))
+    and total_of(group) <= Int.max_value()
 }
 
 pub spec fn is_average_of(source: Source, group: [Placed]) -> Bool {
@@ -57,6 +78,7 @@ pub fn average(member: Str, group: [Placed]) -> Source {
   item.check_agreement(member, group)
   check_paydays(member, group)
   first = group[0]
+  check_spacing(member, group, first.item.frequency)
   total = Cents.of(group.sum(stub => i128(stub.item.cents)))
     else fail Problem.source_too_large(member, first.place)
   (earliest, latest) = item.ends(group)
@@ -94,6 +116,35 @@ fn check_paydays(member: Str, group: [Placed]) {
 
     seen[stub.item.day] = stub.place
   }
+}
+
+// Two stubs this close aren't both regular paychecks at this frequency. There's no upper limit,
+// since some stubs may be missing.
+fn check_spacing(member: Str, group: [Placed], frequency: Frequency) {
+  claim succeeds == are_spaced(group, frequency)
+
+  var by_day = copy group
+  by_day.sort_by_int(stub => stub.item.day.day_number())
+  proof permutation_all_pairs(
+    by_day,
+    group,
+    (a, b) => not is_too_close(days_between(a, b), frequency),
+  )
+  for at in 1..by_day.size {
+    invariant are_spaced(by_day[..at], frequency)
+
+    (earlier, later) = (by_day[at - 1], by_day[at])
+    if later.item.day.day_number() - earlier.item.day.day_number() < least_days_apart(frequency) {
+      fail Problem.stubs_too_close(member, earlier.place, later.place, frequency)
+    }
+  }
+}
+
+table least_days_apart(frequency: Frequency) -> Int {
+  :weekly                   => 4
+  :biweekly or :semimonthly => 8
+  :monthly                  => 17
+  :annual                   => 185
 }
 
 // Stubs can be put in any order and any files, and their average is the same.

@@ -6,7 +6,7 @@ const payday = Date { year: 2026, month: 11, day: 6 }
 
 fn line(number: Int) -> Place { Place { file: "stubs.csv", line: number } }
 
-// One stub for each amount, from line 2 on. Each was paid a day before the one above it.
+// One stub for each amount, from line 2 on. Each was paid a week before the one above it.
 fn stubs_of(amounts: [Pay]) -> List<Placed> {
   List.filled_by(amounts.size, at => Placed {
     place: line(at + 2),
@@ -16,7 +16,7 @@ fn stubs_of(amounts: [Pay]) -> List<Placed> {
       income_type: "wages",
       frequency: :weekly,
       cents: amounts[at],
-      day: payday.plus_days(-at) else panic("a test has few stubs"),
+      day: payday.plus_days(-7 * at) else panic("a test has few stubs"),
       period: Period {},
     },
   })
@@ -32,7 +32,7 @@ test "a job is spelled as its first stub, and keeps the rows and the paydays beh
     basis: :stubs(Stubs {
       rows: [line(2), line(3), line(4)],
       total: 123_250,
-      earliest: Date { ..payday, day: 4 },
+      earliest: Date { ..payday, month: 10, day: 23 },
       latest: payday,
     }),
   }
@@ -73,4 +73,36 @@ test "stubs that clash are both named, with the reason" {
     == "{both} don't agree on ended"
   expect complaint_with_last(Item { ..last, day: payday })
     == "{both} have the same paid_on, so one may be a copy"
+}
+
+// Days after `payday`. There are few, so that stubs are often too close or just far enough apart.
+type DaysLater = Int where 0 <= it < 40
+type Schedule = List<DaysLater> where 1 <= it.size <= 5
+
+test "stubs in any order are refused just if two are too close, and those two are named" (
+  schedule: Schedule,
+) {
+  // A year's stubs are spread wider, in steps that can add up to its limit.
+  (frequency, limit, step) = each(
+    (Frequency.weekly, 3, 1),
+    (Frequency.biweekly, 7, 1),
+    (Frequency.semimonthly, 7, 1),
+    (Frequency.monthly, 16, 1),
+    (Frequency.annual, 184, 23),
+  )
+
+  days = Set.of(schedule).keys().map(count => count * step)
+  var group = stubs_of(List<Pay>.filled(days.size, 100))
+  for at, later in days {
+    group[at].item.frequency = frequency
+    group[at].item.day = payday.plus_days(later) else panic("a schedule is short")
+  }
+
+  if days.any(a => days.any(b => 0 < b - a <= limit)) {
+    expect average("Ana", group) fails :stubs_too_close("Ana", first, second, named)
+      and named == frequency
+      and 0 < days[second.line - 2] - days[first.line - 2] <= limit
+  } else {
+    expect average("Ana", group).pay == 100
+  }
 }

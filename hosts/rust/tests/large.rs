@@ -113,8 +113,9 @@ fn a_hundred_thousand_stubs_and_as_many_entries_agree_with_the_model() {
         let mut entries = String::from("source,type,entry_cents,entered_on,started,ended\n");
         for row in 0..ROWS / 10 {
             let (stub, entry) = (random.below(100_000) as i64, random.below(100_000) as i64 - 40_000);
-            let (year, day) = (2026 - row / 28, row % 28 + 1);
-            writeln!(stubs, "Diner,wages,weekly,{stub},{year}-{month:02}-{day:02},,").unwrap();
+            // Weekly stubs have to be at least four days apart.
+            let (year, payday, day) = (2026 - row / 7, row % 7 * 4 + 1, row % 28 + 1);
+            writeln!(stubs, "Diner,wages,weekly,{stub},{year:04}-{month:02}-{payday:02},,").unwrap();
             writeln!(entries, "Salon,business,{entry},2026-{month:02}-{day:02},,").unwrap();
             gross += stub;
             net += entry;

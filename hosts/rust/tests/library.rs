@@ -82,8 +82,8 @@ fn a_payday_arrives_with_its_source_or_its_refusal() {
 #[test]
 fn stubs_arrive_by_file_name_whatever_order_they_were_written_in() {
     let folder = Folder::new("stubs");
-    for (day, file) in (1..).zip(["a.csv", "é.csv", "Z.csv", "a 2.csv"]) {
-        folder.write_under(STUBS_HEADER, &format!("Ana/{file}"), &format!("Diner,wages,weekly,{day},2026-11-0{day},,"));
+    for (week, file) in (1..).zip(["a.csv", "é.csv", "Z.csv", "a 2.csv"]) {
+        folder.write_under(STUBS_HEADER, &format!("Ana/{file}"), &format!("Diner,wages,weekly,{week},2026-11-{:02},,", week * 7));
     }
 
     let rows = ["Z.csv", "a 2.csv", "a.csv", "é.csv"].map(|file| Place { file: file.into(), line: 2 });
@@ -102,6 +102,14 @@ fn a_clash_arrives_with_both_rows_and_its_reason() {
 
     let [first, second] = ["a.csv", "b.csv"].map(|file| Place { file: file.into(), line: 2 });
     assert_eq!(folder.problem(), Problem::Clash { member: "Ana".into(), first, second, reason: Clash::SamePayday });
+}
+
+#[test]
+fn stubs_that_are_too_close_arrive_with_both_rows_and_their_frequency() {
+    let folder = Folder::new("too_close");
+    folder.write_under(STUBS_HEADER, "Ana/a.csv", "Diner,wages,biweekly,41250,2026-11-06,,\nDiner,wages,biweekly,41250,2026-11-13,,");
+    let [first, second] = [2, 3].map(|line| Place { file: "a.csv".into(), line });
+    assert_eq!(folder.problem(), Problem::StubsTooClose { member: "Ana".into(), first, second, frequency: Frequency::Biweekly });
 }
 
 #[test]
