@@ -1025,3 +1025,46 @@ test cents_with_second_stub {
   "annual", "2026-07-04"      => none
   "annual", "2026-07-05"      => 100_000
 }
+
+const shop: List<Text> = [
+  "Shop,business,200000,2026-11-15,2026-11-10,",
+  "Shop,business,200000,2026-12-15,2026-11-10,",
+]
+
+const not_running = "so the business wasn't running in that month"
+
+fn shop_with_expense_on(day: Str) -> List<Text> { shop + ["Shop,business,-1000,{day},2026-11-10,"] }
+
+test "an entry from a month before its business started is refused, even if it's excluded" {
+  write_books(shop_with_expense_on(each("2026-01-15", "2026-10-31")))
+  expect complaint("home", [each("snap", "business")])
+    == "Ana/books.csv, line 4: entered_on is in a month before started, {not_running}"
+}
+
+test "an entry from a month after its business ended is refused" {
+  write_books(["Shop,business,200000,2027-02-01,,2027-01-10"])
+  expect complaint("home")
+    == "Ana/books.csv, line 2: entered_on is in a month after ended, {not_running}"
+}
+
+test "an entry may be on any day of its business's first or last month" {
+  write_books(shop)
+  expect home_cents() == 2_400_000
+
+  write_books(shop_with_expense_on("2026-11-01"))
+  expect home_cents() == 2_394_000
+
+  write_books(["Shop,business,200000,2027-01-31,,2027-01-10"])
+  expect home_cents() == 65_753
+}
+
+test "a seasonal business takes zero entries, and not its season's dates" {
+  summer = ["06", "07", "08"].map(month => "Lawn,business,300000,2026-{month}-15")
+  idle: List<Text> = ["Lawn,business,0,2026-01-01", "Lawn,business,0,2026-12-31"]
+  write_books(ending_on(",,", idle + summer))
+  expect home_cents() == 900_000
+
+  write_books(ending_on(",2027-06-01,2027-08-31", each(idle + summer, summer)))
+  expect complaint("home")
+    == "Ana/books.csv, line 2: entered_on is in a month before started, {not_running}"
+}
