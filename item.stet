@@ -20,7 +20,12 @@ pub data Item {
   // Its paid_on or entered_on.
   day: Date,
   period: Period,
-} where kind == :entry or cents >= 0
+}
+  where match kind {
+    :stub => cents >= 0
+    // A business is divided by the months of its entries, so it has to have been running in each.
+    :entry => period.has_a_day_in(day.year_month())
+  }
 
 pub data Placed { place: Place, item: Item }
 

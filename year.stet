@@ -2,7 +2,7 @@
 
 must only panic explicitly
 
-import time { Date, DayNumber }
+import time { Date, DayNumber, YearMonth }
 import ./pay { Cents }
 
 // Dates end with 9999, so a year that began any later would have no anniversary.
@@ -40,6 +40,11 @@ pub fn Year.length(self) -> Int { @last - @first + 1 }
 pub spec fn Period.covers(self, day: Int) -> Bool {
   (if @started is some(date) { date.day_number() <= day } else { true })
     and (if @ended is some(date) { day <= date.day_number() } else { true })
+}
+
+pub fn Period.has_a_day_in(self, month: YearMonth) -> Bool {
+  (if @started is some(date) { date <= month.last_day() } else { true })
+    and (if @ended is some(date) { month.first_day() <= date } else { true })
 }
 
 // Consecutive days, including the first and the last.
