@@ -41,6 +41,8 @@ count the extra payday everywhere, SPEC.md's rule would have to change.
   entry through its latest, rounded down, or zero for a loss. Its entries must agree on type,
   `started` and `ended`, cover at most 12 months, and have each month in one file. An entry of zero
   is held to those rules too. Identical entries in one file all count.
+- An entry, even of zero, is refused at its line if its calendar month is before that of `started` or
+  after that of `ended`. A stub's `paid_on` may be outside its job's dates.
 - `paid_on` and `entered_on` can't be blank, and never prorate anything. `started` and `ended` are
   never taken for a pay period's.
 - Once its pay amount is found, a source is treated as a whole-source row would be. So yearly stubs

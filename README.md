@@ -126,6 +126,11 @@ and rounded down. A loss is taken as zero. The entries must agree on type, so `s
 `expense` is refused. They must also agree on `started` and `ended` and cover at most 12 months, and
 no month may be in two files.
 
+An entry, even of zero, is refused if its calendar month is before that of `started` or after that of
+`ended`. **A seasonal business takes zero entries, and not its season's dates.** Give it an entry of
+zero in the first and the last of its twelve months, so that a season's income is spread over all of
+them.
+
 `paid_on` and `entered_on` can't be blank, and never prorate anything. Once its pay amount is found,
 a job or a business is treated as a whole-source row with that amount would be.
 
@@ -193,6 +198,8 @@ member's stubs that have a matching source and type, or their entries that have 
   the result.
 - There's no total if a file is bad. file_format.stet says which files are good, and what their
   cells mean.
+- There's none if an entry is from a month in which its business, going by `started` and `ended`,
+  wasn't running on any day.
 - There's none if two of a member's sources have matching names and types and share a day of the
   year.
 - There's none if a source's stubs or entries clash: they disagree on frequency or dates, two stubs

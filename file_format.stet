@@ -122,14 +122,17 @@ pub spec fn entry_in(names: [[u8]], row: [[u8]]) -> Item? {
   name = text_of(cell_in(names, row, "source"))
   income_type = text_of(cell_in(names, row, "type"))
   if row.size != names.size or looks_blank(name) or looks_blank(income_type) { return none }
+  day = try time.parsed_date(cell_in(names, row, "entered_on"))
+  period = try period_in(cell_in(names, row, "started"), cell_in(names, row, "ended"))
+  if not period.has_a_day_in(day.year_month()) { return none }
   Item {
     kind: :entry,
     name,
     income_type,
     frequency: :monthly,
     cents: try signed_cents_in(cell_in(names, row, "entry_cents")),
-    day: try time.parsed_date(cell_in(names, row, "entered_on")),
-    period: try period_in(cell_in(names, row, "started"), cell_in(names, row, "ended")),
+    day,
+    period,
   }
 }
 

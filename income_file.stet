@@ -388,6 +388,12 @@ fn parse_entry(row: CsvRow) -> Item {
   cents = parse_amount(required_cell(row, "entry_cents"), "entry_cents")
   day = required_date(row, "entered_on")
   period = parse_period(row)
+  month = day.year_month()
+  if period.started is some(first) and month < first.year_month() {
+    fail Mistake.entered_before_started
+  }
+
+  if period.ended is some(last) and last.year_month() < month { fail Mistake.entered_after_ended }
   Item { kind: :entry, name, income_type, frequency: :monthly, cents, day, period }
 }
 

@@ -168,20 +168,31 @@ test "whole sources can't have payday twice, even if it's blank" {
 const stubs_header = "source,type,frequency,gross_cents,paid_on,started,ended\n"
 const ledger_header = "source,type,entry_cents,entered_on,started,ended\n"
 
-test "any stub or entry that's written is read back" (cents: Amount, day: Date, started: Date) {
-  entry = Item {
-    kind: :entry,
+test "any stub is read back, and so is any entry from a month when its business had started" (
+  cents: Amount,
+  day: Date,
+  started: Date,
+) {
+  stub = Item {
+    kind: :stub,
     name: "Job",
     income_type: "wages",
-    frequency: :monthly,
-    cents,
+    frequency: :weekly,
+    cents: cents.abs(),
     day,
     period: Period { started },
   }
 
-  expect parse("{ledger_header}Job,wages,{cents},{day},{started},").values() == [:item(entry)]
   expect parse("{stubs_header}Job,wages,Weekly, {cents.abs()} , {day} ,{started},").values()
-    == [:item(Item { ..entry, kind: :stub, frequency: :weekly, cents: cents.abs() })]
+    == [:item(stub)]
+
+  books = "{ledger_header}Job,wages,{cents},{day},{started},"
+  if (day.year, day.month) < (started.year, started.month) {
+    expect parse(books) fails :bad_file(_, _, :entered_before_started)
+  } else {
+    expect parse(books).values()
+      == [:item(Item { ..stub, kind: :entry, frequency: :monthly, cents })]
+  }
 }
 
 test "stubs and ledgers ignore payday, whatever it says and however often it's there" {

@@ -34,6 +34,9 @@ pub type Mistake =
   | ended_before_started
   // A twice-a-month or once-a-year row has a payday.
   | payday_not_allowed(frequency: Frequency)
+  // An entry's calendar month is before that of started, or after that of ended.
+  | entered_before_started
+  | entered_after_ended
 
 pub Mistake is Shown {
   fn text(self) -> Text {
@@ -61,6 +64,10 @@ pub Mistake is Shown {
       :ended_before_started => "ended is before started"
       :payday_not_allowed(frequency) =>
         "payday is only for weekly, biweekly or monthly pay, and this is paid {frequency.wording}"
+      :entered_before_started =>
+        "entered_on is in a month before started, so the business wasn't running in that month"
+      :entered_after_ended =>
+        "entered_on is in a month after ended, so the business wasn't running in that month"
     }
 
     one_line(message)

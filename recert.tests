@@ -697,16 +697,18 @@ type FileNumber = Int where 0 <= it < 3
 type SlipDay = Int where 0 <= it < slip_days.size
 type Oddity = Int where 0 <= it < 24
 
-// Each day comes with its month, counted from the first. The last is in the thirteenth.
+// Each day comes with its month, counted from the one in which a business usually starts.
 const slip_days: List<(Text, Int)> = [
-  ("2026-02-28", 0),
-  ("2026-03-01", 1),
-  ("2026-03-31", 1),
-  ("2026-07-15", 5),
-  ("2026-12-31", 10),
-  ("2027-01-01", 11),
-  ("2027-01-31", 11),
-  ("2027-02-01", 12),
+  ("2027-07-31", 0),
+  ("2027-08-01", 1),
+  ("2027-08-04", 1),
+  ("2027-08-31", 1),
+  ("2027-12-15", 5),
+  ("2028-05-31", 10),
+  ("2028-06-01", 11),
+  ("2028-06-30", 11),
+  ("2028-07-01", 12),
+  ("2027-06-30", -1),
 ]
 
 // A stub or an entry.
@@ -748,6 +750,8 @@ fn Slip.row(self) -> Text {
     "Diner,{if @is_tips { "tips" } else { "wages" }},{amount},{slip_days[@day].0},{@period().0}\n"
   if @in_capitals { row.upper_ascii() } else { row }
 }
+
+fn Slip.is_too_early(self) -> Bool { @paper == :entry and @month() < 0 and @period().0 != "," }
 
 fn Slip.is_refused_with(self, other: Slip) -> Bool {
   if @member != other.member { return false }
@@ -798,7 +802,7 @@ test "any stubs and entries get what a caseworker would work out, in any order" 
   keeps_clashes = each(true, false)
   var slips = List<Slip>(), has_clash = false
   for slip in drawn {
-    clashes = slips.any(earlier => earlier.is_refused_with(slip))
+    clashes = slip.is_too_early() or slips.any(earlier => earlier.is_refused_with(slip))
     if clashes and not keeps_clashes { continue }
     has_clash = has_clash or clashes
     slips.push(slip)
@@ -808,7 +812,9 @@ test "any stubs and entries get what a caseworker would work out, in any order" 
   var rng = random.new(seed), letters: List<Str> = ["a", "b", "c"]
   for folder in ["first", "shuffled"] {
     places = write_slips(folder, slips, letters)
-    if has_clash {
+    if slips.any(slip => slip.is_too_early()) {
+      expect recertify(folder, new_year, []) fails :bad_file(_, _, :entered_before_started)
+    } else if has_clash {
       expect recertify(folder, new_year, []) fails :clash(_, _, _, _)
         | :stubs_too_close(_, _, _, _)
         | :listed_twice(_, _, _)
