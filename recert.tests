@@ -1074,3 +1074,34 @@ test "a seasonal business takes zero entries, and not its season's dates" {
   expect complaint("home")
     == "Ana/books.csv, line 2: entered_on is in a month before started, {not_running}"
 }
+
+fn cents_with_stubs_from(first: Str, second: Str) -> Int {
+  write_stubs([paychecks[0].replace("Diner", first), paychecks[1].replace("Diner", second)])
+  home_cents()
+}
+
+test cents_with_stubs_from {
+  "Yılmaz Market", "YILMAZ MARKET"               => 2_145_000
+  "Yılmaz Market", "Yilmaz Market"               => 2_145_000
+  "Şahin Tekstil", "ŞAHİN TEKSTİL"               => 2_145_000
+  "Şahin Tekstil", "ŞAHI\u{307}N TEKSTI\u{307}L" => 2_145_000
+  "Şahin", "Sahin"                               => 4_290_000
+}
+
+test "a Turkish name in capitals is a repeat, as a source or as a member" {
+  write_ana("Yılmaz Market,wages,weekly,41250,,\nYILMAZ MARKET,wages,weekly,41250,,")
+  expect home_cents() fails :listed_twice("Ana", _, _)
+
+  for name in ["Aydın", "AYDIN"] { Fs.write_file("case/{name}/job.csv", "{header}{diner}") }
+  expect recertify_case() fails :same_member("AYDIN", "Aydın")
+}
+
+test "a Turkish type in capitals is still excluded" {
+  write_ana("State,BAKIM YARDIMI,monthly,65000,,")
+  expect recertify("home", new_year, ["bakım yardımı"]).total.cents == 0
+}
+
+test "a Turkish business in capitals is still one business, of one type" {
+  write_books(["Fırın,satış,300000,2026-11-05,,", "FIRIN,SATIŞ,-200000,2026-11-20,,"])
+  expect home_cents() == 1_200_000
+}
