@@ -26,6 +26,7 @@ count the extra payday everywhere, SPEC.md's rule would have to change.
 13. A source with a `payday` counts for a whole number of its payments.
 14. A payday outside the year, or outside the source's dates, never counts.
 15. A business's money out is always set against its money in, or there's no total.
+16. A name or type always matches itself in capitals.
 
 ## Other rules
 - A file with an `amount_cents` column has whole sources, whatever else it has. Otherwise
@@ -66,6 +67,8 @@ count the extra payday everywhere, SPEC.md's rule would have to change.
   Characters that can't be seen, such as a zero-width space, are passed over, and a run of spaces or
   control characters of any kind counts as one plain space. Nothing else is evened out, so neither
   `foster_care` nor `fostercare` is `foster care`.
+- In a name or a type, `i`, `ı`, `I` and `İ` all match each other, however `İ` is typed. Other accents
+  tell names apart, so `Şahin` isn't `Sahin`.
 - A row whose source or type looks blank is refused.
 - An excluded source still shows its full-year figure, and its rows still have to be valid.
 - A source that ended before the year or starts after it is listed, and counts as zero.

@@ -238,6 +238,7 @@ The library's own arithmetic never overflows, and the compiler checks that it wr
   pay amount.
 - That a good household gets its total. The proofs leave two ways to refuse one: asking the disk for
   something that isn't there, and reporting an interruption when there was none.
+- That a name or type matches itself in capitals, by Unicode's default rules or by Turkish ones.
 - The Rust caller, and the passing of values to and from Rust.
 
 The tests include a failing disk, calls on several threads at once, generated households compared

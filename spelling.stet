@@ -7,8 +7,36 @@ import ./wording
 
 // Two texts have the same key if they differ only in case, in spaces at their ends, in the length
 // of a run of spaces, in how an accent or a space was typed, or in characters that can't be seen.
-// Text that looks blank has an empty key.
-pub fn key(text: Str) -> Text { unicode.name_key(as_seen(text)) }
+// Text that looks blank has an empty key. The letters i, ı, I and İ all match, since the capital of
+// i is I in English and İ in Turkish, where I is the capital of ı.
+pub fn key(text: Str) -> Text {
+  folded = unicode.name_key(as_seen(text))
+
+  // Folding leaves ı as it is, and makes İ an i with a dot above.
+  if not folded.contains("ı") and not folded.contains("\u{307}") { return folded }
+  unicode.nfc(with_plain_i(unicode.nfd(folded)))
+}
+
+const dot_above = '\u{307}'
+
+// Turns each ı into i, and drops any dot that's directly above one. `text` is in NFD.
+fn with_plain_i(text: Str) -> Text {
+  var plain = "", is_after_i = false
+  for char in text.chars {
+    // It never outgrows `text`, so a claim that calls this knows that it returns.
+    invariant plain.size + _rest.size <= text.size
+
+    if is_after_i and char == dot_above { continue }
+    letter = if char == 'ı' { 'i' } else { char }
+    is_after_i = letter == 'i' or (is_after_i and sorts_before_dot(char))
+    plain.push_char(letter)
+  }
+
+  plain
+}
+
+// NFD puts a mark that goes below or through a letter between the letter and its dot.
+fn sorts_before_dot(char: Char) -> Bool { unicode.nfd("{dot_above}{char}").starts_with("{char}") }
 
 fn as_seen(text: Str) -> Text {
   var seen = ""
