@@ -1105,3 +1105,52 @@ test "a Turkish business in capitals is still one business, of one type" {
   write_books(["Fırın,satış,300000,2026-11-05,,", "FIRIN,SATIŞ,-200000,2026-11-20,,"])
   expect home_cents() == 1_200_000
 }
+
+// Three weekly jobs of $412.50, with these types and notes.
+fn write_typed(notes: [Str; 3], types: [Str; 3] = ["wages", "wages", "wages"]) {
+  var text = header.replace("\n", ",note\n")
+  for at, name in ["Diner", "Mill", "Shop"] {
+    text.add("{name},{types[at]},weekly,41250,,,{notes[at]}\n")
+  }
+
+  Fs.write_file("home/Ana/job.csv", text)
+}
+
+const ditto = "\""
+
+fn hidden_row_at(line: Int) -> Text {
+  "Ana/job.csv, line {line}: a cell has a line break and enough commas to be a row, "
+    + "so a ditto mark or a stray quote may be hiding one"
+}
+
+test "ditto marks that would hide a job are refused at the first of them" {
+  write_typed(["verified", "verified", "verified"])
+  expect home_cents() == 6_435_000
+
+  write_typed(["verified", ditto, ditto])
+  expect complaint("home", [each("snap", "wages")]) == hidden_row_at(3)
+
+  write_typed(["verified", "verified", "verified"], ["wages", ditto, ditto])
+  expect complaint("home") == hidden_row_at(3)
+}
+
+test "ditto marks that would hide a stub or an entry are refused" {
+  (columns, rows) = each((stubs_header, stubs[..]), (ledger_header, books[..]))
+  Fs.write_file(
+    "home/Ana/job.csv",
+    "{columns.trim()},note\n{rows[0]},verified\n{rows[1]},{ditto}\n{rows[2]},{ditto}\n",
+  )
+
+  expect complaint("home") == hidden_row_at(3)
+}
+
+test "a note is refused only if it has both a line break and a row's commas" {
+  write_typed([quoted("called on Monday\na,b,c,d,e,f"), "verified", "verified"])
+  expect home_cents() == 6_435_000
+
+  write_typed([quoted("called on Monday\na,b,c,d,e,f,g"), "verified", "verified"])
+  expect complaint("home") == hidden_row_at(2)
+
+  write_typed([quoted("a,".repeat(each(6, 100))), "verified", "verified"])
+  expect home_cents() == 6_435_000
+}
