@@ -259,3 +259,35 @@ test entry_complaint {
   "(5),2026-11-06"                   => `entry_cents "(5)" isn't whole cents, such as 41250 for $412.50`
   "1,"                               => "entered_on is blank"
 }
+
+type TypedRows = List<Bool> where 1 <= it.size <= 6
+
+// Each line is a header or a row, and has a lone quote in one column if its flag in `dittos` is
+// set.
+test "a file that's typed by hand has a row for each of its lines, or is refused at a ditto mark" (
+  dittos: TypedRows,
+  has_ditto_heading: Bool,
+  position: u8,
+  is_crlf: Bool,
+) {
+  (columns, row) = each(
+    (header, "Job,wages,weekly,1,,"),
+    (stubs_header, "Job,wages,weekly,1,2026-11-06,,"),
+    (ledger_header, "Job,wages,1,2026-11-06,,"),
+  )
+
+  flags = [has_ditto_heading] + dittos
+  var text = ""
+  for at, has_ditto in flags {
+    line = if at == 0 { "{columns.trim()},note" } else { "{row},verified" }
+    var cells = line.split(',').list()
+    if has_ditto { cells[Int(position) % cells.size] = "\"" }
+    text.add(cells.join(",") + if is_crlf { "\r\n" } else { "\n" })
+  }
+
+  if flags.find(true) is some(first) {
+    expect parse(text) fails :bad_file(_, place, _) and place.line == first + 1
+  } else {
+    expect parse(text).size == dittos.size
+  }
+}
