@@ -89,6 +89,9 @@ count the extra payday everywhere, SPEC.md's rule would have to change.
 - All the columns of a file's kind have to be there once each, in any order and any case. Other
   columns, such as a ledger's `frequency`, blank rows and spaces around a cell are ignored. A row
   that isn't blank needs as many cells as the header.
+- A cell is refused, at the line where its row begins, if it has both a line break and enough commas
+  to be a row. That goes for ignored columns and the header's own cells, and a lone carriage return
+  is a line break too.
 - A frequency may be in any case, and may also be written `bi-weekly`, `every two weeks`,
   `semi-monthly`, `twice a month`, `annually`, `yearly` or `once a year`. `bimonthly` is refused.
 - A row that ends before it starts is refused.

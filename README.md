@@ -54,6 +54,10 @@ folder, so pass one through `one_line` before you print it, or it could pass for
 It has a folder for each member, which is empty if they have no income. A member's files are UTF-8
 CSV, of three kinds that are told apart by the header.
 
+Don't type `"` as a ditto mark, since CSV takes everything between two of them for one cell. A cell
+is refused if it has both a line break and enough commas to be a row, which is one fewer than the
+header has columns, or more.
+
 ### Whole sources
 A file with `amount_cents` has these, whatever other columns it has:
 
@@ -197,7 +201,7 @@ member's stubs that have a matching source and type, or their entries that have 
   say. Each stub and entry goes into exactly one of its member's sources, once. Nothing else is in
   the result.
 - There's no total if a file is bad. file_format.stet says which files are good, and what their
-  cells mean.
+  cells mean. No cell of a good file has both a line break and enough commas to be a row.
 - There's none if an entry is from a month in which its business, going by `started` and `ended`,
   wasn't running on any day.
 - There's none if two of a member's sources have matching names and types and share a day of the

@@ -21,6 +21,7 @@ pub spec fn is_good_file(contents: [u8]) -> Bool {
   is_utf8(contents)
     and is_csv(text)
     and rows.size >= 2
+    and (every row in rows { not could_hide_a_row(row, rows[0].size) })
     and has_each_column_once(names_in(rows[0]))
     and every row in rows[1..] { row_in(names_in(rows[0]), row) is not none }
 }
@@ -44,6 +45,15 @@ pub spec fn rows_in(text: [u8]) -> [[[u8]]] {
 pub spec fn is_blank_row(row: [[u8]]) -> Bool {
   every cell in row {
     every char in utf8_chars(cell) { is_blank_char(char) }
+  }
+}
+
+// Some cell has both a line break and enough commas to be a row of this many columns.
+pub spec fn could_hide_a_row(row: [[u8]], columns: Int) -> Bool {
+  opaque
+
+  any cell in row {
+    (cell.has('\n') or cell.has('\r')) and cell.count_of(',') + 1 >= columns
   }
 }
 

@@ -8,7 +8,7 @@ import time { Date }
 import unicode
 import ./file_format {
   is_good_file, lists, is_csv, rows_in, is_blank_row, names_in, has_each_column_once, cell_in,
-  pay_in, signed_cents_in, period_in, row_in, source_in, stub_in, entry_in,
+  pay_in, signed_cents_in, period_in, row_in, source_in, stub_in, entry_in, could_hide_a_row,
 }
 import ./gather { Row, Rows }
 import ./income { Source }
@@ -164,6 +164,7 @@ fn parse_rows(text: Str) -> List<(Int, Row)> {
   var reader = csv.reader(text, ',')
   header = if next_filled_row(edit reader) { reader.row } else { [] }
   header_line = reader.line
+  check_no_hidden_row(header, header.size, header_line)
   (layout, names) = parse_header(header, header_line)
 
   var rows = List<(Int, Row)>()
@@ -172,9 +173,11 @@ fn parse_rows(text: Str) -> List<(Int, Row)> {
     invariant is_reading(reader) and is_csv(reader.remaining()) == is_csv(whole)
     invariant rows.size < table.size and rows_in(reader.remaining()) == table[rows.size + 1..]
     invariant every at, done in rows { row_in(names, table[at + 1]) == done.1 }
+    invariant every at in 0..=rows.size { not could_hide_a_row(table[at], names.size) }
 
     prove reader.row == table[rows.size + 1]
     line = reader.line
+    check_no_hidden_row(reader.row, names.size, line)
     if reader.row.size != names.size { fail csv.ParseError { line, kind: :wrong_cell_count } }
     row = parse_row(CsvRow { names, cells: reader.row }, layout) catch mistake {
       fail BadLine { line, mistake }
@@ -218,6 +221,18 @@ fn next_filled_row(edit reader: csv.Reader) -> Bool {
   }
 
   false
+}
+
+// CSV takes two ditto marks in a column for the quotes around one cell, which swallows a row.
+fn check_no_hidden_row(cells: [Text], columns: Size, line: Size) {
+  claim fails == could_hide_a_row(cells, columns)
+
+  for text in cells {
+    has_line_break = text.has('\n') or text.has('\r')
+    if has_line_break and text.bytes.count(byte => byte == ',') >= columns - 1 {
+      fail BadLine { line, mistake: :hidden_row }
+    }
+  }
 }
 
 // Returns the kind of file, and the name of each column.

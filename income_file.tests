@@ -260,6 +260,20 @@ test entry_complaint {
   "1,"                               => "entered_on is blank"
 }
 
+test "a cell that could hide a row is refused in a header too, whatever its line break" {
+  note = "\"{each("\n", "\r\n", "\r")},,,,,,\""
+  expect parse("\n{note},{header}x,Job,wages,weekly,1,,") fails :bad_file(
+    _,
+    Place { line: 2, .. },
+    :hidden_row,
+  )
+  expect parse("note,{header}\n{note},Job,wages,weekly,1,,") fails :bad_file(
+    _,
+    Place { line: 3, .. },
+    :hidden_row,
+  )
+}
+
 type TypedRows = List<Bool> where 1 <= it.size <= 6
 
 // Each line is a header or a row, and has a lone quote in one column if its flag in `dittos` is

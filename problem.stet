@@ -37,6 +37,8 @@ pub type Mistake =
   // An entry's calendar month is before that of started, or after that of ended.
   | entered_before_started
   | entered_after_ended
+  // A cell has both a line break and enough commas to be a row.
+  | hidden_row
 
 pub Mistake is Shown {
   fn text(self) -> Text {
@@ -68,6 +70,8 @@ pub Mistake is Shown {
         "entered_on is in a month before started, so the business wasn't running in that month"
       :entered_after_ended =>
         "entered_on is in a month after ended, so the business wasn't running in that month"
+      :hidden_row => "a cell has a line break and enough commas to be a row, "
+        + "so a ditto mark or a stray quote may be hiding one"
     }
 
     one_line(message)
