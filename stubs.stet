@@ -121,6 +121,7 @@ fn check_paydays(member: Str, group: [Placed]) {
 // Two stubs this close aren't both regular paychecks at this frequency. There's no upper limit,
 // since some stubs may be missing.
 fn check_spacing(member: Str, group: [Placed], frequency: Frequency) {
+  proved require group.size > 0
   claim succeeds == are_spaced(group, frequency)
 
   var by_day = copy group
