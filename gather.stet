@@ -167,7 +167,6 @@ pub proof fn each_business_is_netted_whole(sources: Sources, rows: Rows, at: Pla
   spec items = items_in(rows)
   prove is_listing_of(sources.get(at), at, rows[at], items)
   if rows[at] is :item(first) {
-    prove is_made_from(sources[at], group_of(first, items), first.kind)
     prove first.kind == :entry and ledger.is_net_of(sources[at], group_of(first, items))
     prove spelling.key(first.name) == name
     filter_same(
@@ -217,7 +216,6 @@ fn gather_member(member: Str, rows: Rows) -> Sources {
     match row {
       :whole(source) => sources[place] = source
       :item(item) => {
-        prove items.has(Placed { place, item })
         group = groups[key_of(item)]
         prove group == group_of(item, items)
         if group[0].place == place { sources[place] = combine(member, group, item.kind) }

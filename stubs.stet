@@ -126,11 +126,6 @@ fn check_spacing(member: Str, group: [Placed], frequency: Frequency) {
 
   var by_day = copy group
   by_day.sort_by_int(stub => stub.item.day.day_number())
-  proof permutation_all_pairs(
-    by_day,
-    group,
-    (a, b) => not is_too_close(days_between(a, b), frequency),
-  )
   for at in 1..by_day.size {
     invariant are_spaced(by_day[..at], frequency)
 
