@@ -11,6 +11,7 @@ import ./wording
 // i is I in English and İ in Turkish, where I is the capital of ı.
 pub fn key(text: Str) -> Text {
   folded = unicode.name_key(as_seen(text))
+  if folded.is_ascii() { return folded }
 
   // Folding leaves ı as it is, and makes İ an i with a dot above.
   if not folded.contains("ı") and not folded.contains("\u{307}") { return folded }
