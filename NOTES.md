@@ -1,12 +1,15 @@
 # Notes
 
 ## Open questions about the spec
-**Should a year's extra payday count?** A year can have 53 weekly paydays or 27 biweekly ones, as
-2027 has for a job that pays on Friday, January 1. One that starts on February 29 can have 13 monthly
-ones. Counting every payday would then come to more than the full-year amount, which SPEC.md and
-rule 5 forbid. So such a source counts for 52, 26 or 12 payments, and its explanation says that it
-was capped. The cap is on each row, so a job that's split in two for a raise can count all 53. To
-count the extra payday everywhere, SPEC.md's rule would have to change.
+**Should a row with three ditto marks side by side be refused?** If two rows each end in `",","`,
+under three columns that are ignored, the second row is swallowed and its commas are split between
+two cells. Neither has enough to be a row, and other line breaks in cells have to be accepted, so the
+job is left out with no refusal, against rule 7. Refusing every line break in a cell would stop it.
+
+**Should a ledger be refused beside stubs or a whole-source row with its name and another type?** A
+row of `sales` and a ledger of just `expense` are two sources, so the expenses aren't set against
+the sales. It's accepted, since a business's whole-source row is meant to be net, and someone can
+have both wages and a business from one source. So rule 15 is taken to be about ledgers.
 
 ## Rules that must always hold
 1. A year's pay is exactly 52, 26, 24, 12 or 1 times the pay amount, by how often it's paid.
@@ -55,6 +58,8 @@ count the extra payday everywhere, SPEC.md's rule would have to change.
 - A whole source with a `payday` isn't prorated. It counts for its pay amount times its paydays in
   the year, from `started` through `ended`, up to its full-year amount. Its explanation gives their
   number, the first and the last, including any that the cap leaves out.
+- A year's extra payday doesn't count, so a row counts for at most 52, 26 or 12 payments. The cap is
+  on each row, and not on a job that's split into two.
 - A `payday` only fixes the schedule, so it may be any date. Paydays are every 7 or 14 days before
   and after it, or on that day of each month, or the last day of a month that's too short. So
   November 30 means the 30th, and not each month's end. Nothing moves for a weekend or a holiday.
@@ -67,8 +72,10 @@ count the extra payday everywhere, SPEC.md's rule would have to change.
   Characters that can't be seen, such as a zero-width space, are passed over, and a run of spaces or
   control characters of any kind counts as one plain space. Nothing else is evened out, so neither
   `foster_care` nor `fostercare` is `foster care`.
-- In a name or a type, `i`, `ı`, `I` and `İ` all match each other, however `İ` is typed. Other accents
-  tell names apart, so `Şahin` isn't `Sahin`.
+- In a name or a type, `i`, `ı`, `I` and `İ` all match each other, however `İ` is typed. Other
+  accents tell names apart, so `Şahin` isn't `Sahin`.
+- A Greek iota subscript is taken to follow its letter's other accents, in whatever order they're
+  typed. So in capitals those accents have to stay on the letter, and not move to the iota.
 - A row whose source or type looks blank is refused.
 - An excluded source still shows its full-year figure, and its rows still have to be valid.
 - A source that ended before the year or starts after it is listed, and counts as zero.

@@ -146,6 +146,13 @@ Each of these can give a wrong total with no refusal.
   if `foster care` is excluded. The source's explanation begins with its type, so check it there.
 - **A misspelled source is another source.** A stub from `Corner Bakry` is annualized by itself, on
   top of those from `Corner Bakery`.
+- **Stubs that are far enough apart are all taken for regular paychecks.** Stubs 14 days apart that
+  are marked `weekly` count double, and a bonus that's paid far enough from other stubs is still
+  averaged in.
+- **A ledger is always taken as monthly,** so a year's or a quarter's total belongs in a whole-source
+  row.
+- **A ledger's money out is only set against its own entries,** and not against stubs, a whole-source
+  row or entries under another name.
 - **A part month counts as whole.** A ledger from September 30 to October 1 is divided by two months.
 - **A missing month counts as idle.** If October's file is left out, September's and November's
   entries are still divided by three months.
@@ -153,10 +160,14 @@ Each of these can give a wrong total with no refusal.
   summer's monthly average is counted twelve times.
 - **A yearly salary row that covers one day is taken for a single payment,** so the whole salary
   counts.
+- **A job that's split into two rows can count for more than its full year,** by an extra payday, or
+  if only one row has a `payday`.
 - **A last check that arrives after `ended` isn't counted** for a source with a `payday`, even if
   it's for work that was done before then.
 - **A file that's cut short can pass,** since a file needn't end with a line break. If its last cell
   is 41250 cut to 412, that's what is counted.
+- **Ditto marks in three columns side by side can still hide a row,** since no one cell then has
+  enough commas to be refused.
 - **A hidden folder isn't looked into,** so `Ana/.old/job.csv` is left out.
 - **The folder has to stay still.** The case tool must keep it from changing during a call, by
   locking it or passing a copy. A file that's moved between members just then can be counted twice
@@ -243,6 +254,7 @@ The library's own arithmetic never overflows, and the compiler checks that it wr
 - That a good household gets its total. The proofs leave two ways to refuse one: asking the disk for
   something that isn't there, and reporting an interruption when there was none.
 - That a name or type matches itself in capitals, by Unicode's default rules or by Turkish ones.
+- That ditto marks in one column never hide a row. The proofs go by the rows that CSV finds.
 - The Rust caller, and the passing of values to and from Rust.
 
 The tests include a failing disk, calls on several threads at once, generated households compared
