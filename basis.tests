@@ -1,8 +1,10 @@
-const september = Date { year: 2026, month: 9, day: 30 }
-const november = Date { year: 2026, month: 11, day: 1 }
+import ./helpers { date, line }
+
+const september = date("2026-09-30")
+const november = date("2026-11-01")
 
 fn stubs_clause(total: Cents, count: Size, pay: Pay) -> Text {
-  rows = List.filled_by(count, at => Place { file: "stubs.csv", line: at + 2 })
+  rows = List.filled_by(count, at => line(at + 2))
   Basis.stubs(Stubs { rows, total, earliest: september, latest: november }).explain(pay)
 }
 
@@ -27,5 +29,5 @@ test ledger_clause {
 test "a part month counts as whole, across a new year too" {
   expect count_months(november, november) == 1
   expect count_months(september, november) == 3
-  expect count_months(november, Date { year: 2027, month: 10, day: 31 }) == 12
+  expect count_months(november, date("2027-10-31")) == 12
 }

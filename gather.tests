@@ -1,4 +1,5 @@
 import time { Date }
+import ./helpers { line }
 import ./pay { Pay }
 import ./year { Period }
 
@@ -13,8 +14,6 @@ fn item_row(kind: Kind, name: Str, income_type: Str, cents: Pay, day: time.Day) 
     period: Period {},
   })
 }
-
-fn line(number: Int) -> Place { Place { file: "a.csv", line: number } }
 
 fn from_line_2(rows: [Row]) -> Rows {
   var placed = Map<Place, Row>()

@@ -1,10 +1,8 @@
-import time { Date }
+import ./helpers { line, year_2027 }
 import ./pay { Frequency, Pay, max_pay }
 import ./year { Period }
 
-fn in_2027(household: Household) -> HouseholdIncome {
-  assess(household, Year.starting(Date { year: 2027, month: 1, day: 1 }), ["snap"])
-}
+fn in_2027(household: Household) -> HouseholdIncome { assess(household, year_2027, ["snap"]) }
 
 fn source(name: Str, income_type: Str, pay: Pay, frequency: Frequency) -> Source {
   Source { name, income_type, pay, frequency, period: Period {} }
@@ -12,7 +10,7 @@ fn source(name: Str, income_type: Str, pay: Pay, frequency: Frequency) -> Source
 
 fn in_one_file(sources: [Source]) -> Sources {
   var placed = Map<Place, Source>()
-  for index, each in sources { placed[Place { file: "income.csv", line: index + 2 }] = each }
+  for index, each in sources { placed[line(index + 2)] = each }
   placed
 }
 

@@ -1,6 +1,6 @@
 import ./basis { Stubs }
+import ./helpers { between, date, line, year_2027 }
 import ./pay { max_pay }
-import ./problem { Place }
 
 const diner = Source {
   name: "Diner",
@@ -11,7 +11,7 @@ const diner = Source {
 }
 
 fn in_2027(source: Source, exclusions: [Text] = []) -> SourceIncome {
-  assess(source, Year.starting(Date { year: 2027, month: 1, day: 1 }), exclusions)
+  assess(source, year_2027, exclusions)
 }
 
 fn full_year_line(frequency: Frequency) -> Text {
@@ -27,16 +27,15 @@ test full_year_line {
 }
 
 test "a full year first shows how its pay amount was found" {
-  day = Date { year: 2026, month: 11, day: 6 }
-  rows: List<Place> = [Place { file: "stubs.csv", line: 2 }]
-  stubs = Stubs { rows, total: 41_250, earliest: day, latest: day }
+  day = date("2026-11-06")
+  stubs = Stubs { rows: [line(2)], total: 41_250, earliest: day, latest: day }
   expect in_2027(Source { ..diner, basis: :stubs(stubs) }).full_year.explanation
     == "$412.50 over 1 stub (2026-11-06 to 2026-11-06) averages $412.50; "
       + "$412.50 weekly x 52 = $21,450.00 a year"
 }
 
 fn counted(started: Str, ended: Str) -> Figure {
-  period = Period { started: Date.parse(started), ended: Date.parse(ended) }
+  period = between(started, ended)
   in_2027(Source { ..diner, period }).counted
 }
 
@@ -71,7 +70,7 @@ test "a job outside the year counts for nothing" {
 }
 
 fn dividend_on(day: Str) -> Figure {
-  period = Period { started: Date.parse(day), ended: Date.parse(day) }
+  period = between(day, day)
   in_2027(Source {
     name: "Dividend",
     income_type: "dividend",
@@ -96,7 +95,7 @@ test "a single payment shows its day, or that it's outside the year" {
 }
 
 fn counted_by_payday(payday: Str, started: Str, ended: Str) -> Figure {
-  period = Period { started: Date.parse(started), ended: Date.parse(ended) }
+  period = between(started, ended)
   in_2027(Source { ..diner, period, payday: Date.parse(payday) }).counted
 }
 
@@ -122,7 +121,7 @@ test "a source with a payday shows how many it has, and the first and the last" 
 
 // The source is held all year, and is paid on the year's first day.
 fn line_with_extra_payday(frequency: Frequency, first_day: Str) -> Text {
-  payday = Date.parse(first_day) else panic("a test's date is valid")
+  payday = date(first_day)
   income = assess(Source { ..diner, frequency, payday }, Year.starting(payday), [])
   expect income.counted.cents == income.full_year.cents
   income.counted.explanation.trim_prefix(`"Wages" isn't on the exclusion list; `)

@@ -1,6 +1,5 @@
+import ./helpers { ledger_header, line, sources_header, stubs_header }
 import ./pay { max_pay }
-
-const header = "source,type,frequency,amount_cents,started,ended\n"
 
 fn parse(contents: [u8]) -> Rows {
   parse_member("Ana", Map.of_pairs([("a.csv", copy contents)]))
@@ -20,7 +19,7 @@ test "a spreadsheet's export is read, whatever its columns' order and case" {
   ]))
 
   expect sources.keys().map(place => place.line) == [2, 5]
-  expect sources[Place { file: "a.csv", line: 2 }] == :whole(Source {
+  expect sources[line(2)] == :whole(Source {
     name: "Diner, Inc.",
     income_type: "Wages",
     pay: 41_250,
@@ -31,19 +30,20 @@ test "a spreadsheet's export is read, whatever its columns' order and case" {
 
 test "other columns are ignored, even if their headings are alike" {
   others = each("note,note", "note,Note", " , ", ",")
-  expect complaint("{others},{header}x,y,Job,wages,weekly,1,,") == "accepted"
+  expect complaint("{others},{sources_header}x,y,Job,wages,weekly,1,,") == "accepted"
 }
 
 test "a blank row is ignored, wherever it is and however many cells it has" {
   blank = each("", " ", ",,", ",,,,,", ",,,,,,,,", "\"\",\t")
-  sources = parse("{blank}\n{header}{blank}\nJob,wages,weekly,1,,\n{blank}\n")
+  sources = parse("{blank}\n{sources_header}{blank}\nJob,wages,weekly,1,,\n{blank}\n")
   expect sources.keys().map(place => place.line) == [4]
 }
 
 test "any source that's written is read back" (pay: Pay, frequency: Frequency, period: Period) {
   started = period.started.map(date => "{date}") else ""
   ended = period.ended.map(date => "{date}") else ""
-  file = "{header}Job,wages,{each(frequency.name, frequency.wording)},{pay},{started},{ended}"
+  file =
+    "{sources_header}Job,wages,{each(frequency.name, frequency.wording)},{pay},{started},{ended}"
   if started != "" and ended != "" and ended < started {
     expect parse(file) fails :bad_file(_, _, :ended_before_started)
   } else {
@@ -59,7 +59,7 @@ test "a source and a mistake are each placed on the line where their row starts"
   fillers: Fillers,
   is_crlf: Bool,
 ) {
-  var text = copy header, starts = List<Int>()
+  var text = copy sources_header, starts = List<Int>()
   for filler in fillers {
     if filler is :plain_row | :row_of_three_lines { starts.push(text.count("\n") + 1) }
     text.add(match filler {
@@ -86,7 +86,7 @@ test frequency_named {
 }
 
 fn row_complaint(row: Str) -> Text {
-  complaint("{header}Job,wages,weekly,1,,\n{row}\n").trim_prefix("Ana/a.csv, line 3: ")
+  complaint("{sources_header}Job,wages,weekly,1,,\n{row}\n").trim_prefix("Ana/a.csv, line 3: ")
 }
 
 test row_complaint {
@@ -107,25 +107,29 @@ test row_complaint {
 
 test "a file that isn't a table of sources is refused, at its line" {
   expect complaint("") == "Ana/a.csv, line 1: there's no source column"
-  expect complaint(header) == "Ana/a.csv, line 1: the file lists no source"
+  expect complaint(sources_header) == "Ana/a.csv, line 1: the file lists no source"
   expect complaint("source,type,frequency,amount_cents,start,ended\nA,wages,weekly,1,,")
     == "Ana/a.csv, line 1: there's no started column"
 
-  expect complaint("\n,,\n{header.replace("ended", "end")}")
+  expect complaint("\n,,\n{sources_header.replace("ended", "end")}")
     == "Ana/a.csv, line 3: there's no ended column"
-  expect parse("{header}A,wages,weekly,1") fails :bad_file(_, Place { line: 2, .. }, :not_csv(_))
-  expect parse("Type,{header}") fails :bad_file(_, Place { line: 1, .. }, :not_csv(_))
-  expect parse("{header}A,wages,weekly,1,250,,") fails :bad_file(
+  expect parse("{sources_header}A,wages,weekly,1") fails :bad_file(
     _,
     Place { line: 2, .. },
     :not_csv(_),
   )
-  expect parse("{header}\"A,wages,weekly,1,,") fails :bad_file(
+  expect parse("Type,{sources_header}") fails :bad_file(_, Place { line: 1, .. }, :not_csv(_))
+  expect parse("{sources_header}A,wages,weekly,1,250,,") fails :bad_file(
     _,
     Place { line: 2, .. },
     :not_csv(_),
   )
-  expect complaint(concat([header, "Caf", [0xe9], ",wages,weekly,1,,"]))
+  expect parse("{sources_header}\"A,wages,weekly,1,,") fails :bad_file(
+    _,
+    Place { line: 2, .. },
+    :not_csv(_),
+  )
+  expect complaint(concat([sources_header, "Caf", [0xe9], ",wages,weekly,1,,"]))
     == "Ana/a.csv, line 2: the text isn't UTF-8; export the file as CSV UTF-8"
 }
 
@@ -140,12 +144,13 @@ test "any payday that's written is read back" (payday: Date?, frequency: Cycle) 
     payday,
   }
 
-  expect parse(" PayDay ,{header} {cell} ,Job,wages,{frequency.name},1,,").values()
+  expect parse(" PayDay ,{sources_header} {cell} ,Job,wages,{frequency.name},1,,").values()
     == [:whole(source)]
 }
 
 fn payday_complaint(frequency: Str, payday: Str) -> Text {
-  complaint("payday,{header}{payday},A,wages,{frequency},1,,").trim_prefix("Ana/a.csv, line 2: ")
+  complaint("payday,{sources_header}{payday},A,wages,{frequency},1,,")
+    .trim_prefix("Ana/a.csv, line 2: ")
 }
 
 test payday_complaint {
@@ -158,15 +163,12 @@ test payday_complaint {
 }
 
 test "whole sources can't have payday twice, even if it's blank" {
-  expect parse("payday,Payday,{header},,A,wages,weekly,1,,") fails :bad_file(
+  expect parse("payday,Payday,{sources_header},,A,wages,weekly,1,,") fails :bad_file(
     _,
     Place { line: 1, .. },
     :not_csv(_),
   )
 }
-
-const stubs_header = "source,type,frequency,gross_cents,paid_on,started,ended\n"
-const ledger_header = "source,type,entry_cents,entered_on,started,ended\n"
 
 test "any stub is read back, and so is any entry from a month when its business had started" (
   cents: Amount,
@@ -262,12 +264,12 @@ test entry_complaint {
 
 test "a cell that could hide a row is refused in a header too, whatever its line break" {
   note = "\"{each("\n", "\r\n", "\r")},,,,,,\""
-  expect parse("\n{note},{header}x,Job,wages,weekly,1,,") fails :bad_file(
+  expect parse("\n{note},{sources_header}x,Job,wages,weekly,1,,") fails :bad_file(
     _,
     Place { line: 2, .. },
     :hidden_row,
   )
-  expect parse("note,{header}\n{note},Job,wages,weekly,1,,") fails :bad_file(
+  expect parse("note,{sources_header}\n{note},Job,wages,weekly,1,,") fails :bad_file(
     _,
     Place { line: 3, .. },
     :hidden_row,
@@ -285,7 +287,7 @@ test "a file that's typed by hand has a row for each of its lines, or is refused
   is_crlf: Bool,
 ) {
   (columns, row) = each(
-    (header, "Job,wages,weekly,1,,"),
+    (sources_header, "Job,wages,weekly,1,,"),
     (stubs_header, "Job,wages,weekly,1,2026-11-06,,"),
     (ledger_header, "Job,wages,1,2026-11-06,,"),
   )
@@ -293,8 +295,8 @@ test "a file that's typed by hand has a row for each of its lines, or is refused
   flags = [has_ditto_heading] + dittos
   var text = ""
   for at, has_ditto in flags {
-    line = if at == 0 { "{columns.trim()},note" } else { "{row},verified" }
-    var cells = line.split(',').list()
+    typed = if at == 0 { "{columns.trim()},note" } else { "{row},verified" }
+    var cells = typed.split(',').list()
     if has_ditto { cells[Int(position) % cells.size] = "\"" }
     text.add(cells.join(",") + if is_crlf { "\r\n" } else { "\n" })
   }

@@ -1,11 +1,7 @@
-import time { Date }
+import ./helpers { date, line }
 import ./item { Item }
 import ./pay { Amount, max_pay }
 import ./year { Period }
-
-fn date(text: Str) -> Date { Date.parse(text) else panic("a test's dates are valid") }
-
-fn line(number: Int) -> Place { Place { file: "books.csv", line: number } }
 
 // One entry for each amount and day, from line 2 on.
 fn entries_of(entries: [(Amount, Str)]) -> List<Placed> {
@@ -74,7 +70,7 @@ test "a thirteenth month is refused, naming the earliest entry and then the late
     (0, "2025-11-30"),
     (0, "2025-11-29"),
   ]))
-    == "Ana/books.csv, line 5 and Ana/books.csv, line 3 are for one source, "
+    == "Ana/a.csv, line 5 and Ana/a.csv, line 3 are for one source, "
       + "but cover more than 12 calendar months"
 }
 
@@ -85,7 +81,7 @@ test "two files may not share a month, even on different days" {
 
   group[2].place.file = "copy.csv"
   expect complaint(group)
-    == "Ana/books.csv, line 3 and Ana/copy.csv, line 4 are for one source, "
+    == "Ana/a.csv, line 3 and Ana/copy.csv, line 4 are for one source, "
       + "but are in the same month in different files, so one may be a copy"
 }
 

@@ -1,9 +1,7 @@
-fn date(text: Str) -> Date { Date.parse(text) else panic("a test's date is valid") }
+import ./helpers { between, date }
 
-// A blank date is an open end.
 fn listed(payday: Str, cycle: Cycle, started: Str, ended: Str, first_day: Str) -> Text {
-  period = Period { started: Date.parse(started), ended: Date.parse(ended) }
-  list(date(payday), cycle, period, Year.starting(date(first_day)))
+  list(date(payday), cycle, between(started, ended), Year.starting(date(first_day)))
     .map(day => "{Date.from_day_number(day)}")
     .join(" ")
 }

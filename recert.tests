@@ -3,22 +3,19 @@ import system { FakeDisk }
 import tasks
 import time { Date }
 import unicode
+import ./helpers { date, ledger_header, new_year, payday_header, sources_header, stubs_header }
 import ./income { Figure, SourceIncome }
 import ./pay { Frequency }
 import ./problem { Mistake, Place }
 
-const header = "source,type,frequency,amount_cents,started,ended\n"
-const payday_header = "source,type,frequency,amount_cents,started,ended,payday\n"
-const new_year = Date { year: 2027, month: 1, day: 1 }
-
 fn disk_with_household() -> FakeDisk {
   var disk = FakeDisk.new()
-  disk.write_file("case/Ana/diner.csv", "{header}Diner,wages,weekly,41250,2027-07-01,")
+  disk.write_file("case/Ana/diner.csv", "{sources_header}Diner,wages,weekly,41250,2027-07-01,")
   disk.write_file(
     "case/Ana/AWARDS.CSV",
-    "{header}SSI,ssi,monthly,1000,,\nFood,snap,monthly,29100,,",
+    "{sources_header}SSI,ssi,monthly,1000,,\nFood,snap,monthly,29100,,",
   )
-  disk.write_file("case/Ben/ledger.csv", "{header}Lawns,self-employment,annual,500000,,")
+  disk.write_file("case/Ben/ledger.csv", "{sources_header}Lawns,self-employment,annual,500000,,")
   disk.folders["case/Cal"] = true
   disk
 }
@@ -49,24 +46,24 @@ test "the system's own hidden files are passed over" {
 test "anything else that might hold income is refused" {
   Fs.write_file(
     each("case/job.csv", "case/Ana/stub.pdf", "case/Ana/old/job.csv", "case/Ana/a.csv/b"),
-    header,
+    sources_header,
   )
   expect recertify_case() fails :misplaced(_)
 }
 
 test "one bad file leaves the household with no total" {
-  Fs.write_file("case/Cal/job.csv", "{header}Shop,wages,weekly,,,")
+  Fs.write_file("case/Cal/job.csv", "{sources_header}Shop,wages,weekly,,,")
   expect complaint() == "Cal/job.csv, line 2: amount_cents is blank"
 }
 
 test "a cell can't add a line to a refusal, or clear the screen" {
-  Fs.write_file("case/Cal/job.csv", "{header}Shop,wages,weekly,\"4\n1\u{1b}[2J\",,")
+  Fs.write_file("case/Cal/job.csv", "{sources_header}Shop,wages,weekly,\"4\n1\u{1b}[2J\",,")
   expect complaint()
     == `Cal/job.csv, line 2: amount_cents "4 1 [2J" isn't whole cents, such as 41250 for $412.50`
 }
 
 test "a copied file isn't counted twice" {
-  Fs.write_file("case/Ana/diner2.csv", "{header}Diner,wages,weekly,41250,2027-07-01,")
+  Fs.write_file("case/Ana/diner2.csv", "{sources_header}Diner,wages,weekly,41250,2027-07-01,")
   expect complaint()
     == "Ana/diner2.csv, line 2: this source is already at Ana/diner.csv, line 2, "
       + "for some of the same days"
@@ -74,7 +71,7 @@ test "a copied file isn't counted twice" {
 
 test "a type that was pasted from a web page is still excluded" {
   pasted = each("foster\u{a0}care", "foster care\u{200b}")
-  Fs.write_file("case/Cal/award.csv", "{header}County,{pasted},monthly,65000,,")
+  Fs.write_file("case/Cal/award.csv", "{sources_header}County,{pasted},monthly,65000,,")
   expect recertify("case", new_year, ["foster care"]).members["Cal"].total.cents == 0
 }
 
@@ -83,18 +80,21 @@ test "an exclusion list that was read from a file with a byte-order mark still a
 }
 
 test "a job isn't counted twice because one of its names was pasted" {
-  Fs.write_file("case/Ana/diner2.csv", "{header}Diner\u{200b},wages,weekly,41250,2027-07-01,")
+  Fs.write_file(
+    "case/Ana/diner2.csv",
+    "{sources_header}Diner\u{200b},wages,weekly,41250,2027-07-01,",
+  )
   expect recertify_case() fails :listed_twice(_, _, _)
 }
 
 test "a type that only looks blank is refused too" {
-  Fs.write_file("case/Cal/job.csv", "{header}Shop,\u{200b},weekly,100,,")
+  Fs.write_file("case/Cal/job.csv", "{sources_header}Shop,\u{200b},weekly,100,,")
   expect complaint() == "Cal/job.csv, line 2: type is blank"
 }
 
 test "a raise, and two members with one employer, aren't repeats" {
-  Fs.write_file("case/Ana/before.csv", "{header}Diner,wages,annual,36500,,2027-06-30")
-  Fs.write_file("case/Cal/diner.csv", "{header}Diner,wages,annual,700,,")
+  Fs.write_file("case/Ana/before.csv", "{sources_header}Diner,wages,annual,36500,,2027-06-30")
+  Fs.write_file("case/Cal/diner.csv", "{sources_header}Diner,wages,annual,700,,")
   expect recertify_case().total.cents == 1_593_315 + 18_100 + 700
 }
 
@@ -134,7 +134,7 @@ test "whatever the disk does, each caller gets the whole total or none" {
 }
 
 // Makes Ana the only member of the household in "home", with these rows in her one file.
-fn write_ana(rows: Str) { Fs.write_file("home/Ana/job.csv", "{header}{rows}") }
+fn write_ana(rows: Str) { Fs.write_file("home/Ana/job.csv", "{sources_header}{rows}") }
 
 fn recertify_home() -> HouseholdIncome { recertify("home", new_year, ["foster care"]) }
 
@@ -205,9 +205,12 @@ const diner = "Diner,wages,weekly,41250,,"
 
 test "a copied folder doesn't double a member, and is refused even if it's empty" {
   (first, second) = each(("Ana", "ana"), ("Mei  Li", "Mei Li"))
-  Fs.write_file("home/{first}/job.csv", "{header}{diner}")
+  Fs.write_file("home/{first}/job.csv", "{sources_header}{diner}")
   Fs.folders["home/{second}"] = true
-  if each(true, false) { Fs.write_file("home/{second}/job.csv", "{header}{diner}") }
+  if each(true, false) {
+    Fs.write_file("home/{second}/job.csv", "{sources_header}{diner}")
+  }
+
   expect complaint("home")
     == "the folders \"{first}\" and \"{second}\" have matching names, "
       + "so one member might be counted twice"
@@ -215,25 +218,25 @@ test "a copied folder doesn't double a member, and is refused even if it's empty
 
 test "a member whose name begins with another's is a different person" {
   write_ana(diner)
-  Fs.write_file("home/Ana Jr/job.csv", "{header}{diner}")
+  Fs.write_file("home/Ana Jr/job.csv", "{sources_header}{diner}")
   expect recertify_home().total.cents == 4_290_000
 }
 
 test "a hidden income file is refused, and named" {
   write_ana(diner)
   hidden = each("home/Ana/.tips.csv", "home/Ana/.TIPS.CSV", "home/.tips.csv")
-  Fs.write_file(hidden, "{header}Diner,tips,weekly,9000,,")
+  Fs.write_file(hidden, "{sources_header}Diner,tips,weekly,9000,,")
   expect complaint("home") == "{hidden} is hidden, and might hold income"
 }
 
 test "a hidden income file is named even if there's no member" {
-  Fs.write_file("home/.tips.csv", "{header}{diner}")
+  Fs.write_file("home/.tips.csv", "{sources_header}{diner}")
   expect complaint("home") == "home/.tips.csv is hidden, and might hold income"
 }
 
 test "what a Mac or a spreadsheet leaves is passed over, whatever it holds" {
   write_ana(diner)
-  contents = each("", "junk", "{header}Diner,tips,weekly,9000,,")
+  contents = each("", "junk", "{sources_header}Diner,tips,weekly,9000,,")
   for name in ["._job.csv", ".DS_Store", ".~lock.job.csv#", ".old/job.csv"] {
     Fs.write_file("home/Ana/{name}", contents)
     Fs.write_file("home/{name}", contents)
@@ -357,7 +360,7 @@ test "any household gets what a caseworker with a calendar would work out" (
   var files = Map<Text, Text>()
   for entry in entries {
     file = "made/{entry.member.name}/{Int(entry.in_second_file)}.csv"
-    columns = if entry.in_second_file { payday_header } else { header }
+    columns = if entry.in_second_file { payday_header } else { sources_header }
     files.get_or_insert(file, columns).add(entry.row(first_day))
   }
 
@@ -419,7 +422,10 @@ fn Disguise.of(self, text: Str) -> Text {
 fn quoted(cell: Str) -> Text { "\"{cell.replace("\"", "\"\"")}\"" }
 
 fn write_cal(file: Str, name: Str, income_type: Str) {
-  Fs.write_file("case/Cal/{file}", "{header}{quoted(name)},{quoted(income_type)},annual,700,,")
+  Fs.write_file(
+    "case/Cal/{file}",
+    "{sources_header}{quoted(name)},{quoted(income_type)},annual,700,,",
+  )
 }
 
 fn cal_cents(listed: Str) -> Int {
@@ -440,7 +446,10 @@ test "two rows that look alike are never both counted" (name: Disguise, income_t
 test "two folders that look alike are never both members" (disguise: Disguise) {
   // A folder's name can't hold character 0.
   copied = disguise.of(each("josé  LI", " Jose\u{301} Li ")).replace("\u{0}", "\u{1}")
-  for name in ["José Li", copied] { Fs.write_file("case/{name}/job.csv", "{header}{diner}") }
+  for name in ["José Li", copied] {
+    Fs.write_file("case/{name}/job.csv", "{sources_header}{diner}")
+  }
+
   if copied.size <= 255 {
     expect complaint().ends_with("have matching names, so one member might be counted twice")
   } else {
@@ -473,9 +482,6 @@ test "a gap that's added inside a word makes another type" (disguise: Disguise) 
   write_cal("a.csv", "County", disguise.of(income_type))
   expect cal_cents("foster care") == 700
 }
-
-const stubs_header = "source,type,frequency,gross_cents,paid_on,started,ended\n"
-const ledger_header = "source,type,entry_cents,entered_on,started,ended\n"
 
 const stubs: List<Text> = [
   "Diner,wages,weekly,41250,2026-11-06,,",
@@ -730,9 +736,7 @@ fn Slip.source(self) -> (Member, Paper, Bool) { (@member, @paper, @is_tips) }
 fn Slip.month(self) -> Int { slip_days[@day].1 }
 fn Slip.is_biweekly(self) -> Bool { @paper == :stub and @oddity == 7 }
 
-fn Slip.day_number(self) -> Int {
-  (Date.parse(slip_days[@day].0) else panic("a test's dates are valid")).day_number()
-}
+fn Slip.day_number(self) -> Int { date(slip_days[@day].0).day_number() }
 
 // Its dates, and their days in 2027. A job usually ends just before the business starts.
 fn Slip.period(self) -> (Text, Int) {
@@ -926,7 +930,7 @@ test "a payday that can't be used is refused at its line, even if its type is ex
 }
 
 test "whole sources with payday twice are refused, and stubs ignore it" {
-  Fs.write_file("home/Ana/job.csv", "payday,payday,{header},,{diner}")
+  Fs.write_file("home/Ana/job.csv", "payday,payday,{sources_header},,{diner}")
   expect home_cents() fails :bad_file("Ana", Place { line: 1, .. }, :not_csv(_))
 
   write_stubs(stubs, "Ana/job.csv")
@@ -1092,7 +1096,10 @@ test "a Turkish name in capitals is a repeat, as a source or as a member" {
   write_ana("Yılmaz Market,wages,weekly,41250,,\nYILMAZ MARKET,wages,weekly,41250,,")
   expect home_cents() fails :listed_twice("Ana", _, _)
 
-  for name in ["Aydın", "AYDIN"] { Fs.write_file("case/{name}/job.csv", "{header}{diner}") }
+  for name in ["Aydın", "AYDIN"] {
+    Fs.write_file("case/{name}/job.csv", "{sources_header}{diner}")
+  }
+
   expect recertify_case() fails :same_member("AYDIN", "Aydın")
 }
 
@@ -1108,7 +1115,7 @@ test "a Turkish business in capitals is still one business, of one type" {
 
 // Three weekly jobs of $412.50, with these types and notes.
 fn write_typed(notes: [Str; 3], types: [Str; 3] = ["wages", "wages", "wages"]) {
-  var text = header.replace("\n", ",note\n")
+  var text = sources_header.replace("\n", ",note\n")
   for at, name in ["Diner", "Mill", "Shop"] {
     text.add("{name},{types[at]},weekly,41250,,,{notes[at]}\n")
   }

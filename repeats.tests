@@ -1,13 +1,10 @@
 import time { Date }
-import ./income { Source }
-import ./year { Period }
+import ./helpers { between, date, line, new_year, year_2027 }
 
 // There are few names and days, so that generated rows often collide or just miss.
 type Job = diner | diner_in_capitals | diner_tips | shop
 type Choice = Int where 0 <= it < 7
 data Row { job: Job, from: Choice, to: Choice }
-
-const new_year = Date { year: 2027, month: 1, day: 1 }
 
 const dates: [Str; 7] = [
   "", "2026-12-31", "2027-01-01", "2027-06-30", "2027-07-01", "2028-01-01", "",
@@ -27,10 +24,7 @@ fn Row.source(self) -> Source {
     },
     pay: 100,
     frequency: :weekly,
-    period: Period {
-      started: Date.parse(dates[min(@from, @to)]),
-      ended: Date.parse(dates[max(@from, @to)]),
-    },
+    period: between(dates[min(@from, @to)], dates[max(@from, @to)]),
   }
 }
 
@@ -42,15 +36,14 @@ fn Row.is_paid_on(self, day: Date) -> Bool {
 fn are_paid_together(a: Row, b: Row) -> Bool {
   diner = [Job.diner, :diner_in_capitals]
   (a.job == b.job or (diner.has(a.job) and diner.has(b.job)))
-    and new_year.through(Date { year: 2027, month: 12, day: 31 })
-      .any(day => a.is_paid_on(day) and b.is_paid_on(day))
+    and new_year.through(date("2027-12-31")).any(day => a.is_paid_on(day) and b.is_paid_on(day))
 }
 
 test "a repeat is found exactly when a calendar shows one" (rows: List<Row>) {
   var sources = Map<Place, Source>()
-  for line, row in rows { sources[Place { file: "a.csv", line }] = row.source() }
+  for at, row in rows { sources[line(at)] = row.source() }
 
-  if find(sources, Year.starting(new_year)) is some((first, second)) {
+  if find(sources, year_2027) is some((first, second)) {
     expect first.line < second.line and are_paid_together(rows[first.line], rows[second.line])
   } else {
     for at, row in rows {

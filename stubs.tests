@@ -1,10 +1,9 @@
+import ./helpers { date, line }
 import ./item { Item }
 import ./pay { max_pay }
 import ./year { Period }
 
-const payday = Date { year: 2026, month: 11, day: 6 }
-
-fn line(number: Int) -> Place { Place { file: "stubs.csv", line: number } }
+const payday = date("2026-11-06")
 
 // One stub for each amount, from line 2 on. Each was paid a week before the one above it.
 fn stubs_of(amounts: [Pay]) -> List<Placed> {
@@ -32,7 +31,7 @@ test "a job is spelled as its first stub, and keeps the rows and the paydays beh
     basis: :stubs(Stubs {
       rows: [line(2), line(3), line(4)],
       total: 123_250,
-      earliest: Date { ..payday, month: 10, day: 23 },
+      earliest: date("2026-10-23"),
       latest: payday,
     }),
   }
@@ -64,7 +63,7 @@ fn complaint_with_last(last: Item) -> Text {
 
 test "stubs that clash are both named, with the reason" {
   last = stubs_of([1, 2, 3])[2].item
-  both = "Ana/stubs.csv, line 2 and Ana/stubs.csv, line 4 are for one source, but"
+  both = "Ana/a.csv, line 2 and Ana/a.csv, line 4 are for one source, but"
   expect complaint_with_last(Item { ..last, frequency: :biweekly })
     == "{both} don't agree on frequency"
   expect complaint_with_last(Item { ..last, period: Period { started: payday } })

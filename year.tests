@@ -1,4 +1,4 @@
-fn date(text: Str) -> Date { Date.parse(text) else panic("a test's date is valid") }
+import ./helpers { between, date }
 
 fn year_from(text: Str) -> Year { Year.starting(date(text)) }
 
@@ -16,10 +16,9 @@ test last_day {
   "9998-12-31" => "9999-12-30"
 }
 
-// Prorates $365 over 2027, so that each day is worth a dollar. A blank date is an open end.
+// Prorates $365 over 2027, so that each day is worth a dollar.
 fn prorated(started: Str, ended: Str) -> Int {
-  period = Period { started: Date.parse(started), ended: Date.parse(ended) }
-  year_from("2027-01-01").prorate(36_500, period)
+  year_from("2027-01-01").prorate(36_500, between(started, ended))
 }
 
 test prorated {

@@ -1,0 +1,22 @@
+// What the other .tests files share.
+
+import time { Date }
+import ./problem { Place }
+import ./year { Period, Year }
+
+pub const sources_header = "source,type,frequency,amount_cents,started,ended\n"
+pub const payday_header = "source,type,frequency,amount_cents,started,ended,payday\n"
+pub const stubs_header = "source,type,frequency,gross_cents,paid_on,started,ended\n"
+pub const ledger_header = "source,type,entry_cents,entered_on,started,ended\n"
+
+pub const new_year = Date { year: 2027, month: 1, day: 1 }
+pub const year_2027 = Year.starting(new_year)
+
+pub fn date(text: Str) -> Date { Date.parse(text) else panic("a test's date is valid") }
+
+// A blank date is an open end.
+pub fn between(started: Str, ended: Str) -> Period {
+  Period { started: Date.parse(started), ended: Date.parse(ended) }
+}
+
+pub fn line(number: Int, file: Str = "a.csv") -> Place { Place { file, line: number } }
