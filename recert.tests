@@ -4,127 +4,136 @@ import tasks
 import time { Date }
 import unicode
 import ./helpers { date, ledger_header, new_year, payday_header, sources_header, stubs_header }
+import ./home
 import ./income { Figure, SourceIncome }
 import ./pay { Frequency }
 import ./problem { Mistake, Place }
 
-fn disk_with_household() -> FakeDisk {
-  var disk = FakeDisk.new()
-  disk.write_file("case/Ana/diner.csv", "{sources_header}Diner,wages,weekly,41250,2027-07-01,")
-  disk.write_file(
-    "case/Ana/AWARDS.CSV",
-    "{sources_header}SSI,ssi,monthly,1000,,\nFood,snap,monthly,29100,,",
-  )
-  disk.write_file("case/Ben/ledger.csv", "{sources_header}Lawns,self-employment,annual,500000,,")
-  disk.folders["case/Cal"] = true
-  disk
-}
+with Fs, Disk, FileInfo, FileControl = FakeDisk.new()
 
-with Fs, Disk, FileInfo, FileControl = disk_with_household()
-
-fn recertify_case() -> HouseholdIncome { recertify("case", new_year, ["snap"]) }
-
-fn complaint(path: Str = "case", exclusions: [Text] = []) -> Text {
-  _ = recertify(path, new_year, exclusions) catch e { return "{e}" }
-  "accepted"
+fn write_three_members() {
+  home.write("Ana/diner.csv", sources_header, ["Diner,wages,weekly,41250,2027-07-01,"])
+  home.write("Ana/AWARDS.CSV", sources_header, [
+    "SSI,ssi,monthly,1000,,", "Food,snap,monthly,29100,,",
+  ])
+  home.write("Ben/lawns.csv", sources_header, ["Lawns,self-employment,annual,500000,,"])
+  Fs.folders["home/Cal"] = true
 }
 
 const whole_total = "$10,933.15 (Ana) + $5,000.00 (Ben) + $0.00 (Cal) = $15,933.15"
 
 test "every file of every member is counted" {
-  result = recertify(each("case", "case/", "./case", "/here/case"), new_year, ["snap"])
+  write_three_members()
+  result = recertify(each("home", "home/", "./home", "/here/home"), new_year, ["snap"])
   expect result.total.explanation == whole_total
   expect result.members["Ana"].total.explanation
     == "$120.00 (SSI) + $0.00 (Food) + $10,813.15 (Diner) = $10,933.15"
 }
 
 test "the system's own hidden files are passed over" {
-  Fs.write_file(each("case/.DS_Store", "case/Ana/._diner.csv", "case/.git/HEAD"), "junk")
-  expect recertify_case().total.explanation == whole_total
+  write_three_members()
+  Fs.write_file(each("home/.DS_Store", "home/Ana/._diner.csv", "home/.git/HEAD"), "junk")
+  expect home.income().total.explanation == whole_total
 }
 
 test "anything else that might hold income is refused" {
+  write_three_members()
   Fs.write_file(
-    each("case/job.csv", "case/Ana/stub.pdf", "case/Ana/old/job.csv", "case/Ana/a.csv/b"),
+    each("home/job.csv", "home/Ana/stub.pdf", "home/Ana/old/job.csv", "home/Ana/a.csv/b"),
     sources_header,
   )
-  expect recertify_case() fails :misplaced(_)
+  expect home.income() fails :misplaced(_)
 }
 
 test "one bad file leaves the household with no total" {
-  Fs.write_file("case/Cal/job.csv", "{sources_header}Shop,wages,weekly,,,")
-  expect complaint() == "Cal/job.csv, line 2: amount_cents is blank"
+  write_three_members()
+  home.write("Cal/job.csv", sources_header, ["Shop,wages,weekly,,,"])
+  expect home.complaint() == "Cal/job.csv, line 2: amount_cents is blank"
 }
 
 test "a cell can't add a line to a refusal, or clear the screen" {
-  Fs.write_file("case/Cal/job.csv", "{sources_header}Shop,wages,weekly,\"4\n1\u{1b}[2J\",,")
-  expect complaint()
+  write_three_members()
+  home.write("Cal/job.csv", sources_header, ["Shop,wages,weekly,\"4\n1\u{1b}[2J\",,"])
+  expect home.complaint()
     == `Cal/job.csv, line 2: amount_cents "4 1 [2J" isn't whole cents, such as 41250 for $412.50`
 }
 
 test "a copied file isn't counted twice" {
-  Fs.write_file("case/Ana/diner2.csv", "{sources_header}Diner,wages,weekly,41250,2027-07-01,")
-  expect complaint()
+  write_three_members()
+  home.write("Ana/diner2.csv", sources_header, ["Diner,wages,weekly,41250,2027-07-01,"])
+  expect home.complaint()
     == "Ana/diner2.csv, line 2: this source is already at Ana/diner.csv, line 2, "
       + "for some of the same days"
 }
 
 test "a type that was pasted from a web page is still excluded" {
+  write_three_members()
   pasted = each("foster\u{a0}care", "foster care\u{200b}")
-  Fs.write_file("case/Cal/award.csv", "{sources_header}County,{pasted},monthly,65000,,")
-  expect recertify("case", new_year, ["foster care"]).members["Cal"].total.cents == 0
+  home.write("Cal/award.csv", sources_header, ["County,{pasted},monthly,65000,,"])
+  expect home.income(["foster care"]).members["Cal"].total.cents == 0
 }
 
 test "an exclusion list that was read from a file with a byte-order mark still applies" {
-  expect recertify("case", new_year, ["\u{feff}snap"]).total.explanation == whole_total
+  write_three_members()
+  expect home.income(["\u{feff}snap"]).total.explanation == whole_total
 }
 
 test "a job isn't counted twice because one of its names was pasted" {
-  Fs.write_file(
-    "case/Ana/diner2.csv",
-    "{sources_header}Diner\u{200b},wages,weekly,41250,2027-07-01,",
-  )
-  expect recertify_case() fails :listed_twice(_, _, _)
+  write_three_members()
+  home.write("Ana/diner2.csv", sources_header, ["Diner\u{200b},wages,weekly,41250,2027-07-01,"])
+  expect home.income() fails :listed_twice(_, _, _)
 }
 
 test "a type that only looks blank is refused too" {
-  Fs.write_file("case/Cal/job.csv", "{sources_header}Shop,\u{200b},weekly,100,,")
-  expect complaint() == "Cal/job.csv, line 2: type is blank"
+  write_three_members()
+  home.write("Cal/job.csv", sources_header, ["Shop,\u{200b},weekly,100,,"])
+  expect home.complaint() == "Cal/job.csv, line 2: type is blank"
 }
 
 test "a raise, and two members with one employer, aren't repeats" {
-  Fs.write_file("case/Ana/before.csv", "{sources_header}Diner,wages,annual,36500,,2027-06-30")
-  Fs.write_file("case/Cal/diner.csv", "{sources_header}Diner,wages,annual,700,,")
-  expect recertify_case().total.cents == 1_593_315 + 18_100 + 700
+  write_three_members()
+  home.write("Ana/before.csv", sources_header, ["Diner,wages,annual,36500,,2027-06-30"])
+  home.write("Cal/diner.csv", sources_header, ["Diner,wages,annual,700,,"])
+  expect home.cents() == 1_593_315 + 18_100 + 700
+}
+
+fn complaint_about(path: Str) -> Text {
+  _ = recertify(path, new_year, []) catch e { return "{e}" }
+  "accepted"
 }
 
 test "a wrong folder isn't a household with no income" {
-  expect complaint("nowhere") == "can't read nowhere: no such file or folder"
-  expect complaint("case/Cal") == "the household's folder has no members"
-  expect complaint("case/Ben")
-    == "case/Ben/ledger.csv isn't a member's folder, or a .csv file in one"
+  write_three_members()
+  expect complaint_about("nowhere") == "can't read nowhere: no such file or folder"
+  expect complaint_about("home/Cal") == "the household's folder has no members"
+  expect complaint_about("home/Ben")
+    == "home/Ben/lawns.csv isn't a member's folder, or a .csv file in one"
   expect recertify("", new_year, []) fails :unreadable(_, _)
 }
 
 test "a file that may not be read is named" {
-  Fs.denied.push("case/Ben/ledger.csv")
-  expect complaint() == "can't read case/Ben/ledger.csv: access is denied"
+  write_three_members()
+  Fs.denied.push("home/Ben/lawns.csv")
+  expect home.complaint() == "can't read home/Ben/lawns.csv: access is denied"
 }
 
 test "a read that's stopped gives no total" {
+  write_three_members()
   Fs.read.answer_next(:canceled)
-  expect recertify_case() fails :interrupted
+  expect home.income() fails :interrupted
 }
 
 test "a read that breaks off isn't blamed on the folder" {
+  write_three_members()
   simulate(replay: "error(HouseholdFolder.read, 1, malformed)", () => {
-    expect recertify_case() fails :interrupted
+    expect home.income() fails :interrupted
   })
 }
 
 test "whatever the disk does, each caller gets the whole total or none" {
+  write_three_members()
   simulate(() => tasks.each_index(3, _ => {
-    result = recertify_case() catch e {
+    result = home.income() catch e {
       expect e is :unreadable(_, _) | :interrupted
       return
     }
@@ -133,41 +142,42 @@ test "whatever the disk does, each caller gets the whole total or none" {
   }))
 }
 
-// Makes Ana the only member of the household in "home", with these rows in her one file.
-fn write_ana(rows: Str) { Fs.write_file("home/Ana/job.csv", "{sources_header}{rows}") }
-
-fn recertify_home() -> HouseholdIncome { recertify("home", new_year, ["foster care"]) }
-
-fn total_of_rows(rows: Str) -> Int {
-  write_ana(rows)
-  recertify_home().total.cents
+fn total_of_rows(rows: [Text]) -> Int {
+  home.write("Ana/job.csv", sources_header, rows)
+  home.cents()
 }
 
-fn dividend_on(day: Str) -> Text { "Dividend,dividend,annual,120000,{day},{day}\n" }
+fn dividend_on(day: Str) -> Text { "Dividend,dividend,annual,120000,{day},{day}" }
 
 test "a single payment counts in full if it's made in the year, and otherwise as zero" {
-  expect total_of_rows(dividend_on(each("2027-10-01", "2027-01-01", "2027-12-31"))) == 120_000
-  expect total_of_rows(dividend_on(each("2026-12-31", "2028-01-01"))) == 0
+  expect total_of_rows([dividend_on(each("2027-10-01", "2027-01-01", "2027-12-31"))]) == 120_000
+  expect total_of_rows([dividend_on(each("2026-12-31", "2028-01-01"))]) == 0
 }
 
 test "every other row with dates is prorated" {
-  expect total_of_rows("School,wages,annual,3650000,2027-10-01,") == 920_000
-  expect total_of_rows("School,wages,annual,3650000,2026-01-01,2027-01-01") == 10_000
-  expect total_of_rows("School,wages,annual,3650000,2027-10-01,2027-10-02") == 20_000
-  expect total_of_rows("Fair,wages,weekly,36500,2027-10-01,2027-10-01") == 5200
+  expect total_of_rows(["School,wages,annual,3650000,2027-10-01,"]) == 920_000
+  expect total_of_rows(["School,wages,annual,3650000,2026-01-01,2027-01-01"]) == 10_000
+  expect total_of_rows(["School,wages,annual,3650000,2027-10-01,2027-10-02"]) == 20_000
+  expect total_of_rows(["Fair,wages,weekly,36500,2027-10-01,2027-10-01"]) == 5200
 }
 
 test "a single payment of an excluded type counts as zero" {
-  expect total_of_rows("Dividend,foster care,annual,120000,2027-10-01,2027-10-01") == 0
+  expect total_of_rows(["Dividend,foster care,annual,120000,2027-10-01,2027-10-01"]) == 0
 }
 
 test "single payments are repeats only if they share their day" {
   first = dividend_on("2027-10-01")
-  expect total_of_rows(first + dividend_on("2027-03-01")) == 240_000
-  expect total_of_rows(first + dividend_on(each("2027-10-01", ""))) fails :listed_twice("Ana", _, _)
+  expect total_of_rows([first, dividend_on("2027-03-01")]) == 240_000
+  expect total_of_rows([first, dividend_on(each("2027-10-01", ""))]) fails :listed_twice(
+    "Ana",
+    _,
+    _,
+  )
 }
 
-fn total_of_type(income_type: Str) -> Int { total_of_rows("County,{income_type},monthly,65000,,") }
+fn total_of_type(income_type: Str) -> Int {
+  total_of_rows(["County,{income_type},monthly,65000,,"])
+}
 
 test total_of_type {
   "foster  care"              => 0
@@ -177,18 +187,21 @@ test total_of_type {
 }
 
 test "a doubled space in the exclusion list doesn't switch its entry off" {
-  write_ana("County,foster care,monthly,65000,,")
-  expect recertify("home", new_year, ["foster  care"]).total.cents == 0
+  home.write("Ana/job.csv", sources_header, ["County,foster care,monthly,65000,,"])
+  expect home.cents(["foster  care"]) == 0
 }
 
 test "a job isn't counted twice because one of its names has a doubled space" {
-  write_ana("Main St,wages,weekly,41250,,\nMain  St,wages,weekly,41250,,")
-  expect recertify_home() fails :listed_twice("Ana", _, _)
+  home.write("Ana/job.csv", sources_header, [
+    "Main St,wages,weekly,41250,,",
+    "Main  St,wages,weekly,41250,,",
+  ])
+  expect home.income() fails :listed_twice("Ana", _, _)
 }
 
 fn explanation_of(row: Str) -> Text {
-  write_ana(row)
-  recertify_home().members["Ana"].sources.values()[0].counted.explanation
+  home.write("Ana/job.csv", sources_header, [row])
+  home.income().members["Ana"].sources.values()[0].counted.explanation
 }
 
 test "a source that isn't excluded shows its type, so that a misspelling can be seen" {
@@ -205,44 +218,42 @@ const diner = "Diner,wages,weekly,41250,,"
 
 test "a copied folder doesn't double a member, and is refused even if it's empty" {
   (first, second) = each(("Ana", "ana"), ("Mei  Li", "Mei Li"))
-  Fs.write_file("home/{first}/job.csv", "{sources_header}{diner}")
+  home.write("{first}/job.csv", sources_header, [diner])
   Fs.folders["home/{second}"] = true
-  if each(true, false) {
-    Fs.write_file("home/{second}/job.csv", "{sources_header}{diner}")
-  }
+  if each(true, false) { home.write("{second}/job.csv", sources_header, [diner]) }
 
-  expect complaint("home")
+  expect home.complaint()
     == "the folders \"{first}\" and \"{second}\" have matching names, "
       + "so one member might be counted twice"
 }
 
 test "a member whose name begins with another's is a different person" {
-  write_ana(diner)
-  Fs.write_file("home/Ana Jr/job.csv", "{sources_header}{diner}")
-  expect recertify_home().total.cents == 4_290_000
+  home.write("Ana/job.csv", sources_header, [diner])
+  home.write("Ana Jr/job.csv", sources_header, [diner])
+  expect home.cents() == 4_290_000
 }
 
 test "a hidden income file is refused, and named" {
-  write_ana(diner)
+  home.write("Ana/job.csv", sources_header, [diner])
   hidden = each("home/Ana/.tips.csv", "home/Ana/.TIPS.CSV", "home/.tips.csv")
   Fs.write_file(hidden, "{sources_header}Diner,tips,weekly,9000,,")
-  expect complaint("home") == "{hidden} is hidden, and might hold income"
+  expect home.complaint() == "{hidden} is hidden, and might hold income"
 }
 
 test "a hidden income file is named even if there's no member" {
-  Fs.write_file("home/.tips.csv", "{sources_header}{diner}")
-  expect complaint("home") == "home/.tips.csv is hidden, and might hold income"
+  home.write(".tips.csv", sources_header, [diner])
+  expect home.complaint() == "home/.tips.csv is hidden, and might hold income"
 }
 
 test "what a Mac or a spreadsheet leaves is passed over, whatever it holds" {
-  write_ana(diner)
+  home.write("Ana/job.csv", sources_header, [diner])
   contents = each("", "junk", "{sources_header}Diner,tips,weekly,9000,,")
   for name in ["._job.csv", ".DS_Store", ".~lock.job.csv#", ".old/job.csv"] {
     Fs.write_file("home/Ana/{name}", contents)
     Fs.write_file("home/{name}", contents)
   }
 
-  expect recertify_home().total.cents == 2_145_000
+  expect home.cents() == 2_145_000
 }
 
 // There are few names and days, so that generated rows often collide or just miss.
@@ -393,7 +404,7 @@ test "of two recertifications in a row, one counts all of a single payment and t
 ) {
   next_first_day = date_after(first_day, calendar_from(first_day).size)
   day = date_after(first_day, each(days_later, 0, 364, 365, 366))
-  write_ana("Gift,gift,annual,{pay},{day},{day}")
+  home.write("Ana/job.csv", sources_header, ["Gift,gift,annual,{pay},{day},{day}"])
   totals = [first_day, next_first_day].map(start => recertify("home", start, []).total.cents)
   expect totals == if day < next_first_day { [Int(pay), 0] } else { [0, Int(pay)] }
 }
@@ -421,39 +432,30 @@ fn Disguise.of(self, text: Str) -> Text {
 
 fn quoted(cell: Str) -> Text { "\"{cell.replace("\"", "\"\"")}\"" }
 
-fn write_cal(file: Str, name: Str, income_type: Str) {
-  Fs.write_file(
-    "case/Cal/{file}",
-    "{sources_header}{quoted(name)},{quoted(income_type)},annual,700,,",
-  )
-}
-
-fn cal_cents(listed: Str) -> Int {
-  recertify("case", new_year, [listed]).members["Cal"].total.cents
-}
+fn gift(name: Str, income_type: Str) -> Text { "{quoted(name)},{quoted(income_type)},annual,700,," }
 
 test "a type that looks like a listed one is excluded" (in_file: Disguise, in_list: Disguise) {
-  write_cal("a.csv", "County", in_file.of("pensio\u{301}n de viudez "))
-  expect cal_cents(in_list.of(" Pensión de viudez")) == 0
+  home.write("Ana/a.csv", sources_header, [gift("County", in_file.of("pensio\u{301}n de viudez "))])
+  expect home.cents([in_list.of(" Pensión de viudez")]) == 0
 }
 
 test "two rows that look alike are never both counted" (name: Disguise, income_type: Disguise) {
-  write_cal("a.csv", "Main Street Diner", "cash tips")
-  write_cal("b.csv", name.of("Main Street Diner"), income_type.of("cash tips"))
-  expect recertify_case() fails :listed_twice("Cal", _, _)
+  home.write("Ana/a.csv", sources_header, [gift("Main Street Diner", "cash tips")])
+  home.write("Ana/b.csv", sources_header, [
+    gift(name.of("Main Street Diner"), income_type.of("cash tips")),
+  ])
+  expect home.income() fails :listed_twice("Ana", _, _)
 }
 
 test "two folders that look alike are never both members" (disguise: Disguise) {
   // A folder's name can't hold character 0.
   copied = disguise.of(each("josé  LI", " Jose\u{301} Li ")).replace("\u{0}", "\u{1}")
-  for name in ["José Li", copied] {
-    Fs.write_file("case/{name}/job.csv", "{sources_header}{diner}")
-  }
+  for name in ["José Li", copied] { home.write("{name}/job.csv", sources_header, [diner]) }
 
   if copied.size <= 255 {
-    expect complaint().ends_with("have matching names, so one member might be counted twice")
+    expect home.complaint().ends_with("have matching names, so one member might be counted twice")
   } else {
-    expect recertify_case() fails :unreadable(_, _)  // The disk won't open so long a name.
+    expect home.income() fails :unreadable(_, _)  // The disk won't open so long a name.
   }
 }
 
@@ -461,8 +463,8 @@ test "two folders that look alike are never both members" (disguise: Disguise) {
 test "a name or a type that looks blank is refused" (disguise: Disguise) {
   blank = disguise.of(each("", " "))
   (name, income_type) = each((blank, "wages"), ("Shop", blank))
-  write_cal("a.csv", name, income_type)
-  expect cal_cents("") fails :bad_file("Cal", _, :blank(_))
+  home.write("Ana/a.csv", sources_header, [gift(name, income_type)])
+  expect home.cents([""]) fails :bad_file("Ana", _, :blank(_))
 }
 
 test "a character that can be seen makes another type" (char: Char, at: u8) {
@@ -472,15 +474,15 @@ test "a character that can be seen makes another type" (char: Char, at: u8) {
 
   var income_type = "foster care"
   income_type.insert(Int(at) % (income_type.size + 1), "{char}")
-  write_cal("a.csv", "County", income_type)
-  expect cal_cents("foster care") == 700
+  home.write("Ana/a.csv", sources_header, [gift("County", income_type)])
+  expect home.cents(["foster care"]) == 700
 }
 
 test "a gap that's added inside a word makes another type" (disguise: Disguise) {
   var income_type = "foster care"
   income_type.insert(each(1, 2, 3, 4, 5, 8, 9, 10), " ")
-  write_cal("a.csv", "County", disguise.of(income_type))
-  expect cal_cents("foster care") == 700
+  home.write("Ana/a.csv", sources_header, [gift("County", disguise.of(income_type))])
+  expect home.cents(["foster care"]) == 700
 }
 
 const stubs: List<Text> = [
@@ -497,35 +499,13 @@ const books: List<Text> = [
   "Salon,business,-130000,2026-11-28,,",
 ]
 
-fn write_stubs(rows: [Text], file: Str = "Ana/stubs.csv") {
-  Fs.write_file("home/{file}", stubs_header + rows.join("\n"))
-}
-
-fn write_books(rows: [Text], file: Str = "Ana/books.csv") {
-  Fs.write_file("home/{file}", ledger_header + rows.join("\n"))
-}
-
 fn ending_on(day: Str, rows: [Text]) -> List<Text> { rows.map(row => "{row}{day}") }
 
-fn home_cents() -> Int { recertify_home().total.cents }
-
-fn listed_at(file: Str, line: Int) -> SourceIncome {
-  recertify_home().members["Ana"].sources[Place { file, line }]
-}
-
-fn rows_behind(income: SourceIncome) -> List<Place> {
-  match income.source.basis {
-    :whole_source => []
-    :stubs(job) => job.rows
-    :ledger(business) => business.rows
-  }
-}
-
 test "a job's stubs are one source, at the first of them" {
-  write_stubs(stubs)
-  expect home_cents() == 2_136_316 and recertify_home().members["Ana"].sources.size == 1
-  job = listed_at("stubs.csv", 2)
-  expect rows_behind(job) == [2, 3, 4].map(line => Place { file: "stubs.csv", line })
+  home.write("Ana/stubs.csv", stubs_header, stubs)
+  expect home.cents() == 2_136_316 and home.income().members["Ana"].sources.size == 1
+  job = home.listed_at("stubs.csv", 2)
+  expect home.rows_behind(job) == [2, 3, 4].map(line => Place { file: "stubs.csv", line })
   expect job.full_year.explanation
     == "$1,232.50 over 3 stubs (2026-11-06 to 2026-11-20) averages $410.83, rounded down; "
       + "$410.83 weekly x 52 = $21,363.16 a year"
@@ -534,25 +514,27 @@ test "a job's stubs are one source, at the first of them" {
 test "stubs in files of their own are one source, in any order, spelled as in the first file" {
   order = each("abc", "acb", "bac", "bca", "cab", "cba")
   for at, letter in order.char_list() {
-    write_stubs([if at == 1 { stubs[at].upper_ascii() } else { stubs[at] }], "Ana/{letter}.csv")
+    home.write("Ana/{letter}.csv", stubs_header, [
+      if at == 1 { stubs[at].upper_ascii() } else { stubs[at] },
+    ])
   }
 
-  expect home_cents() == 2_136_316
-  job = listed_at("a.csv", 2)
+  expect home.cents() == 2_136_316
+  job = home.listed_at("a.csv", 2)
   expect job.source.name == if order[1] == 'a' { "DINER" } else { "Diner" }
-  expect rows_behind(job).map(place => place.file) == ["a.csv", "b.csv", "c.csv"]
+  expect home.rows_behind(job).map(place => place.file) == ["a.csv", "b.csv", "c.csv"]
 }
 
 test "one stub is enough" {
-  write_stubs(stubs[..1])
-  expect listed_at("stubs.csv", 2).full_year.explanation
+  home.write("Ana/stubs.csv", stubs_header, stubs[..1])
+  expect home.listed_at("stubs.csv", 2).full_year.explanation
     == "$412.50 over 1 stub (2026-11-06 to 2026-11-06) averages $412.50; "
       + "$412.50 weekly x 52 = $21,450.00 a year"
 }
 
 fn cents_with_stub(fourth: Str) -> Int {
-  write_stubs(stubs + [fourth])
-  home_cents()
+  home.write("Ana/stubs.csv", stubs_header, stubs + [fourth])
+  home.cents()
 }
 
 test cents_with_stub {
@@ -561,43 +543,45 @@ test cents_with_stub {
 }
 
 test "two members may have the same stubs" {
-  write_stubs(stubs)
-  write_stubs(stubs, "Ben/stubs.csv")
-  expect home_cents() == 4_272_632
+  home.write("Ana/stubs.csv", stubs_header, stubs)
+  home.write("Ben/stubs.csv", stubs_header, stubs)
+  expect home.cents() == 4_272_632
 }
 
 test "stubs are prorated by their job's dates, and checked against a whole-source row" {
-  write_stubs(ending_on("2027-06-30", stubs))
-  expect home_cents() == 1_059_378
-  expect listed_at("stubs.csv", 2).counted.explanation
+  home.write("Ana/stubs.csv", stubs_header, ending_on("2027-06-30", stubs))
+  expect home.cents() == 1_059_378
+  expect home.listed_at("stubs.csv", 2).counted.explanation
     == `"wages" isn't on the exclusion list; `
       + "$21,363.16 x 181 of 365 days (2027-01-01 to 2027-06-30) = $10,593.78, rounded down"
 
-  expect total_of_rows("Diner,wages,weekly,45000,2027-07-01,") == 2_238_994
-  expect total_of_rows("Diner,wages,weekly,45000,2027-06-30,") fails :listed_twice("Ana", _, _)
+  expect total_of_rows(["Diner,wages,weekly,45000,2027-07-01,"]) == 2_238_994
+  expect total_of_rows(["Diner,wages,weekly,45000,2027-06-30,"]) fails :listed_twice("Ana", _, _)
 }
 
 test "stubs of an excluded type count as zero, and still show their full year" {
-  write_stubs(stubs.map(row => row.replace("wages", "foster care")))
-  expect home_cents() == 0 and listed_at("stubs.csv", 2).full_year.cents == 2_136_316
+  home.write("Ana/stubs.csv", stubs_header, stubs.map(row => row.replace("wages", "foster care")))
+  expect home.cents() == 0 and home.listed_at("stubs.csv", 2).full_year.cents == 2_136_316
 }
 
 test "yearly stubs whose job lasts one day are a single payment" {
-  write_stubs(["Fair,prize,annual,120000,2028-02-01,2027-10-01,2027-10-01"])
-  expect home_cents() == 120_000
+  home.write("Ana/stubs.csv", stubs_header, [
+    "Fair,prize,annual,120000,2028-02-01,2027-10-01,2027-10-01",
+  ])
+  expect home.cents() == 120_000
 }
 
 test "a copied file of stubs is refused" {
-  write_stubs(stubs)
-  write_stubs(stubs, "Ana/stubs2.csv")
-  expect complaint("home")
+  home.write("Ana/stubs.csv", stubs_header, stubs)
+  home.write("Ana/stubs2.csv", stubs_header, stubs)
+  expect home.complaint()
     == "Ana/stubs.csv, line 2 and Ana/stubs2.csv, line 2 are for one source, "
       + "but have the same paid_on, so one may be a copy"
 }
 
 fn complaint_with_last_stub(last: Str) -> Text {
-  write_stubs(stubs[..2] + [last])
-  complaint("home").trim_prefix("Ana/stubs.csv, ")
+  home.write("Ana/stubs.csv", stubs_header, stubs[..2] + [last])
+  home.complaint().trim_prefix("Ana/stubs.csv, ")
 }
 
 test complaint_with_last_stub {
@@ -608,50 +592,50 @@ test complaint_with_last_stub {
 }
 
 test "two spellings of a frequency agree" {
-  write_stubs([
+  home.write("Ana/stubs.csv", stubs_header, [
     stubs[0].replace("weekly", "biweekly"),
     stubs[2].replace("weekly", "every two weeks"),
   ])
-  expect home_cents() == 42_125 * 26
+  expect home.cents() == 42_125 * 26
 }
 
 test "a ledger is netted over its months" {
-  write_books(books)
-  expect home_cents() == 1_119_996
-  expect listed_at("books.csv", 2).full_year.explanation
+  home.write("Ana/books.csv", ledger_header, books)
+  expect home.cents() == 1_119_996
+  expect home.listed_at("books.csv", 2).full_year.explanation
     == "$4,500.00 in and $1,700.00 out over 3 months (2026-09 to 2026-11) averages $933.33, "
       + "rounded down; $933.33 monthly x 12 = $11,199.96 a year"
 }
 
 test "a ledger is prorated by its business's dates, which every entry has to give" {
-  write_books(ending_on("2027-03-31", books))
-  expect home_cents() == 276_163
+  home.write("Ana/books.csv", ledger_header, ending_on("2027-03-31", books))
+  expect home.cents() == 276_163
 
   var rows = copy books
   rows[each(0..5)].add("2027-03-31")
-  write_books(rows)
-  expect home_cents() fails :clash("Ana", _, _, :different_ended)
+  home.write("Ana/books.csv", ledger_header, rows)
+  expect home.cents() fails :clash("Ana", _, _, :different_ended)
 }
 
 test "a ledger may have 12 months, and not 13" {
-  write_books(books + ["Salon,business,0,2025-12-31,,"])
-  expect home_cents() == 279_996 and listed_at("books.csv", 2).source.pay == 23_333
+  home.write("Ana/books.csv", ledger_header, books + ["Salon,business,0,2025-12-31,,"])
+  expect home.cents() == 279_996 and home.listed_at("books.csv", 2).source.pay == 23_333
 
-  write_books(books + ["Salon,business,0,2025-11-30,,"])
-  expect complaint("home")
+  home.write("Ana/books.csv", ledger_header, books + ["Salon,business,0,2025-11-30,,"])
+  expect home.complaint()
     == "Ana/books.csv, line 7 and Ana/books.csv, line 6 are for one source, "
       + "but cover more than 12 calendar months"
 }
 
 test "a ledger may be split between months, and not within one" {
-  write_books(books[..2])
-  write_books(books[2..], "Ana/more.csv")
-  expect home_cents() == 1_119_996
+  home.write("Ana/books.csv", ledger_header, books[..2])
+  home.write("Ana/more.csv", ledger_header, books[2..])
+  expect home.cents() == 1_119_996
 
   (first, second) = each((books[..4], books[4..]), (books[..], books[..]))
-  write_books(first)
-  write_books(second, "Ana/more.csv")
-  expect home_cents() fails :clash(
+  home.write("Ana/books.csv", ledger_header, first)
+  home.write("Ana/more.csv", ledger_header, second)
+  expect home.cents() fails :clash(
     "Ana",
     Place { file: "books.csv", .. },
     Place { file: "more.csv", .. },
@@ -665,36 +649,39 @@ test "a business that loses money or breaks even counts as zero, and lowers noth
     (50_000, "$500.00 out over 1 month (2026-11 to 2026-11) averages $0.00"),
   )
 
-  write_stubs(stubs)
-  write_books(
-    books + ["Crafts,business,50000,2026-11-02,,", "Crafts,business,-{spent},2026-11-09,,"]
+  home.write("Ana/stubs.csv", stubs_header, stubs)
+  home.write(
+    "Ana/books.csv",
+    ledger_header,
+    books + ["Crafts,business,50000,2026-11-02,,", "Crafts,business,-{spent},2026-11-09,,"],
   )
-  expect home_cents() == 3_256_312
-  crafts = listed_at("books.csv", 7)
+  expect home.cents() == 3_256_312
+  crafts = home.listed_at("books.csv", 7)
   expect crafts.counted.cents == 0
   expect crafts.full_year.explanation
     == "$500.00 in and {outcome}; $0.00 monthly x 12 = $0.00 a year"
 }
 
 test "stubs and a ledger for one source are a repeat" {
-  write_stubs(stubs)
-  write_books(["Diner,wages,10000,2026-11-02,,"])
-  expect home_cents() fails :listed_twice("Ana", _, _)
+  home.write("Ana/stubs.csv", stubs_header, stubs)
+  home.write("Ana/books.csv", ledger_header, ["Diner,wages,10000,2026-11-02,,"])
+  expect home.cents() fails :listed_twice("Ana", _, _)
 }
 
 test "a file with amount_cents has whole sources, whatever else it has" {
-  columns = "source,type,frequency,amount_cents,started,ended,gross_cents,paid_on"
-  Fs.write_file("home/Ana/job.csv", "{columns}\nDiner,wages,weekly,41250,,,99,soon")
-  expect home_cents() == 2_145_000
-  expect listed_at("job.csv", 2).full_year.explanation == "$412.50 weekly x 52 = $21,450.00 a year"
+  columns = "source,type,frequency,amount_cents,started,ended,gross_cents,paid_on\n"
+  home.write("Ana/job.csv", columns, ["Diner,wages,weekly,41250,,,99,soon"])
+  expect home.cents() == 2_145_000
+  expect home.listed_at("job.csv", 2).full_year.explanation
+    == "$412.50 weekly x 52 = $21,450.00 a year"
 }
 
 test "a header that's for both stubs and a ledger, or lacks paid_on, is refused" {
-  Fs.write_file("home/Ana/job.csv", "entry_cents,{stubs_header}5,{stubs[0]}")
-  expect home_cents() fails :bad_file("Ana", _, :both_stubs_and_ledger)
+  home.write("Ana/job.csv", "entry_cents,{stubs_header}", ["5,{stubs[0]}"])
+  expect home.cents() fails :bad_file("Ana", _, :both_stubs_and_ledger)
 
-  Fs.write_file("home/Ana/job.csv", stubs_header.replace("paid_on", "date") + stubs[0])
-  expect home_cents() fails :bad_file("Ana", _, :missing_column("paid_on"))
+  home.write("Ana/job.csv", stubs_header.replace("paid_on", "date"), stubs[..1])
+  expect home.cents() fails :bad_file("Ana", _, :missing_column("paid_on"))
 }
 
 // There are few names, files and days, so that generated rows often merge, clash or just miss.
@@ -834,7 +821,7 @@ test "any stubs and entries get what a caseworker would work out, in any order" 
 
         rows.sort_by(place => (place.file[..], place.line))
         listed = result.members[group[0].member.name].sources[rows[0]]
-        expect rows_behind(listed) == rows and listed.counted.cents == cents_of_slips(group)
+        expect home.rows_behind(listed) == rows and listed.counted.cents == cents_of_slips(group)
       }
     }
 
@@ -843,12 +830,10 @@ test "any stubs and entries get what a caseworker would work out, in any order" 
   }
 }
 
-fn write_with_paydays(rows: Str) { Fs.write_file("home/Ana/job.csv", "{payday_header}{rows}") }
-
 fn income_of(row: Str) -> SourceIncome {
-  write_with_paydays(row)
-  expect home_cents() == listed_at("job.csv", 2).counted.cents
-  listed_at("job.csv", 2)
+  home.write("Ana/job.csv", payday_header, [row])
+  expect home.cents() == home.listed_at("job.csv", 2).counted.cents
+  home.listed_at("job.csv", 2)
 }
 
 const february = "State,ssi,monthly,100000,2027-02-01,2027-02-28,"
@@ -899,23 +884,24 @@ test counted_by_paydays {
 }
 
 test "rows with paydays are repeats if they share any day, even one that isn't a payday" {
-  rows = "State,ssi,monthly,100000,,2027-06-30,2026-12-03\n"
-    + "State,ssi,monthly,103000,2027-07-01,,2026-12-03"
-  write_with_paydays(rows)
-  expect recertify_home().members["Ana"].total.explanation
+  before = "State,ssi,monthly,100000,,2027-06-30,2026-12-03"
+  after = "State,ssi,monthly,103000,2027-07-01,,2026-12-03"
+  home.write("Ana/job.csv", payday_header, [before, after])
+  expect home.income().members["Ana"].total.explanation
     == "$6,000.00 (State) + $6,180.00 (State) = $12,180.00"
 
-  write_with_paydays(rows.replace("2027-07-01", "2027-06-30"))
-  expect home_cents() fails :listed_twice("Ana", _, _)
+  home.write("Ana/job.csv", payday_header, [before, after.replace("2027-07-01", "2027-06-30")])
+  expect home.cents() fails :listed_twice("Ana", _, _)
 }
 
 test "a year's 53rd payday is capped in one row, and counts in a job that's split in two" {
   expect income_of("Diner,wages,weekly,100,,,2027-01-01").counted.cents == 5200
 
-  write_with_paydays(
-    "Diner,wages,weekly,100,,2027-06-30,2027-01-01\nDiner,wages,weekly,100,2027-07-01,,2027-01-01"
-  )
-  expect home_cents() == 5300
+  home.write("Ana/job.csv", payday_header, [
+    "Diner,wages,weekly,100,,2027-06-30,2027-01-01",
+    "Diner,wages,weekly,100,2027-07-01,,2027-01-01",
+  ])
+  expect home.cents() == 5300
 }
 
 test "a payday that can't be used is refused at its line, even if its type is excluded" {
@@ -925,18 +911,21 @@ test "a payday that can't be used is refused at its line, even if its type is ex
     ("annual", "2027-01-15", Mistake.payday_not_allowed(:annual)),
   )
 
-  write_with_paydays("{february}\nCounty,{each("wages", "foster care")},{frequency},100,,,{payday}")
-  expect complaint("home") == "Ana/job.csv, line 3: {mistake}"
+  home.write("Ana/job.csv", payday_header, [
+    february,
+    "County,{each("wages", "foster care")},{frequency},100,,,{payday}",
+  ])
+  expect home.complaint() == "Ana/job.csv, line 3: {mistake}"
 }
 
 test "whole sources with payday twice are refused, and stubs ignore it" {
-  Fs.write_file("home/Ana/job.csv", "payday,payday,{sources_header},,{diner}")
-  expect home_cents() fails :bad_file("Ana", Place { line: 1, .. }, :not_csv(_))
+  home.write("Ana/job.csv", "payday,payday,{sources_header}", [",,{diner}"])
+  expect home.cents() fails :bad_file("Ana", Place { line: 1, .. }, :not_csv(_))
 
-  write_stubs(stubs, "Ana/job.csv")
-  without = listed_at("job.csv", 2)
-  Fs.write_file("home/Ana/job.csv", "payday,{stubs_header}soon,{stubs.join("\nsoon,")}")
-  expect listed_at("job.csv", 2) == without
+  home.write("Ana/job.csv", stubs_header, stubs)
+  without = home.listed_at("job.csv", 2)
+  home.write("Ana/job.csv", "payday,{stubs_header}", stubs.map(row => "soon,{row}"))
+  expect home.listed_at("job.csv", 2) == without
 }
 
 const sale = "Bike repair,sales,300000,2026-11-05,,"
@@ -946,30 +935,32 @@ const two_types =
   "are for one source, but don't agree on type, which all of a business's entries need to share"
 
 test "a ledger with two types for one business is refused, even if one is excluded" {
-  write_books([sale, expense])
-  expect complaint("home") == "Ana/books.csv, line 2 and Ana/books.csv, line 3 {two_types}"
-  expect recertify("home", new_year, [each("expense", "sales")]) fails :clash("Ana", _, _, _)
+  home.write("Ana/books.csv", ledger_header, [sale, expense])
+  expect home.complaint() == "Ana/books.csv, line 2 and Ana/books.csv, line 3 {two_types}"
+  expect home.income([each("expense", "sales")]) fails :clash("Ana", _, _, _)
 
-  write_books([sale])
-  write_books([expense.replace("2026-11-20", each("2026-11-20", "2026-12-20"))], "Ana/more.csv")
-  expect complaint("home") == "Ana/books.csv, line 2 and Ana/more.csv, line 2 {two_types}"
+  home.write("Ana/books.csv", ledger_header, [sale])
+  home.write("Ana/more.csv", ledger_header, [
+    expense.replace("2026-11-20", each("2026-11-20", "2026-12-20")),
+  ])
+  expect home.complaint() == "Ana/books.csv, line 2 and Ana/more.csv, line 2 {two_types}"
 }
 
 test "two spellings of a ledger's type agree" {
-  write_books([sale, expense.replace("expense", "SALES")])
-  expect home_cents() == 1_200_000
+  home.write("Ana/books.csv", ledger_header, [sale, expense.replace("expense", "SALES")])
+  expect home.cents() == 1_200_000
 }
 
 test "another member's ledger may have another type" {
-  write_books([sale])
-  write_books([expense], "Ben/books.csv")
-  expect home_cents() == 3_600_000
+  home.write("Ana/books.csv", ledger_header, [sale])
+  home.write("Ben/books.csv", ledger_header, [expense])
+  expect home.cents() == 3_600_000
 }
 
 test "stubs and whole sources may have several types from one source" {
-  write_stubs([stubs[0], "Diner,tips,weekly,5000,2026-11-06,,"])
-  expect home_cents() == 2_405_000
-  expect total_of_rows("Diner,bonus,annual,100,,\nDiner,gift,annual,20,,") == 2_405_120
+  home.write("Ana/stubs.csv", stubs_header, [stubs[0], "Diner,tips,weekly,5000,2026-11-06,,"])
+  expect home.cents() == 2_405_000
+  expect total_of_rows(["Diner,bonus,annual,100,,", "Diner,gift,annual,20,,"]) == 2_405_120
 }
 
 const paychecks: List<Text> = [
@@ -985,41 +976,41 @@ fn too_close(frequency: Str) -> Text {
 }
 
 test "a bonus or a voided stub just after a paycheck is refused, wherever it's written" {
-  write_stubs(paychecks + [bonus])
-  expect complaint("home")
-    == "Ana/stubs.csv, line 3 and Ana/stubs.csv, line 4 {too_close("weekly")}"
+  home.write("Ana/stubs.csv", stubs_header, paychecks + [bonus])
+  expect home.complaint() == "Ana/stubs.csv, line 3 and Ana/stubs.csv, line 4 {too_close("weekly")}"
 
-  write_stubs([bonus] + paychecks)
-  expect complaint("home")
-    == "Ana/stubs.csv, line 4 and Ana/stubs.csv, line 2 {too_close("weekly")}"
+  home.write("Ana/stubs.csv", stubs_header, [bonus] + paychecks)
+  expect home.complaint() == "Ana/stubs.csv, line 4 and Ana/stubs.csv, line 2 {too_close("weekly")}"
 
-  write_stubs(paychecks + ["Diner,wages,weekly,0,2026-11-21,,"])
-  expect complaint("home")
-    == "Ana/stubs.csv, line 2 and Ana/stubs.csv, line 4 {too_close("weekly")}"
+  home.write("Ana/stubs.csv", stubs_header, paychecks + ["Diner,wages,weekly,0,2026-11-21,,"])
+  expect home.complaint() == "Ana/stubs.csv, line 2 and Ana/stubs.csv, line 4 {too_close("weekly")}"
 
-  write_stubs(paychecks)
-  write_stubs([bonus], "Ana/bonus.csv")
-  expect complaint("home")
-    == "Ana/stubs.csv, line 3 and Ana/bonus.csv, line 2 {too_close("weekly")}"
+  home.write("Ana/stubs.csv", stubs_header, paychecks)
+  home.write("Ana/bonus.csv", stubs_header, [bonus])
+  expect home.complaint() == "Ana/stubs.csv, line 3 and Ana/bonus.csv, line 2 {too_close("weekly")}"
 }
 
 test "stubs that are too close are refused even if their type is excluded" {
-  write_stubs(paychecks + [bonus])
-  expect complaint("home", ["wages"]).ends_with(too_close("weekly"))
+  home.write("Ana/stubs.csv", stubs_header, paychecks + [bonus])
+  expect home.complaint(["wages"]).ends_with(too_close("weekly"))
 }
 
 test "a paycheck that comes a few days early is accepted" {
-  write_stubs(paychecks)
-  expect home_cents() == 2_145_000
+  home.write("Ana/stubs.csv", stubs_header, paychecks)
+  expect home.cents() == 2_145_000
 
-  write_stubs(paychecks + ["Diner,wages,weekly,41250,2026-12-01,,"])
-  expect home_cents() == 2_145_000
+  home.write("Ana/stubs.csv", stubs_header, paychecks + ["Diner,wages,weekly,41250,2026-12-01,,"])
+  expect home.cents() == 2_145_000
 }
 
 // The first stub is paid on 2026-01-01. Returns none if the two are refused as too close.
 fn cents_with_second_stub(frequency: Str, day: Str) -> Int? {
-  write_stubs(["2026-01-01", day].map(paid_on => "Diner,wages,{frequency},100000,{paid_on},,"))
-  if complaint("home").ends_with(too_close(frequency)) { none } else { home_cents() }
+  home.write(
+    "Ana/stubs.csv",
+    stubs_header,
+    ["2026-01-01", day].map(paid_on => "Diner,wages,{frequency},100000,{paid_on},,"),
+  )
+  if home.complaint().ends_with(too_close(frequency)) { none } else { home.cents() }
 }
 
 test cents_with_second_stub {
@@ -1046,42 +1037,49 @@ const not_running = "so the business wasn't running in that month"
 fn shop_with_expense_on(day: Str) -> List<Text> { shop + ["Shop,business,-1000,{day},2026-11-10,"] }
 
 test "an entry from a month before its business started is refused, even if it's excluded" {
-  write_books(shop_with_expense_on(each("2026-01-15", "2026-10-31")))
-  expect complaint("home", [each("snap", "business")])
+  home.write("Ana/books.csv", ledger_header, shop_with_expense_on(each("2026-01-15", "2026-10-31")))
+  expect home.complaint([each("snap", "business")])
     == "Ana/books.csv, line 4: entered_on is in a month before started, {not_running}"
 }
 
 test "an entry from a month after its business ended is refused" {
-  write_books(["Shop,business,200000,2027-02-01,,2027-01-10"])
-  expect complaint("home")
+  home.write("Ana/books.csv", ledger_header, ["Shop,business,200000,2027-02-01,,2027-01-10"])
+  expect home.complaint()
     == "Ana/books.csv, line 2: entered_on is in a month after ended, {not_running}"
 }
 
 test "an entry may be on any day of its business's first or last month" {
-  write_books(shop)
-  expect home_cents() == 2_400_000
+  home.write("Ana/books.csv", ledger_header, shop)
+  expect home.cents() == 2_400_000
 
-  write_books(shop_with_expense_on("2026-11-01"))
-  expect home_cents() == 2_394_000
+  home.write("Ana/books.csv", ledger_header, shop_with_expense_on("2026-11-01"))
+  expect home.cents() == 2_394_000
 
-  write_books(["Shop,business,200000,2027-01-31,,2027-01-10"])
-  expect home_cents() == 65_753
+  home.write("Ana/books.csv", ledger_header, ["Shop,business,200000,2027-01-31,,2027-01-10"])
+  expect home.cents() == 65_753
 }
 
 test "a seasonal business takes zero entries, and not its season's dates" {
   summer = ["06", "07", "08"].map(month => "Lawn,business,300000,2026-{month}-15")
   idle: List<Text> = ["Lawn,business,0,2026-01-01", "Lawn,business,0,2026-12-31"]
-  write_books(ending_on(",,", idle + summer))
-  expect home_cents() == 900_000
+  home.write("Ana/books.csv", ledger_header, ending_on(",,", idle + summer))
+  expect home.cents() == 900_000
 
-  write_books(ending_on(",2027-06-01,2027-08-31", each(idle + summer, summer)))
-  expect complaint("home")
+  home.write(
+    "Ana/books.csv",
+    ledger_header,
+    ending_on(",2027-06-01,2027-08-31", each(idle + summer, summer)),
+  )
+  expect home.complaint()
     == "Ana/books.csv, line 2: entered_on is in a month before started, {not_running}"
 }
 
 fn cents_with_stubs_from(first: Str, second: Str) -> Int {
-  write_stubs([paychecks[0].replace("Diner", first), paychecks[1].replace("Diner", second)])
-  home_cents()
+  home.write("Ana/stubs.csv", stubs_header, [
+    paychecks[0].replace("Diner", first),
+    paychecks[1].replace("Diner", second),
+  ])
+  home.cents()
 }
 
 test cents_with_stubs_from {
@@ -1092,25 +1090,30 @@ test cents_with_stubs_from {
   "Şahin", "Sahin"                               => 4_290_000
 }
 
-test "a Turkish name in capitals is a repeat, as a source or as a member" {
-  write_ana("Yılmaz Market,wages,weekly,41250,,\nYILMAZ MARKET,wages,weekly,41250,,")
-  expect home_cents() fails :listed_twice("Ana", _, _)
+test "a Turkish source in capitals is a repeat" {
+  home.write("Ana/job.csv", sources_header, [
+    "Yılmaz Market,wages,weekly,41250,,",
+    "YILMAZ MARKET,wages,weekly,41250,,",
+  ])
+  expect home.cents() fails :listed_twice("Ana", _, _)
+}
 
-  for name in ["Aydın", "AYDIN"] {
-    Fs.write_file("case/{name}/job.csv", "{sources_header}{diner}")
-  }
+test "a Turkish member in capitals is a repeat" {
+  for name in ["Aydın", "AYDIN"] { home.write("{name}/job.csv", sources_header, [diner]) }
 
-  expect recertify_case() fails :same_member("AYDIN", "Aydın")
+  expect home.income() fails :same_member("AYDIN", "Aydın")
 }
 
 test "a Turkish type in capitals is still excluded" {
-  write_ana("State,BAKIM YARDIMI,monthly,65000,,")
-  expect recertify("home", new_year, ["bakım yardımı"]).total.cents == 0
+  home.write("Ana/job.csv", sources_header, ["State,BAKIM YARDIMI,monthly,65000,,"])
+  expect home.cents(["bakım yardımı"]) == 0
 }
 
 test "a Turkish business in capitals is still one business, of one type" {
-  write_books(["Fırın,satış,300000,2026-11-05,,", "FIRIN,SATIŞ,-200000,2026-11-20,,"])
-  expect home_cents() == 1_200_000
+  home.write("Ana/books.csv", ledger_header, [
+    "Fırın,satış,300000,2026-11-05,,", "FIRIN,SATIŞ,-200000,2026-11-20,,",
+  ])
+  expect home.cents() == 1_200_000
 }
 
 // Three weekly jobs of $412.50, with these types and notes.
@@ -1132,13 +1135,13 @@ fn hidden_row_at(line: Int) -> Text {
 
 test "ditto marks that would hide a job are refused at the first of them" {
   write_typed(["verified", "verified", "verified"])
-  expect home_cents() == 6_435_000
+  expect home.cents() == 6_435_000
 
   write_typed(["verified", ditto, ditto])
-  expect complaint("home", [each("snap", "wages")]) == hidden_row_at(3)
+  expect home.complaint([each("snap", "wages")]) == hidden_row_at(3)
 
   write_typed(["verified", "verified", "verified"], ["wages", ditto, ditto])
-  expect complaint("home") == hidden_row_at(3)
+  expect home.complaint() == hidden_row_at(3)
 }
 
 test "ditto marks that would hide a stub or an entry are refused" {
@@ -1148,16 +1151,16 @@ test "ditto marks that would hide a stub or an entry are refused" {
     "{columns.trim()},note\n{rows[0]},verified\n{rows[1]},{ditto}\n{rows[2]},{ditto}\n",
   )
 
-  expect complaint("home") == hidden_row_at(3)
+  expect home.complaint() == hidden_row_at(3)
 }
 
 test "a note is refused only if it has both a line break and a row's commas" {
   write_typed([quoted("called on Monday\na,b,c,d,e,f"), "verified", "verified"])
-  expect home_cents() == 6_435_000
+  expect home.cents() == 6_435_000
 
   write_typed([quoted("called on Monday\na,b,c,d,e,f,g"), "verified", "verified"])
-  expect complaint("home") == hidden_row_at(2)
+  expect home.complaint() == hidden_row_at(2)
 
   write_typed([quoted("a,".repeat(each(6, 100))), "verified", "verified"])
-  expect home_cents() == 6_435_000
+  expect home.cents() == 6_435_000
 }
