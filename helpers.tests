@@ -9,6 +9,13 @@ pub const payday_header = "source,type,frequency,amount_cents,started,ended,payd
 pub const stubs_header = "source,type,frequency,gross_cents,paid_on,started,ended\n"
 pub const ledger_header = "source,type,entry_cents,entered_on,started,ended\n"
 
+// Three weekly stubs of one job, which average $410.83.
+pub const diner_stubs: List<Text> = [
+  "Diner,wages,weekly,41250,2026-11-06,,",
+  "Diner,wages,weekly,39000,2026-11-13,,",
+  "Diner,wages,weekly,43000,2026-11-20,,",
+]
+
 pub const new_year = Date { year: 2027, month: 1, day: 1 }
 pub const year_2027 = Year.starting(new_year)
 
@@ -20,3 +27,6 @@ pub fn between(started: Str, ended: Str) -> Period {
 }
 
 pub fn line(number: Int, file: Str = "a.csv") -> Place { Place { file, line: number } }
+
+// Adds a last cell, or several, to each row.
+pub fn ending_on(day: Str, rows: [Text]) -> List<Text> { rows.map(row => "{row}{day}") }

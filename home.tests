@@ -2,7 +2,7 @@
 // The folder starts out missing. A file that uses this needs the same `with` line as the one below.
 
 import system { FakeDisk }
-import ./helpers { new_year }
+import ./helpers { new_year, sources_header }
 import ./household { HouseholdIncome }
 import ./income { SourceIncome }
 import ./problem { Place }
@@ -22,6 +22,12 @@ pub fn income(exclusions: [Text] = usual_exclusions) -> HouseholdIncome {
 }
 
 pub fn cents(exclusions: [Text] = usual_exclusions) -> Int { income(exclusions).total.cents }
+
+// Makes these whole sources Ana's job.csv, and returns the household's total.
+pub fn cents_with(rows: [Text]) -> Int {
+  write("Ana/job.csv", sources_header, rows)
+  cents()
+}
 
 pub fn complaint(exclusions: [Text] = usual_exclusions) -> Text {
   _ = income(exclusions) catch e { return "{e}" }

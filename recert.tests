@@ -3,7 +3,10 @@ import system { FakeDisk }
 import tasks
 import time { Date }
 import unicode
-import ./helpers { date, ledger_header, new_year, payday_header, sources_header, stubs_header }
+import ./helpers {
+  date, diner_stubs, ending_on, ledger_header, new_year, payday_header, sources_header,
+  stubs_header,
+}
 import ./home
 import ./income { Figure, SourceIncome }
 import ./pay { Frequency }
@@ -142,33 +145,28 @@ test "whatever the disk does, each caller gets the whole total or none" {
   }))
 }
 
-fn total_of_rows(rows: [Text]) -> Int {
-  home.write("Ana/job.csv", sources_header, rows)
-  home.cents()
-}
-
 fn dividend_on(day: Str) -> Text { "Dividend,dividend,annual,120000,{day},{day}" }
 
 test "a single payment counts in full if it's made in the year, and otherwise as zero" {
-  expect total_of_rows([dividend_on(each("2027-10-01", "2027-01-01", "2027-12-31"))]) == 120_000
-  expect total_of_rows([dividend_on(each("2026-12-31", "2028-01-01"))]) == 0
+  expect home.cents_with([dividend_on(each("2027-10-01", "2027-01-01", "2027-12-31"))]) == 120_000
+  expect home.cents_with([dividend_on(each("2026-12-31", "2028-01-01"))]) == 0
 }
 
 test "every other row with dates is prorated" {
-  expect total_of_rows(["School,wages,annual,3650000,2027-10-01,"]) == 920_000
-  expect total_of_rows(["School,wages,annual,3650000,2026-01-01,2027-01-01"]) == 10_000
-  expect total_of_rows(["School,wages,annual,3650000,2027-10-01,2027-10-02"]) == 20_000
-  expect total_of_rows(["Fair,wages,weekly,36500,2027-10-01,2027-10-01"]) == 5200
+  expect home.cents_with(["School,wages,annual,3650000,2027-10-01,"]) == 920_000
+  expect home.cents_with(["School,wages,annual,3650000,2026-01-01,2027-01-01"]) == 10_000
+  expect home.cents_with(["School,wages,annual,3650000,2027-10-01,2027-10-02"]) == 20_000
+  expect home.cents_with(["Fair,wages,weekly,36500,2027-10-01,2027-10-01"]) == 5200
 }
 
 test "a single payment of an excluded type counts as zero" {
-  expect total_of_rows(["Dividend,foster care,annual,120000,2027-10-01,2027-10-01"]) == 0
+  expect home.cents_with(["Dividend,foster care,annual,120000,2027-10-01,2027-10-01"]) == 0
 }
 
 test "single payments are repeats only if they share their day" {
   first = dividend_on("2027-10-01")
-  expect total_of_rows([first, dividend_on("2027-03-01")]) == 240_000
-  expect total_of_rows([first, dividend_on(each("2027-10-01", ""))]) fails :listed_twice(
+  expect home.cents_with([first, dividend_on("2027-03-01")]) == 240_000
+  expect home.cents_with([first, dividend_on(each("2027-10-01", ""))]) fails :listed_twice(
     "Ana",
     _,
     _,
@@ -176,7 +174,7 @@ test "single payments are repeats only if they share their day" {
 }
 
 fn total_of_type(income_type: Str) -> Int {
-  total_of_rows(["County,{income_type},monthly,65000,,"])
+  home.cents_with(["County,{income_type},monthly,65000,,"])
 }
 
 test total_of_type {
@@ -485,12 +483,6 @@ test "a gap that's added inside a word makes another type" (disguise: Disguise) 
   expect home.cents(["foster care"]) == 700
 }
 
-const stubs: List<Text> = [
-  "Diner,wages,weekly,41250,2026-11-06,,",
-  "Diner,wages,weekly,39000,2026-11-13,,",
-  "Diner,wages,weekly,43000,2026-11-20,,",
-]
-
 const books: List<Text> = [
   "Salon,business,250000,2026-09-05,,",
   "Salon,business,-40000,2026-09-20,,",
@@ -498,106 +490,6 @@ const books: List<Text> = [
   "Salon,business,100000,2026-11-03,,",
   "Salon,business,-130000,2026-11-28,,",
 ]
-
-fn ending_on(day: Str, rows: [Text]) -> List<Text> { rows.map(row => "{row}{day}") }
-
-test "a job's stubs are one source, at the first of them" {
-  home.write("Ana/stubs.csv", stubs_header, stubs)
-  expect home.cents() == 2_136_316 and home.income().members["Ana"].sources.size == 1
-  job = home.listed_at("stubs.csv", 2)
-  expect home.rows_behind(job) == [2, 3, 4].map(line => Place { file: "stubs.csv", line })
-  expect job.full_year.explanation
-    == "$1,232.50 over 3 stubs (2026-11-06 to 2026-11-20) averages $410.83, rounded down; "
-      + "$410.83 weekly x 52 = $21,363.16 a year"
-}
-
-test "stubs in files of their own are one source, in any order, spelled as in the first file" {
-  order = each("abc", "acb", "bac", "bca", "cab", "cba")
-  for at, letter in order.char_list() {
-    home.write("Ana/{letter}.csv", stubs_header, [
-      if at == 1 { stubs[at].upper_ascii() } else { stubs[at] },
-    ])
-  }
-
-  expect home.cents() == 2_136_316
-  job = home.listed_at("a.csv", 2)
-  expect job.source.name == if order[1] == 'a' { "DINER" } else { "Diner" }
-  expect home.rows_behind(job).map(place => place.file) == ["a.csv", "b.csv", "c.csv"]
-}
-
-test "one stub is enough" {
-  home.write("Ana/stubs.csv", stubs_header, stubs[..1])
-  expect home.listed_at("stubs.csv", 2).full_year.explanation
-    == "$412.50 over 1 stub (2026-11-06 to 2026-11-06) averages $412.50; "
-      + "$412.50 weekly x 52 = $21,450.00 a year"
-}
-
-fn cents_with_stub(fourth: Str) -> Int {
-  home.write("Ana/stubs.csv", stubs_header, stubs + [fourth])
-  home.cents()
-}
-
-test cents_with_stub {
-  "Diner,wages,weekly,0,2026-11-27,,"   => 1_602_224
-  "Diner,tips,weekly,5000,2026-11-06,," => 2_396_316
-}
-
-test "two members may have the same stubs" {
-  home.write("Ana/stubs.csv", stubs_header, stubs)
-  home.write("Ben/stubs.csv", stubs_header, stubs)
-  expect home.cents() == 4_272_632
-}
-
-test "stubs are prorated by their job's dates, and checked against a whole-source row" {
-  home.write("Ana/stubs.csv", stubs_header, ending_on("2027-06-30", stubs))
-  expect home.cents() == 1_059_378
-  expect home.listed_at("stubs.csv", 2).counted.explanation
-    == `"wages" isn't on the exclusion list; `
-      + "$21,363.16 x 181 of 365 days (2027-01-01 to 2027-06-30) = $10,593.78, rounded down"
-
-  expect total_of_rows(["Diner,wages,weekly,45000,2027-07-01,"]) == 2_238_994
-  expect total_of_rows(["Diner,wages,weekly,45000,2027-06-30,"]) fails :listed_twice("Ana", _, _)
-}
-
-test "stubs of an excluded type count as zero, and still show their full year" {
-  home.write("Ana/stubs.csv", stubs_header, stubs.map(row => row.replace("wages", "foster care")))
-  expect home.cents() == 0 and home.listed_at("stubs.csv", 2).full_year.cents == 2_136_316
-}
-
-test "yearly stubs whose job lasts one day are a single payment" {
-  home.write("Ana/stubs.csv", stubs_header, [
-    "Fair,prize,annual,120000,2028-02-01,2027-10-01,2027-10-01",
-  ])
-  expect home.cents() == 120_000
-}
-
-test "a copied file of stubs is refused" {
-  home.write("Ana/stubs.csv", stubs_header, stubs)
-  home.write("Ana/stubs2.csv", stubs_header, stubs)
-  expect home.complaint()
-    == "Ana/stubs.csv, line 2 and Ana/stubs2.csv, line 2 are for one source, "
-      + "but have the same paid_on, so one may be a copy"
-}
-
-fn complaint_with_last_stub(last: Str) -> Text {
-  home.write("Ana/stubs.csv", stubs_header, stubs[..2] + [last])
-  home.complaint().trim_prefix("Ana/stubs.csv, ")
-}
-
-test complaint_with_last_stub {
-  "Diner,wages,biweekly,43000,2026-11-20,,"         => "line 2 and Ana/stubs.csv, line 4 are for one source, but don't agree on frequency"
-  "Diner,wages,weekly,43000,2026-11-20,,2027-06-30" => "line 2 and Ana/stubs.csv, line 4 are for one source, but don't agree on ended"
-  "Diner,wages,weekly,-1,2026-11-20,,"              => "line 4: gross_cents is negative"
-  "Diner,wages,weekly,43000,,,"                     => "line 4: paid_on is blank"
-}
-
-test "two spellings of a frequency agree" {
-  home.write("Ana/stubs.csv", stubs_header, [
-    stubs[0].replace("weekly", "biweekly"),
-    stubs[2].replace("weekly", "every two weeks"),
-  ])
-  expect home.cents() == 42_125 * 26
-}
 
 test "a ledger is netted over its months" {
   home.write("Ana/books.csv", ledger_header, books)
@@ -649,7 +541,7 @@ test "a business that loses money or breaks even counts as zero, and lowers noth
     (50_000, "$500.00 out over 1 month (2026-11 to 2026-11) averages $0.00"),
   )
 
-  home.write("Ana/stubs.csv", stubs_header, stubs)
+  home.write("Ana/stubs.csv", stubs_header, diner_stubs)
   home.write(
     "Ana/books.csv",
     ledger_header,
@@ -663,7 +555,7 @@ test "a business that loses money or breaks even counts as zero, and lowers noth
 }
 
 test "stubs and a ledger for one source are a repeat" {
-  home.write("Ana/stubs.csv", stubs_header, stubs)
+  home.write("Ana/stubs.csv", stubs_header, diner_stubs)
   home.write("Ana/books.csv", ledger_header, ["Diner,wages,10000,2026-11-02,,"])
   expect home.cents() fails :listed_twice("Ana", _, _)
 }
@@ -677,10 +569,10 @@ test "a file with amount_cents has whole sources, whatever else it has" {
 }
 
 test "a header that's for both stubs and a ledger, or lacks paid_on, is refused" {
-  home.write("Ana/job.csv", "entry_cents,{stubs_header}", ["5,{stubs[0]}"])
+  home.write("Ana/job.csv", "entry_cents,{stubs_header}", ["5,{diner_stubs[0]}"])
   expect home.cents() fails :bad_file("Ana", _, :both_stubs_and_ledger)
 
-  home.write("Ana/job.csv", stubs_header.replace("paid_on", "date"), stubs[..1])
+  home.write("Ana/job.csv", stubs_header.replace("paid_on", "date"), diner_stubs[..1])
   expect home.cents() fails :bad_file("Ana", _, :missing_column("paid_on"))
 }
 
@@ -922,9 +814,9 @@ test "whole sources with payday twice are refused, and stubs ignore it" {
   home.write("Ana/job.csv", "payday,payday,{sources_header}", [",,{diner}"])
   expect home.cents() fails :bad_file("Ana", Place { line: 1, .. }, :not_csv(_))
 
-  home.write("Ana/job.csv", stubs_header, stubs)
+  home.write("Ana/job.csv", stubs_header, diner_stubs)
   without = home.listed_at("job.csv", 2)
-  home.write("Ana/job.csv", "payday,{stubs_header}", stubs.map(row => "soon,{row}"))
+  home.write("Ana/job.csv", "payday,{stubs_header}", diner_stubs.map(row => "soon,{row}"))
   expect home.listed_at("job.csv", 2) == without
 }
 
@@ -958,73 +850,9 @@ test "another member's ledger may have another type" {
 }
 
 test "stubs and whole sources may have several types from one source" {
-  home.write("Ana/stubs.csv", stubs_header, [stubs[0], "Diner,tips,weekly,5000,2026-11-06,,"])
+  home.write("Ana/stubs.csv", stubs_header, [diner_stubs[0], "Diner,tips,weekly,5000,2026-11-06,,"])
   expect home.cents() == 2_405_000
-  expect total_of_rows(["Diner,bonus,annual,100,,", "Diner,gift,annual,20,,"]) == 2_405_120
-}
-
-const paychecks: List<Text> = [
-  "Diner,wages,weekly,41250,2026-11-20,,",
-  "Diner,wages,weekly,41250,2026-11-27,,",
-]
-
-const bonus = "Diner,wages,weekly,200000,2026-11-30,,"
-
-fn too_close(frequency: Str) -> Text {
-  "are for one source, but were paid too close together for {frequency} pay, "
-    + "so one may be a bonus or void, or the frequency may be wrong"
-}
-
-test "a bonus or a voided stub just after a paycheck is refused, wherever it's written" {
-  home.write("Ana/stubs.csv", stubs_header, paychecks + [bonus])
-  expect home.complaint() == "Ana/stubs.csv, line 3 and Ana/stubs.csv, line 4 {too_close("weekly")}"
-
-  home.write("Ana/stubs.csv", stubs_header, [bonus] + paychecks)
-  expect home.complaint() == "Ana/stubs.csv, line 4 and Ana/stubs.csv, line 2 {too_close("weekly")}"
-
-  home.write("Ana/stubs.csv", stubs_header, paychecks + ["Diner,wages,weekly,0,2026-11-21,,"])
-  expect home.complaint() == "Ana/stubs.csv, line 2 and Ana/stubs.csv, line 4 {too_close("weekly")}"
-
-  home.write("Ana/stubs.csv", stubs_header, paychecks)
-  home.write("Ana/bonus.csv", stubs_header, [bonus])
-  expect home.complaint() == "Ana/stubs.csv, line 3 and Ana/bonus.csv, line 2 {too_close("weekly")}"
-}
-
-test "stubs that are too close are refused even if their type is excluded" {
-  home.write("Ana/stubs.csv", stubs_header, paychecks + [bonus])
-  expect home.complaint(["wages"]).ends_with(too_close("weekly"))
-}
-
-test "a paycheck that comes a few days early is accepted" {
-  home.write("Ana/stubs.csv", stubs_header, paychecks)
-  expect home.cents() == 2_145_000
-
-  home.write("Ana/stubs.csv", stubs_header, paychecks + ["Diner,wages,weekly,41250,2026-12-01,,"])
-  expect home.cents() == 2_145_000
-}
-
-// The first stub is paid on 2026-01-01. Returns none if the two are refused as too close.
-fn cents_with_second_stub(frequency: Str, day: Str) -> Int? {
-  home.write(
-    "Ana/stubs.csv",
-    stubs_header,
-    ["2026-01-01", day].map(paid_on => "Diner,wages,{frequency},100000,{paid_on},,"),
-  )
-  if home.complaint().ends_with(too_close(frequency)) { none } else { home.cents() }
-}
-
-test cents_with_second_stub {
-  "weekly", "2026-01-04"      => none
-  "weekly", "2026-01-05"      => 5_200_000
-  "weekly", "2026-01-15"      => 5_200_000
-  "biweekly", "2026-01-08"    => none
-  "biweekly", "2026-01-09"    => 2_600_000
-  "semimonthly", "2026-01-08" => none
-  "semimonthly", "2026-01-09" => 2_400_000
-  "monthly", "2026-01-17"     => none
-  "monthly", "2026-01-18"     => 1_200_000
-  "annual", "2026-07-04"      => none
-  "annual", "2026-07-05"      => 100_000
+  expect home.cents_with(["Diner,bonus,annual,100,,", "Diner,gift,annual,20,,"]) == 2_405_120
 }
 
 const shop: List<Text> = [
@@ -1076,8 +904,8 @@ test "a seasonal business takes zero entries, and not its season's dates" {
 
 fn cents_with_stubs_from(first: Str, second: Str) -> Int {
   home.write("Ana/stubs.csv", stubs_header, [
-    paychecks[0].replace("Diner", first),
-    paychecks[1].replace("Diner", second),
+    "{first},wages,weekly,41250,2026-11-20,,",
+    "{second},wages,weekly,41250,2026-11-27,,",
   ])
   home.cents()
 }
@@ -1145,7 +973,7 @@ test "ditto marks that would hide a job are refused at the first of them" {
 }
 
 test "ditto marks that would hide a stub or an entry are refused" {
-  (columns, rows) = each((stubs_header, stubs[..]), (ledger_header, books[..]))
+  (columns, rows) = each((stubs_header, diner_stubs[..]), (ledger_header, books[..]))
   Fs.write_file(
     "home/Ana/job.csv",
     "{columns.trim()},note\n{rows[0]},verified\n{rows[1]},{ditto}\n{rows[2]},{ditto}\n",
