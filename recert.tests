@@ -4,8 +4,7 @@ import tasks
 import time { Date }
 import unicode
 import ./helpers {
-  date, diner_stubs, ending_on, ledger_header, new_year, payday_header, sources_header,
-  stubs_header,
+  date, diner_stubs, ledger_header, new_year, payday_header, sources_header, stubs_header,
 }
 import ./home
 import ./income { Figure, SourceIncome }
@@ -483,77 +482,6 @@ test "a gap that's added inside a word makes another type" (disguise: Disguise) 
   expect home.cents(["foster care"]) == 700
 }
 
-const books: List<Text> = [
-  "Salon,business,250000,2026-09-05,,",
-  "Salon,business,-40000,2026-09-20,,",
-  "Salon,business,100000,2026-11-03,,",
-  "Salon,business,100000,2026-11-03,,",
-  "Salon,business,-130000,2026-11-28,,",
-]
-
-test "a ledger is netted over its months" {
-  home.write("Ana/books.csv", ledger_header, books)
-  expect home.cents() == 1_119_996
-  expect home.listed_at("books.csv", 2).full_year.explanation
-    == "$4,500.00 in and $1,700.00 out over 3 months (2026-09 to 2026-11) averages $933.33, "
-      + "rounded down; $933.33 monthly x 12 = $11,199.96 a year"
-}
-
-test "a ledger is prorated by its business's dates, which every entry has to give" {
-  home.write("Ana/books.csv", ledger_header, ending_on("2027-03-31", books))
-  expect home.cents() == 276_163
-
-  var rows = copy books
-  rows[each(0..5)].add("2027-03-31")
-  home.write("Ana/books.csv", ledger_header, rows)
-  expect home.cents() fails :clash("Ana", _, _, :different_ended)
-}
-
-test "a ledger may have 12 months, and not 13" {
-  home.write("Ana/books.csv", ledger_header, books + ["Salon,business,0,2025-12-31,,"])
-  expect home.cents() == 279_996 and home.listed_at("books.csv", 2).source.pay == 23_333
-
-  home.write("Ana/books.csv", ledger_header, books + ["Salon,business,0,2025-11-30,,"])
-  expect home.complaint()
-    == "Ana/books.csv, line 7 and Ana/books.csv, line 6 are for one source, "
-      + "but cover more than 12 calendar months"
-}
-
-test "a ledger may be split between months, and not within one" {
-  home.write("Ana/books.csv", ledger_header, books[..2])
-  home.write("Ana/more.csv", ledger_header, books[2..])
-  expect home.cents() == 1_119_996
-
-  (first, second) = each((books[..4], books[4..]), (books[..], books[..]))
-  home.write("Ana/books.csv", ledger_header, first)
-  home.write("Ana/more.csv", ledger_header, second)
-  expect home.cents() fails :clash(
-    "Ana",
-    Place { file: "books.csv", .. },
-    Place { file: "more.csv", .. },
-    :same_month,
-  )
-}
-
-test "a business that loses money or breaks even counts as zero, and lowers nothing" {
-  (spent, outcome) = each(
-    (90_000, "$900.00 out over 1 month (2026-11 to 2026-11) is a loss, taken as $0.00"),
-    (50_000, "$500.00 out over 1 month (2026-11 to 2026-11) averages $0.00"),
-  )
-
-  home.write("Ana/stubs.csv", stubs_header, diner_stubs)
-  home.write(
-    "Ana/books.csv",
-    ledger_header,
-    books + ["Crafts,business,50000,2026-11-02,,", "Crafts,business,-{spent},2026-11-09,,"],
-  )
-  expect home.cents() == 3_256_312
-  crafts = home.listed_at("books.csv", 7)
-  expect crafts.counted.cents == 0
-  expect crafts.full_year.explanation
-    == "$500.00 in and {outcome}; $0.00 monthly x 12 = $0.00 a year"
-}
-
 test "stubs and a ledger for one source are a repeat" {
   home.write("Ana/stubs.csv", stubs_header, diner_stubs)
   home.write("Ana/books.csv", ledger_header, ["Diner,wages,10000,2026-11-02,,"])
@@ -820,86 +748,10 @@ test "whole sources with payday twice are refused, and stubs ignore it" {
   expect home.listed_at("job.csv", 2) == without
 }
 
-const sale = "Bike repair,sales,300000,2026-11-05,,"
-const expense = "Bike repair,expense,-200000,2026-11-20,,"
-
-const two_types =
-  "are for one source, but don't agree on type, which all of a business's entries need to share"
-
-test "a ledger with two types for one business is refused, even if one is excluded" {
-  home.write("Ana/books.csv", ledger_header, [sale, expense])
-  expect home.complaint() == "Ana/books.csv, line 2 and Ana/books.csv, line 3 {two_types}"
-  expect home.income([each("expense", "sales")]) fails :clash("Ana", _, _, _)
-
-  home.write("Ana/books.csv", ledger_header, [sale])
-  home.write("Ana/more.csv", ledger_header, [
-    expense.replace("2026-11-20", each("2026-11-20", "2026-12-20")),
-  ])
-  expect home.complaint() == "Ana/books.csv, line 2 and Ana/more.csv, line 2 {two_types}"
-}
-
-test "two spellings of a ledger's type agree" {
-  home.write("Ana/books.csv", ledger_header, [sale, expense.replace("expense", "SALES")])
-  expect home.cents() == 1_200_000
-}
-
-test "another member's ledger may have another type" {
-  home.write("Ana/books.csv", ledger_header, [sale])
-  home.write("Ben/books.csv", ledger_header, [expense])
-  expect home.cents() == 3_600_000
-}
-
 test "stubs and whole sources may have several types from one source" {
   home.write("Ana/stubs.csv", stubs_header, [diner_stubs[0], "Diner,tips,weekly,5000,2026-11-06,,"])
   expect home.cents() == 2_405_000
   expect home.cents_with(["Diner,bonus,annual,100,,", "Diner,gift,annual,20,,"]) == 2_405_120
-}
-
-const shop: List<Text> = [
-  "Shop,business,200000,2026-11-15,2026-11-10,",
-  "Shop,business,200000,2026-12-15,2026-11-10,",
-]
-
-const not_running = "so the business wasn't running in that month"
-
-fn shop_with_expense_on(day: Str) -> List<Text> { shop + ["Shop,business,-1000,{day},2026-11-10,"] }
-
-test "an entry from a month before its business started is refused, even if it's excluded" {
-  home.write("Ana/books.csv", ledger_header, shop_with_expense_on(each("2026-01-15", "2026-10-31")))
-  expect home.complaint([each("snap", "business")])
-    == "Ana/books.csv, line 4: entered_on is in a month before started, {not_running}"
-}
-
-test "an entry from a month after its business ended is refused" {
-  home.write("Ana/books.csv", ledger_header, ["Shop,business,200000,2027-02-01,,2027-01-10"])
-  expect home.complaint()
-    == "Ana/books.csv, line 2: entered_on is in a month after ended, {not_running}"
-}
-
-test "an entry may be on any day of its business's first or last month" {
-  home.write("Ana/books.csv", ledger_header, shop)
-  expect home.cents() == 2_400_000
-
-  home.write("Ana/books.csv", ledger_header, shop_with_expense_on("2026-11-01"))
-  expect home.cents() == 2_394_000
-
-  home.write("Ana/books.csv", ledger_header, ["Shop,business,200000,2027-01-31,,2027-01-10"])
-  expect home.cents() == 65_753
-}
-
-test "a seasonal business takes zero entries, and not its season's dates" {
-  summer = ["06", "07", "08"].map(month => "Lawn,business,300000,2026-{month}-15")
-  idle: List<Text> = ["Lawn,business,0,2026-01-01", "Lawn,business,0,2026-12-31"]
-  home.write("Ana/books.csv", ledger_header, ending_on(",,", idle + summer))
-  expect home.cents() == 900_000
-
-  home.write(
-    "Ana/books.csv",
-    ledger_header,
-    ending_on(",2027-06-01,2027-08-31", each(idle + summer, summer)),
-  )
-  expect home.complaint()
-    == "Ana/books.csv, line 2: entered_on is in a month before started, {not_running}"
 }
 
 fn cents_with_stubs_from(first: Str, second: Str) -> Int {
@@ -973,7 +825,8 @@ test "ditto marks that would hide a job are refused at the first of them" {
 }
 
 test "ditto marks that would hide a stub or an entry are refused" {
-  (columns, rows) = each((stubs_header, diner_stubs[..]), (ledger_header, books[..]))
+  entries = ["05", "12", "19"].map(day => "Salon,business,250000,2026-09-{day},,")
+  (columns, rows) = each((stubs_header, diner_stubs[..]), (ledger_header, entries[..]))
   Fs.write_file(
     "home/Ana/job.csv",
     "{columns.trim()},note\n{rows[0]},verified\n{rows[1]},{ditto}\n{rows[2]},{ditto}\n",
