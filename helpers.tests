@@ -9,6 +9,9 @@ pub const payday_header = "source,type,frequency,amount_cents,started,ended,payd
 pub const stubs_header = "source,type,frequency,gross_cents,paid_on,started,ended\n"
 pub const ledger_header = "source,type,entry_cents,entered_on,started,ended\n"
 
+// A whole source of $21,450.00 a year.
+pub const diner_job = "Diner,wages,weekly,41250,,"
+
 // Three weekly stubs of one job, which average $410.83.
 pub const diner_stubs: List<Text> = [
   "Diner,wages,weekly,41250,2026-11-06,,",
@@ -30,3 +33,5 @@ pub fn line(number: Int, file: Str = "a.csv") -> Place { Place { file, line: num
 
 // Adds a last cell, or several, to each row.
 pub fn ending_on(day: Str, rows: [Text]) -> List<Text> { rows.map(row => "{row}{day}") }
+
+pub fn quoted(cell: Str) -> Text { "\"{cell.replace("\"", "\"\"")}\"" }
