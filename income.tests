@@ -1,6 +1,10 @@
+import system { FakeDisk }
 import ./basis { Stubs }
-import ./helpers { between, date, line, year_2027 }
+import ./helpers { between, date, line, sources_header, year_2027 }
+import ./home
 import ./pay { max_pay }
+
+with Fs, Disk, FileInfo, FileControl = FakeDisk.new()
 
 const diner = Source {
   name: "Diner",
@@ -94,6 +98,26 @@ test "a single payment shows its day, or that it's outside the year" {
   }
 }
 
+fn cents_of_dividend(day: Str) -> Int {
+  home.cents_with(["Dividend,dividend,annual,120000,{day},{day}"])
+}
+
+test "a single payment counts in full if it's made in the year, and otherwise as zero" {
+  expect cents_of_dividend(each("2027-10-01", "2027-01-01", "2027-12-31")) == 120_000
+  expect cents_of_dividend(each("2026-12-31", "2028-01-01")) == 0
+}
+
+test "a single payment of an excluded type counts as zero" {
+  expect home.cents_with(["Dividend,foster care,annual,120000,2027-10-01,2027-10-01"]) == 0
+}
+
+test "every other row with dates is prorated" {
+  expect home.cents_with(["School,wages,annual,3650000,2027-10-01,"]) == 920_000
+  expect home.cents_with(["School,wages,annual,3650000,2026-01-01,2027-01-01"]) == 10_000
+  expect home.cents_with(["School,wages,annual,3650000,2027-10-01,2027-10-02"]) == 20_000
+  expect home.cents_with(["Fair,wages,weekly,36500,2027-10-01,2027-10-01"]) == 5200
+}
+
 fn counted_by_payday(payday: Str, started: Str, ended: Str) -> Figure {
   period = between(started, ended)
   in_2027(Source { ..diner, period, payday: Date.parse(payday) }).counted
@@ -153,6 +177,21 @@ test is_excluded {
   "foster care stipend", ["foster care"] => false
   "care", ["foster care"]                => false
   "wages", [""]                          => false
+}
+
+fn explanation_of(row: Str) -> Text {
+  home.write("Ana/job.csv", sources_header, [row])
+  home.income().members["Ana"].sources.values()[0].counted.explanation
+}
+
+test "a source that isn't excluded shows its type, so that a misspelling can be seen" {
+  expect explanation_of("County,foster_care,monthly,65000,,")
+    == `"foster_care" isn't on the exclusion list; `
+      + "paid all year (2027-01-01 to 2027-12-31), so it counts in full as $7,800.00"
+
+  expect explanation_of("School,wages,annual,3650000,2027-10-01,")
+    == `"wages" isn't on the exclusion list; `
+      + "$36,500.00 x 92 of 365 days (2027-10-01 to 2027-12-31) = $9,200.00"
 }
 
 test "a line break in a type doesn't split its explanation" {

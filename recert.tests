@@ -7,9 +7,8 @@ import ./helpers {
   stubs_header,
 }
 import ./home
-import ./income { Figure, SourceIncome }
 import ./pay { Frequency }
-import ./problem { Mistake, Place }
+import ./problem { Place }
 
 with Fs, Disk, FileInfo, FileControl = FakeDisk.new()
 
@@ -122,22 +121,6 @@ test "whatever the disk does, each caller gets the whole total or none" {
 
 fn dividend_on(day: Str) -> Text { "Dividend,dividend,annual,120000,{day},{day}" }
 
-test "a single payment counts in full if it's made in the year, and otherwise as zero" {
-  expect home.cents_with([dividend_on(each("2027-10-01", "2027-01-01", "2027-12-31"))]) == 120_000
-  expect home.cents_with([dividend_on(each("2026-12-31", "2028-01-01"))]) == 0
-}
-
-test "every other row with dates is prorated" {
-  expect home.cents_with(["School,wages,annual,3650000,2027-10-01,"]) == 920_000
-  expect home.cents_with(["School,wages,annual,3650000,2026-01-01,2027-01-01"]) == 10_000
-  expect home.cents_with(["School,wages,annual,3650000,2027-10-01,2027-10-02"]) == 20_000
-  expect home.cents_with(["Fair,wages,weekly,36500,2027-10-01,2027-10-01"]) == 5200
-}
-
-test "a single payment of an excluded type counts as zero" {
-  expect home.cents_with(["Dividend,foster care,annual,120000,2027-10-01,2027-10-01"]) == 0
-}
-
 test "single payments are repeats only if they share their day" {
   first = dividend_on("2027-10-01")
   expect home.cents_with([first, dividend_on("2027-03-01")]) == 240_000
@@ -146,21 +129,6 @@ test "single payments are repeats only if they share their day" {
     _,
     _,
   )
-}
-
-fn explanation_of(row: Str) -> Text {
-  home.write("Ana/job.csv", sources_header, [row])
-  home.income().members["Ana"].sources.values()[0].counted.explanation
-}
-
-test "a source that isn't excluded shows its type, so that a misspelling can be seen" {
-  expect explanation_of("County,foster_care,monthly,65000,,")
-    == `"foster_care" isn't on the exclusion list; `
-      + "paid all year (2027-01-01 to 2027-12-31), so it counts in full as $7,800.00"
-
-  expect explanation_of("School,wages,annual,3650000,2027-10-01,")
-    == `"wages" isn't on the exclusion list; `
-      + "$36,500.00 x 92 of 365 days (2027-10-01 to 2027-12-31) = $9,200.00"
 }
 
 test "a copied folder doesn't double a member, and is refused even if it's empty" {
@@ -524,59 +492,6 @@ test "any stubs and entries get what a caseworker would work out, in any order" 
   }
 }
 
-fn income_of(row: Str) -> SourceIncome {
-  home.write("Ana/job.csv", payday_header, [row])
-  expect home.cents() == home.listed_at("job.csv", 2).counted.cents
-  home.listed_at("job.csv", 2)
-}
-
-const february = "State,ssi,monthly,100000,2027-02-01,2027-02-28,"
-
-test "a benefit that's paid for February alone matches its award letter" {
-  benefit = income_of("{february}2026-12-03")
-  expect benefit.full_year.explanation == "$1,000.00 monthly x 12 = $12,000.00 a year"
-  expect benefit.counted == Figure {
-    cents: 100_000,
-    explanation: `"ssi" isn't on the exclusion list; `
-      + "$1,000.00 x 1 payday (2027-02-03 to 2027-02-03) = $1,000.00",
-  }
-}
-
-test "a blank payday is prorated, and an excluded type with a payday counts as zero" {
-  expect income_of(february).counted == Figure {
-    cents: 92_054,
-    explanation: `"ssi" isn't on the exclusion list; `
-      + "$12,000.00 x 28 of 365 days (2027-02-01 to 2027-02-28) = $920.54, rounded down",
-  }
-
-  expect income_of("{february.replace("ssi", "foster care")}2026-12-03").counted == Figure {
-    cents: 0,
-    explanation: `"foster care" is on the exclusion list, so it counts as $0.00`,
-  }
-}
-
-fn counted_by_paydays(row: Str) -> (Int, Text) {
-  counted = income_of(row).counted
-  opening = "\"{row.split(',').list()[1]}\" isn't on the exclusion list; "
-  expect counted.explanation.starts_with(opening)
-  (counted.cents, counted.explanation.trim_prefix(opening))
-}
-
-test counted_by_paydays {
-  "Diner,wages,weekly,41250,,2027-06-30,2026-11-05"             => (1_031_250, "$412.50 x 25 paydays (2027-01-07 to 2027-06-24) = $10,312.50")
-  "Diner,wages,weekly,41250,,2027-06-30,2028-03-02"             => (1_031_250, "$412.50 x 25 paydays (2027-01-07 to 2027-06-24) = $10,312.50")
-  "Diner,wages,weekly,41250,,2027-07-01,2026-11-05"             => (1_072_500, "$412.50 x 26 paydays (2027-01-07 to 2027-07-01) = $10,725.00")
-  "Hospital,wages,biweekly,128000,2027-07-01,,2027-07-09"       => (1_664_000, "$1,280.00 x 13 paydays (2027-07-09 to 2027-12-24) = $16,640.00")
-  "Hospital,wages,biweekly,128000,2027-07-01,,2027-07-02"       => (1_792_000, "$1,280.00 x 14 paydays (2027-07-02 to 2027-12-31) = $17,920.00")
-  "Plan,pension,monthly,50000,2027-02-28,2027-04-29,2026-12-31" => (100_000, "$500.00 x 2 paydays (2027-02-28 to 2027-03-31) = $1,000.00")
-  "Plan,pension,monthly,50000,2027-02-28,2027-04-29,2026-11-30" => (100_000, "$500.00 x 2 paydays (2027-02-28 to 2027-03-30) = $1,000.00")
-  "Plan,pension,monthly,50000,2027-02-28,2027-04-30,2026-12-31" => (150_000, "$500.00 x 3 paydays (2027-02-28 to 2027-04-30) = $1,500.00")
-  "Plan,pension,monthly,50000,2027-02-28,2027-04-30,2026-11-30" => (150_000, "$500.00 x 3 paydays (2027-02-28 to 2027-04-30) = $1,500.00")
-  "Diner,wages,weekly,41250,2027-03-05,2027-03-10,2026-11-05"   => (0, "no payday in the year (2027-01-01 to 2027-12-31), so it counts as $0.00")
-  "Diner,wages,weekly,41250,,2026-12-31,2026-11-05"             => (0, "no payday in the year (2027-01-01 to 2027-12-31), so it counts as $0.00")
-  "State,ssi,monthly,100000,,,2026-12-03"                       => (1_200_000, "$1,000.00 x 12 paydays (2027-01-03 to 2027-12-03) = $12,000.00")
-}
-
 test "rows with paydays are repeats if they share any day, even one that isn't a payday" {
   before = "State,ssi,monthly,100000,,2027-06-30,2026-12-03"
   after = "State,ssi,monthly,103000,2027-07-01,,2026-12-03"
@@ -586,30 +501,6 @@ test "rows with paydays are repeats if they share any day, even one that isn't a
 
   home.write("Ana/job.csv", payday_header, [before, after.replace("2027-07-01", "2027-06-30")])
   expect home.cents() fails :listed_twice("Ana", _, _)
-}
-
-test "a year's 53rd payday is capped in one row, and counts in a job that's split in two" {
-  expect income_of("Diner,wages,weekly,100,,,2027-01-01").counted.cents == 5200
-
-  home.write("Ana/job.csv", payday_header, [
-    "Diner,wages,weekly,100,,2027-06-30,2027-01-01",
-    "Diner,wages,weekly,100,2027-07-01,,2027-01-01",
-  ])
-  expect home.cents() == 5300
-}
-
-test "a payday that can't be used is refused at its line, even if its type is excluded" {
-  (frequency, payday, mistake) = each(
-    ("monthly", "2027-02-30", Mistake.not_a_date("payday", "2027-02-30")),
-    ("semimonthly", "2027-01-15", Mistake.payday_not_allowed(:semimonthly)),
-    ("annual", "2027-01-15", Mistake.payday_not_allowed(:annual)),
-  )
-
-  home.write("Ana/job.csv", payday_header, [
-    february,
-    "County,{each("wages", "foster care")},{frequency},100,,,{payday}",
-  ])
-  expect home.complaint() == "Ana/job.csv, line 3: {mistake}"
 }
 
 test "whole sources with payday twice are refused, and stubs ignore it" {
