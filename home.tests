@@ -15,6 +15,16 @@ pub fn write(file: Str, header: Str, rows: [Text]) {
   Fs.write_file("home/{file}", header + rows.join("\n"))
 }
 
+// Ana has two files, Ben has one, and Cal has none.
+pub fn write_three_members() {
+  write("Ana/diner.csv", sources_header, ["Diner,wages,weekly,41250,2027-07-01,"])
+  write("Ana/AWARDS.CSV", sources_header, ["SSI,ssi,monthly,1000,,", "Food,snap,monthly,29100,,"])
+  write("Ben/lawns.csv", sources_header, ["Lawns,self-employment,annual,500000,,"])
+  Fs.folders["home/Cal"] = true
+}
+
+pub const total_of_three = "$10,933.15 (Ana) + $5,000.00 (Ben) + $0.00 (Cal) = $15,933.15"
+
 const usual_exclusions: List<Text> = ["foster care", "snap"]
 
 pub fn income(exclusions: [Text] = usual_exclusions) -> HouseholdIncome {

@@ -1,5 +1,11 @@
-import ./helpers { ledger_header, line, sources_header, stubs_header }
+import system { FakeDisk }
+import ./helpers {
+  diner_job, diner_stubs, ledger_header, line, quoted, sources_header, stubs_header,
+}
+import ./home
 import ./pay { max_pay }
+
+with Fs, Disk, FileInfo, FileControl = FakeDisk.new()
 
 fn parse(contents: [u8]) -> Rows {
   parse_member("Ana", Map.of_pairs([("a.csv", copy contents)]))
@@ -170,6 +176,16 @@ test "whole sources can't have payday twice, even if it's blank" {
   )
 }
 
+test "whole sources with payday twice are refused, and stubs ignore it" {
+  home.write("Ana/job.csv", "payday,payday,{sources_header}", [",,{diner_job}"])
+  expect home.cents() fails :bad_file("Ana", Place { line: 1, .. }, :not_csv(_))
+
+  home.write("Ana/job.csv", stubs_header, diner_stubs)
+  without = home.listed_at("job.csv", 2)
+  home.write("Ana/job.csv", "payday,{stubs_header}", diner_stubs.map(row => "soon,{row}"))
+  expect home.listed_at("job.csv", 2) == without
+}
+
 test "any stub is read back, and so is any entry from a month when its business had started" (
   cents: Amount,
   day: Date,
@@ -224,6 +240,22 @@ test header_complaint {
   "frequency,gross_cents,paid_on,entry_cents,entered_on"  => "there are gross_cents and entry_cents columns, so this could be pay stubs or a ledger"
 }
 
+test "a file with amount_cents has whole sources, whatever else it has" {
+  columns = "source,type,frequency,amount_cents,started,ended,gross_cents,paid_on\n"
+  home.write("Ana/job.csv", columns, ["Diner,wages,weekly,41250,,,99,soon"])
+  expect home.cents() == 2_145_000
+  expect home.listed_at("job.csv", 2).full_year.explanation
+    == "$412.50 weekly x 52 = $21,450.00 a year"
+}
+
+test "a header that's for both stubs and a ledger, or lacks paid_on, is refused" {
+  home.write("Ana/job.csv", "entry_cents,{stubs_header}", ["5,{diner_stubs[0]}"])
+  expect home.cents() fails :bad_file("Ana", _, :both_stubs_and_ledger)
+
+  home.write("Ana/job.csv", stubs_header.replace("paid_on", "date"), diner_stubs[..1])
+  expect home.cents() fails :bad_file("Ana", _, :missing_column("paid_on"))
+}
+
 test "a stub's or an entry's own column can't be there twice" {
   columns = each("paid_on,{stubs_header}", "Entry_Cents,{ledger_header}")
   expect parse(columns) fails :bad_file(_, Place { line: 1, .. }, :not_csv(_))
@@ -260,6 +292,56 @@ test entry_complaint {
   "+5,2026-11-06"                    => `entry_cents "+5" isn't whole cents, such as 41250 for $412.50`
   "(5),2026-11-06"                   => `entry_cents "(5)" isn't whole cents, such as 41250 for $412.50`
   "1,"                               => "entered_on is blank"
+}
+
+// Three weekly jobs of $412.50, with these types and notes.
+fn write_typed(notes: [Str; 3], types: [Str; 3] = ["wages", "wages", "wages"]) {
+  var text = sources_header.replace("\n", ",note\n")
+  for at, name in ["Diner", "Mill", "Shop"] {
+    text.add("{name},{types[at]},weekly,41250,,,{notes[at]}\n")
+  }
+
+  Fs.write_file("home/Ana/job.csv", text)
+}
+
+const ditto = "\""
+
+fn hidden_row_at(line: Int) -> Text {
+  "Ana/job.csv, line {line}: a cell has a line break and enough commas to be a row, "
+    + "so a ditto mark or a stray quote may be hiding one"
+}
+
+test "ditto marks that would hide a job are refused at the first of them" {
+  write_typed(["verified", "verified", "verified"])
+  expect home.cents() == 6_435_000
+
+  write_typed(["verified", ditto, ditto])
+  expect home.complaint([each("snap", "wages")]) == hidden_row_at(3)
+
+  write_typed(["verified", "verified", "verified"], ["wages", ditto, ditto])
+  expect home.complaint() == hidden_row_at(3)
+}
+
+test "ditto marks that would hide a stub or an entry are refused" {
+  entries = ["05", "12", "19"].map(day => "Salon,business,250000,2026-09-{day},,")
+  (columns, rows) = each((stubs_header, diner_stubs[..]), (ledger_header, entries[..]))
+  Fs.write_file(
+    "home/Ana/job.csv",
+    "{columns.trim()},note\n{rows[0]},verified\n{rows[1]},{ditto}\n{rows[2]},{ditto}\n",
+  )
+
+  expect home.complaint() == hidden_row_at(3)
+}
+
+test "a note is refused only if it has both a line break and a row's commas" {
+  write_typed([quoted("called on Monday\na,b,c,d,e,f"), "verified", "verified"])
+  expect home.cents() == 6_435_000
+
+  write_typed([quoted("called on Monday\na,b,c,d,e,f,g"), "verified", "verified"])
+  expect home.complaint() == hidden_row_at(2)
+
+  write_typed([quoted("a,".repeat(each(6, 100))), "verified", "verified"])
+  expect home.cents() == 6_435_000
 }
 
 test "a cell that could hide a row is refused in a header too, whatever its line break" {

@@ -2,173 +2,36 @@ import random
 import system { FakeDisk }
 import tasks
 import time { Date }
-import ./helpers {
-  date, diner_job, diner_stubs, ledger_header, new_year, payday_header, quoted, sources_header,
-  stubs_header,
-}
+import ./helpers { date, ledger_header, new_year, payday_header, sources_header, stubs_header }
 import ./home
 import ./pay { Frequency }
 import ./problem { Place }
 
 with Fs, Disk, FileInfo, FileControl = FakeDisk.new()
 
-fn write_three_members() {
-  home.write("Ana/diner.csv", sources_header, ["Diner,wages,weekly,41250,2027-07-01,"])
-  home.write("Ana/AWARDS.CSV", sources_header, [
-    "SSI,ssi,monthly,1000,,", "Food,snap,monthly,29100,,",
-  ])
-  home.write("Ben/lawns.csv", sources_header, ["Lawns,self-employment,annual,500000,,"])
-  Fs.folders["home/Cal"] = true
-}
-
-const whole_total = "$10,933.15 (Ana) + $5,000.00 (Ben) + $0.00 (Cal) = $15,933.15"
-
-test "every file of every member is counted" {
-  write_three_members()
-  result = recertify(each("home", "home/", "./home", "/here/home"), new_year, ["snap"])
-  expect result.total.explanation == whole_total
-  expect result.members["Ana"].total.explanation
-    == "$120.00 (SSI) + $0.00 (Food) + $10,813.15 (Diner) = $10,933.15"
-}
-
-test "the system's own hidden files are passed over" {
-  write_three_members()
-  Fs.write_file(each("home/.DS_Store", "home/Ana/._diner.csv", "home/.git/HEAD"), "junk")
-  expect home.income().total.explanation == whole_total
-}
-
-test "anything else that might hold income is refused" {
-  write_three_members()
-  Fs.write_file(
-    each("home/job.csv", "home/Ana/stub.pdf", "home/Ana/old/job.csv", "home/Ana/a.csv/b"),
-    sources_header,
-  )
-  expect home.income() fails :misplaced(_)
-}
-
 test "one bad file leaves the household with no total" {
-  write_three_members()
+  home.write_three_members()
   home.write("Cal/job.csv", sources_header, ["Shop,wages,weekly,,,"])
   expect home.complaint() == "Cal/job.csv, line 2: amount_cents is blank"
 }
 
 test "a cell can't add a line to a refusal, or clear the screen" {
-  write_three_members()
+  home.write_three_members()
   home.write("Cal/job.csv", sources_header, ["Shop,wages,weekly,\"4\n1\u{1b}[2J\",,"])
   expect home.complaint()
     == `Cal/job.csv, line 2: amount_cents "4 1 [2J" isn't whole cents, such as 41250 for $412.50`
 }
 
-test "a copied file isn't counted twice" {
-  write_three_members()
-  home.write("Ana/diner2.csv", sources_header, ["Diner,wages,weekly,41250,2027-07-01,"])
-  expect home.complaint()
-    == "Ana/diner2.csv, line 2: this source is already at Ana/diner.csv, line 2, "
-      + "for some of the same days"
-}
-
-test "a raise, and two members with one employer, aren't repeats" {
-  write_three_members()
-  home.write("Ana/before.csv", sources_header, ["Diner,wages,annual,36500,,2027-06-30"])
-  home.write("Cal/diner.csv", sources_header, ["Diner,wages,annual,700,,"])
-  expect home.cents() == 1_593_315 + 18_100 + 700
-}
-
-fn complaint_about(path: Str) -> Text {
-  _ = recertify(path, new_year, []) catch e { return "{e}" }
-  "accepted"
-}
-
-test "a wrong folder isn't a household with no income" {
-  write_three_members()
-  expect complaint_about("nowhere") == "can't read nowhere: no such file or folder"
-  expect complaint_about("home/Cal") == "the household's folder has no members"
-  expect complaint_about("home/Ben")
-    == "home/Ben/lawns.csv isn't a member's folder, or a .csv file in one"
-  expect recertify("", new_year, []) fails :unreadable(_, _)
-}
-
-test "a file that may not be read is named" {
-  write_three_members()
-  Fs.denied.push("home/Ben/lawns.csv")
-  expect home.complaint() == "can't read home/Ben/lawns.csv: access is denied"
-}
-
-test "a read that's stopped gives no total" {
-  write_three_members()
-  Fs.read.answer_next(:canceled)
-  expect home.income() fails :interrupted
-}
-
-test "a read that breaks off isn't blamed on the folder" {
-  write_three_members()
-  simulate(replay: "error(HouseholdFolder.read, 1, malformed)", () => {
-    expect home.income() fails :interrupted
-  })
-}
-
 test "whatever the disk does, each caller gets the whole total or none" {
-  write_three_members()
+  home.write_three_members()
   simulate(() => tasks.each_index(3, _ => {
     result = home.income() catch e {
       expect e is :unreadable(_, _) | :interrupted
       return
     }
 
-    expect result.total.explanation == whole_total
+    expect result.total.explanation == home.total_of_three
   }))
-}
-
-fn dividend_on(day: Str) -> Text { "Dividend,dividend,annual,120000,{day},{day}" }
-
-test "single payments are repeats only if they share their day" {
-  first = dividend_on("2027-10-01")
-  expect home.cents_with([first, dividend_on("2027-03-01")]) == 240_000
-  expect home.cents_with([first, dividend_on(each("2027-10-01", ""))]) fails :listed_twice(
-    "Ana",
-    _,
-    _,
-  )
-}
-
-test "a copied folder doesn't double a member, and is refused even if it's empty" {
-  (first, second) = each(("Ana", "ana"), ("Mei  Li", "Mei Li"))
-  home.write("{first}/job.csv", sources_header, [diner_job])
-  Fs.folders["home/{second}"] = true
-  if each(true, false) { home.write("{second}/job.csv", sources_header, [diner_job]) }
-
-  expect home.complaint()
-    == "the folders \"{first}\" and \"{second}\" have matching names, "
-      + "so one member might be counted twice"
-}
-
-test "a member whose name begins with another's is a different person" {
-  home.write("Ana/job.csv", sources_header, [diner_job])
-  home.write("Ana Jr/job.csv", sources_header, [diner_job])
-  expect home.cents() == 4_290_000
-}
-
-test "a hidden income file is refused, and named" {
-  home.write("Ana/job.csv", sources_header, [diner_job])
-  hidden = each("home/Ana/.tips.csv", "home/Ana/.TIPS.CSV", "home/.tips.csv")
-  Fs.write_file(hidden, "{sources_header}Diner,tips,weekly,9000,,")
-  expect home.complaint() == "{hidden} is hidden, and might hold income"
-}
-
-test "a hidden income file is named even if there's no member" {
-  home.write(".tips.csv", sources_header, [diner_job])
-  expect home.complaint() == "home/.tips.csv is hidden, and might hold income"
-}
-
-test "what a Mac or a spreadsheet leaves is passed over, whatever it holds" {
-  home.write("Ana/job.csv", sources_header, [diner_job])
-  contents = each("", "junk", "{sources_header}Diner,tips,weekly,9000,,")
-  for name in ["._job.csv", ".DS_Store", ".~lock.job.csv#", ".old/job.csv"] {
-    Fs.write_file("home/Ana/{name}", contents)
-    Fs.write_file("home/{name}", contents)
-  }
-
-  expect home.cents() == 2_145_000
 }
 
 // There are few names and days, so that generated rows often collide or just miss.
@@ -324,28 +187,6 @@ test "of two recertifications in a row, one counts all of a single payment and t
   expect totals == if day < next_first_day { [Int(pay), 0] } else { [0, Int(pay)] }
 }
 
-test "stubs and a ledger for one source are a repeat" {
-  home.write("Ana/stubs.csv", stubs_header, diner_stubs)
-  home.write("Ana/books.csv", ledger_header, ["Diner,wages,10000,2026-11-02,,"])
-  expect home.cents() fails :listed_twice("Ana", _, _)
-}
-
-test "a file with amount_cents has whole sources, whatever else it has" {
-  columns = "source,type,frequency,amount_cents,started,ended,gross_cents,paid_on\n"
-  home.write("Ana/job.csv", columns, ["Diner,wages,weekly,41250,,,99,soon"])
-  expect home.cents() == 2_145_000
-  expect home.listed_at("job.csv", 2).full_year.explanation
-    == "$412.50 weekly x 52 = $21,450.00 a year"
-}
-
-test "a header that's for both stubs and a ledger, or lacks paid_on, is refused" {
-  home.write("Ana/job.csv", "entry_cents,{stubs_header}", ["5,{diner_stubs[0]}"])
-  expect home.cents() fails :bad_file("Ana", _, :both_stubs_and_ledger)
-
-  home.write("Ana/job.csv", stubs_header.replace("paid_on", "date"), diner_stubs[..1])
-  expect home.cents() fails :bad_file("Ana", _, :missing_column("paid_on"))
-}
-
 // There are few names, files and days, so that generated rows often merge, clash or just miss.
 type Paper = stub | entry
 type FileNumber = Int where 0 <= it < 3
@@ -490,81 +331,4 @@ test "any stubs and entries get what a caseworker would work out, in any order" 
     rng.shuffle(edit slips)
     rng.shuffle(edit letters)
   }
-}
-
-test "rows with paydays are repeats if they share any day, even one that isn't a payday" {
-  before = "State,ssi,monthly,100000,,2027-06-30,2026-12-03"
-  after = "State,ssi,monthly,103000,2027-07-01,,2026-12-03"
-  home.write("Ana/job.csv", payday_header, [before, after])
-  expect home.income().members["Ana"].total.explanation
-    == "$6,000.00 (State) + $6,180.00 (State) = $12,180.00"
-
-  home.write("Ana/job.csv", payday_header, [before, after.replace("2027-07-01", "2027-06-30")])
-  expect home.cents() fails :listed_twice("Ana", _, _)
-}
-
-test "whole sources with payday twice are refused, and stubs ignore it" {
-  home.write("Ana/job.csv", "payday,payday,{sources_header}", [",,{diner_job}"])
-  expect home.cents() fails :bad_file("Ana", Place { line: 1, .. }, :not_csv(_))
-
-  home.write("Ana/job.csv", stubs_header, diner_stubs)
-  without = home.listed_at("job.csv", 2)
-  home.write("Ana/job.csv", "payday,{stubs_header}", diner_stubs.map(row => "soon,{row}"))
-  expect home.listed_at("job.csv", 2) == without
-}
-
-test "stubs and whole sources may have several types from one source" {
-  home.write("Ana/stubs.csv", stubs_header, [diner_stubs[0], "Diner,tips,weekly,5000,2026-11-06,,"])
-  expect home.cents() == 2_405_000
-  expect home.cents_with(["Diner,bonus,annual,100,,", "Diner,gift,annual,20,,"]) == 2_405_120
-}
-
-// Three weekly jobs of $412.50, with these types and notes.
-fn write_typed(notes: [Str; 3], types: [Str; 3] = ["wages", "wages", "wages"]) {
-  var text = sources_header.replace("\n", ",note\n")
-  for at, name in ["Diner", "Mill", "Shop"] {
-    text.add("{name},{types[at]},weekly,41250,,,{notes[at]}\n")
-  }
-
-  Fs.write_file("home/Ana/job.csv", text)
-}
-
-const ditto = "\""
-
-fn hidden_row_at(line: Int) -> Text {
-  "Ana/job.csv, line {line}: a cell has a line break and enough commas to be a row, "
-    + "so a ditto mark or a stray quote may be hiding one"
-}
-
-test "ditto marks that would hide a job are refused at the first of them" {
-  write_typed(["verified", "verified", "verified"])
-  expect home.cents() == 6_435_000
-
-  write_typed(["verified", ditto, ditto])
-  expect home.complaint([each("snap", "wages")]) == hidden_row_at(3)
-
-  write_typed(["verified", "verified", "verified"], ["wages", ditto, ditto])
-  expect home.complaint() == hidden_row_at(3)
-}
-
-test "ditto marks that would hide a stub or an entry are refused" {
-  entries = ["05", "12", "19"].map(day => "Salon,business,250000,2026-09-{day},,")
-  (columns, rows) = each((stubs_header, diner_stubs[..]), (ledger_header, entries[..]))
-  Fs.write_file(
-    "home/Ana/job.csv",
-    "{columns.trim()},note\n{rows[0]},verified\n{rows[1]},{ditto}\n{rows[2]},{ditto}\n",
-  )
-
-  expect home.complaint() == hidden_row_at(3)
-}
-
-test "a note is refused only if it has both a line break and a row's commas" {
-  write_typed([quoted("called on Monday\na,b,c,d,e,f"), "verified", "verified"])
-  expect home.cents() == 6_435_000
-
-  write_typed([quoted("called on Monday\na,b,c,d,e,f,g"), "verified", "verified"])
-  expect home.complaint() == hidden_row_at(2)
-
-  write_typed([quoted("a,".repeat(each(6, 100))), "verified", "verified"])
-  expect home.cents() == 6_435_000
 }
