@@ -19,6 +19,9 @@ pub const diner_stubs: List<Text> = [
   "Diner,wages,weekly,43000,2026-11-20,,",
 ]
 
+// The members of a generated household.
+pub type Member = ana | ben
+
 pub const new_year = Date { year: 2027, month: 1, day: 1 }
 pub const year_2027 = Year.starting(new_year)
 
