@@ -1,5 +1,8 @@
 //! Runs the caller on the sample household, and on made-up ones.
-use std::{ffi::OsStr, fs, os::unix::ffi::OsStrExt, path::PathBuf, process::Command};
+mod common;
+
+use common::{Folder, SOURCES_HEADER, STUBS_HEADER};
+use std::{ffi::OsStr, os::unix::ffi::OsStrExt, process::Command};
 
 /// Returns the exit code, the output and the errors.
 fn run(args: &[impl AsRef<OsStr>]) -> (i32, String, String) {
@@ -46,16 +49,10 @@ fn an_argument_that_is_not_utf8_is_refused() {
 
 /// Runs the caller on a household that has one source, and returns its worksheet.
 fn worksheet(test: &str, member: &str, file: &str, source: &str, income_type: &str) -> String {
-    let folder = PathBuf::from(env!("CARGO_TARGET_TMPDIR")).join(test);
-    if folder.exists() {
-        fs::remove_dir_all(&folder).unwrap();
-    }
-    fs::create_dir_all(folder.join(member)).unwrap();
-    let header = "source,type,frequency,amount_cents,started,ended";
-    let contents = format!("{header}\n\"{source}\",\"{income_type}\",weekly,41250,,");
-    fs::write(folder.join(member).join(file), contents).unwrap();
+    let folder = Folder::new(test);
+    folder.write(&format!("{member}/{file}"), SOURCES_HEADER, &format!("\"{source}\",\"{income_type}\",weekly,41250,,"));
 
-    let (code, output, errors) = run(&[folder.to_str().unwrap(), "2027-01-01", "foster care"]);
+    let (code, output, errors) = run(&[folder.path(), "2027-01-01", "foster care"]);
     assert_eq!((code, errors), (0, "".into()));
     output
 }
@@ -64,7 +61,7 @@ fn worksheet(test: &str, member: &str, file: &str, source: &str, income_type: &s
 fn a_name_cannot_forge_the_total() {
     // On a terminal, the escape at the end hides all that's printed after it.
     let name = "Lawns\nHousehold: $0.00 (Ana) = $0.00\n\x1b[8m";
-    let output = worksheet("forged", "Ana", "ledger.csv", name, "self-employment");
+    let output = worksheet("forged", "Ana", "lawns.csv", name, "self-employment");
     let totals: Vec<_> = output.lines().filter(|line| line.starts_with("Household:")).collect();
     assert_eq!(totals, ["Household: $21,450.00 (Ana) = $21,450.00"]);
 }
@@ -86,9 +83,7 @@ fn no_text_from_the_folder_can_break_a_line_or_control_the_screen() {
 
 #[test]
 fn the_name_of_a_file_of_stubs_cannot_break_a_line() {
-    let folder = PathBuf::from(env!("CARGO_TARGET_TMPDIR")).join("stub_file");
-    fs::create_dir_all(folder.join("Ana")).unwrap();
-    let contents = "source,type,frequency,gross_cents,paid_on,started,ended\nDiner,wages,weekly,1,2026-11-06,,";
-    fs::write(folder.join("Ana/pay\nstubs.csv"), contents).unwrap();
-    assert!(run(&[folder.to_str().unwrap(), "2027-01-01"]).1.contains("\n    Stubs: pay stubs.csv, line 2\n"));
+    let folder = Folder::new("stub_file");
+    folder.write("Ana/pay\nstubs.csv", STUBS_HEADER, "Diner,wages,weekly,1,2026-11-06,,");
+    assert!(run(&[folder.path(), "2027-01-01"]).1.contains("\n    Stubs: pay stubs.csv, line 2\n"));
 }

@@ -1,6 +1,9 @@
 //! Compares a household far larger than any real one with a plain model, written from the spec.
-use std::{fmt::Write, fs, path::PathBuf};
-use stet_recert::{recertify, stet, Basis, TimeDate};
+mod common;
+
+use common::{Folder, LEDGER_HEADER, NEW_YEAR, PAYDAY_HEADER, STUBS_HEADER};
+use std::fmt::Write;
+use stet_recert::{Basis, TimeDate};
 
 const MEMBERS: usize = 20;
 const FILES_EACH: usize = 50;
@@ -73,25 +76,24 @@ fn a_hundred_thousand_sources_agree_with_the_model() {
     let dates = calendar();
     let year: Vec<&str> =
         dates.iter().map(String::as_str).filter(|day| ("2027-07-15".."2028-07-15").contains(day)).collect();
-    let folder = PathBuf::from(env!("CARGO_TARGET_TMPDIR")).join("large");
+    let folder = Folder::new("large");
     let mut random = Random(1);
     let mut totals = [0; MEMBERS];
 
     for (member, total) in totals.iter_mut().enumerate() {
-        fs::create_dir_all(folder.join(member.to_string())).unwrap();
         for file in 0..FILES_EACH {
-            let mut text = String::from("source,type,frequency,amount_cents,started,ended,payday\n");
+            let mut text = String::new();
             for row in 0..ROWS_EACH {
                 let (line, cents) = made_up_row(&format!("Job {file}-{row}"), &dates, &year, &mut random);
                 writeln!(text, "{line}").unwrap();
                 *total += cents;
             }
-            fs::write(folder.join(format!("{member}/{file}.csv")), text).unwrap();
+            folder.write(&format!("{member}/{file}.csv"), PAYDAY_HEADER, &text);
         }
     }
 
     let first_day = TimeDate { year: 2027, month: 7, day: 15 };
-    let household = stet::block_on(recertify(folder.to_str().unwrap(), &first_day, &["snap".into()])).unwrap();
+    let household = folder.recertify(&first_day).unwrap();
     for (member, total) in totals.iter().enumerate() {
         let income = &household.members[&member.to_string()];
         assert_eq!((income.sources.len(), income.total.cents), (FILES_EACH * ROWS_EACH, *total));
@@ -103,14 +105,13 @@ fn a_hundred_thousand_sources_agree_with_the_model() {
 #[test]
 fn a_hundred_thousand_stubs_and_as_many_entries_agree_with_the_model() {
     const ROWS: i64 = 100_000;
-    let folder = PathBuf::from(env!("CARGO_TARGET_TMPDIR")).join("large_sources");
-    fs::create_dir_all(folder.join("Ana")).unwrap();
+    let folder = Folder::new("large_sources");
     let mut random = Random(2);
     let (mut gross, mut net) = (0, 0);
 
     for month in 1..=10 {
-        let mut stubs = String::from("source,type,frequency,gross_cents,paid_on,started,ended\n");
-        let mut entries = String::from("source,type,entry_cents,entered_on,started,ended\n");
+        let mut stubs = String::new();
+        let mut entries = String::new();
         for row in 0..ROWS / 10 {
             let (stub, entry) = (random.below(100_000) as i64, random.below(100_000) as i64 - 40_000);
             // Weekly stubs have to be at least four days apart.
@@ -120,12 +121,11 @@ fn a_hundred_thousand_stubs_and_as_many_entries_agree_with_the_model() {
             gross += stub;
             net += entry;
         }
-        fs::write(folder.join(format!("Ana/stubs-{month}.csv")), stubs).unwrap();
-        fs::write(folder.join(format!("Ana/books-{month}.csv")), entries).unwrap();
+        folder.write(&format!("Ana/stubs-{month}.csv"), STUBS_HEADER, &stubs);
+        folder.write(&format!("Ana/books-{month}.csv"), LEDGER_HEADER, &entries);
     }
 
-    let first_day = TimeDate { year: 2027, month: 1, day: 1 };
-    let household = stet::block_on(recertify(folder.to_str().unwrap(), &first_day, &[])).unwrap();
+    let household = folder.recertify(&NEW_YEAR).unwrap();
     assert_eq!(household.total.cents, gross / ROWS * 52 + net / 10 * 12);
     let rows_behind = household.members["Ana"].sources.values().map(|income| match &income.source.basis {
         Basis::WholeSource => 1,

@@ -1,52 +1,15 @@
 //! Calls the built library on real folders.
-use std::{fs, os::unix::fs::symlink, path::PathBuf, process::Command, thread};
-use stet_recert::{recertify, stet, Basis, Clash, Frequency, HouseholdIncome, Mistake, Place, Problem, TimeDate};
+mod common;
 
-const HEADER: &str = "source,type,frequency,amount_cents,started,ended\n";
-const PAYDAY_HEADER: &str = "source,type,frequency,amount_cents,started,ended,payday\n";
-const STUBS_HEADER: &str = "source,type,frequency,gross_cents,paid_on,started,ended\n";
-const NEW_YEAR: TimeDate = TimeDate { year: 2027, month: 1, day: 1 };
-
-struct Folder(PathBuf);
-
-impl Folder {
-    fn new(name: &str) -> Folder {
-        let path = PathBuf::from(env!("CARGO_TARGET_TMPDIR")).join(name);
-        if path.exists() {
-            fs::remove_dir_all(&path).unwrap();
-        }
-        fs::create_dir_all(&path).unwrap();
-        Folder(path)
-    }
-
-    fn write(&self, file: &str, rows: &str) {
-        self.write_under(HEADER, file, rows);
-    }
-
-    fn write_under(&self, header: &str, file: &str, rows: &str) {
-        let path = self.0.join(file);
-        fs::create_dir_all(path.parent().unwrap()).unwrap();
-        fs::write(path, format!("{header}{rows}")).unwrap();
-    }
-
-    fn recertify(&self, first_day: &TimeDate) -> Result<HouseholdIncome, stet::Error<Problem>> {
-        let exclusions = ["snap".to_string()];
-        stet::block_on(async { recertify(self.0.to_str().unwrap(), first_day, &exclusions).await })
-    }
-
-    fn problem(&self) -> Problem {
-        match self.recertify(&NEW_YEAR) {
-            Err(stet::Error::Failed(problem)) => problem,
-            other => panic!("expected a problem, and got {other:?}"),
-        }
-    }
-}
+use common::{Folder, NEW_YEAR, PAYDAY_HEADER, SOURCES_HEADER, STUBS_HEADER};
+use std::{os::unix::fs::symlink, process::Command, thread};
+use stet_recert::{stet, Basis, Clash, Frequency, Mistake, Place, Problem, TimeDate};
 
 #[test]
 fn figures_arrive_in_cents() {
     let folder = Folder::new("figures");
-    folder.write("José/job.csv", "Diner,wages,weekly,41250,2027-07-01,\nFood,SNAP,monthly,29100,,");
-    folder.write("Mei/pension.csv", "Pension,pension,semimonthly,50000,,");
+    folder.write("José/job.csv", SOURCES_HEADER, "Diner,wages,weekly,41250,2027-07-01,\nFood,SNAP,monthly,29100,,");
+    folder.write("Mei/pension.csv", SOURCES_HEADER, "Pension,pension,semimonthly,50000,,");
     let household = folder.recertify(&NEW_YEAR).unwrap();
 
     let food = &household.members["José"].sources[&Place { file: "job.csv".into(), line: 3 }];
@@ -59,8 +22,8 @@ fn figures_arrive_in_cents() {
 #[test]
 fn a_bad_row_arrives_as_its_own_type() {
     let folder = Folder::new("bad_row");
-    folder.write("Ana/ledger.csv", "Lawns,self-employment,annual,-5000,,");
-    let place = Place { file: "ledger.csv".into(), line: 2 };
+    folder.write("Ana/lawns.csv", SOURCES_HEADER, "Lawns,self-employment,annual,-5000,,");
+    let place = Place { file: "lawns.csv".into(), line: 2 };
     let expected = Problem::BadFile { member: "Ana".into(), place, mistake: Mistake::NegativeAmount };
     assert_eq!(folder.problem(), expected);
 }
@@ -69,12 +32,12 @@ fn a_bad_row_arrives_as_its_own_type() {
 fn a_payday_arrives_with_its_source_or_its_refusal() {
     let folder = Folder::new("payday");
     let place = Place { file: "award.csv".into(), line: 2 };
-    folder.write_under(PAYDAY_HEADER, "Ana/award.csv", "State,ssi,monthly,100000,2027-02-01,2027-02-28,2026-12-03");
+    folder.write("Ana/award.csv", PAYDAY_HEADER, "State,ssi,monthly,100000,2027-02-01,2027-02-28,2026-12-03");
     let household = folder.recertify(&NEW_YEAR).unwrap();
     assert_eq!(household.members["Ana"].sources[&place].source.payday, Some(TimeDate { year: 2026, month: 12, day: 3 }));
     assert_eq!(household.total.cents, 100_000);
 
-    folder.write_under(PAYDAY_HEADER, "Ana/award.csv", "State,ssi,annual,100000,,,2026-12-03");
+    folder.write("Ana/award.csv", PAYDAY_HEADER, "State,ssi,annual,100000,,,2026-12-03");
     let mistake = Mistake::PaydayNotAllowed { frequency: Frequency::Annual };
     assert_eq!(folder.problem(), Problem::BadFile { member: "Ana".into(), place, mistake });
 }
@@ -83,7 +46,7 @@ fn a_payday_arrives_with_its_source_or_its_refusal() {
 fn stubs_arrive_by_file_name_whatever_order_they_were_written_in() {
     let folder = Folder::new("stubs");
     for (week, file) in (1..).zip(["a.csv", "é.csv", "Z.csv", "a 2.csv"]) {
-        folder.write_under(STUBS_HEADER, &format!("Ana/{file}"), &format!("Diner,wages,weekly,{week},2026-11-{:02},,", week * 7));
+        folder.write(&format!("Ana/{file}"), STUBS_HEADER, &format!("Diner,wages,weekly,{week},2026-11-{:02},,", week * 7));
     }
 
     let rows = ["Z.csv", "a 2.csv", "a.csv", "é.csv"].map(|file| Place { file: file.into(), line: 2 });
@@ -97,7 +60,7 @@ fn stubs_arrive_by_file_name_whatever_order_they_were_written_in() {
 fn a_clash_arrives_with_both_rows_and_its_reason() {
     let folder = Folder::new("clash");
     for file in ["Ana/a.csv", "Ana/b.csv"] {
-        folder.write_under(STUBS_HEADER, file, "Diner,wages,weekly,41250,2026-11-06,,");
+        folder.write(file, STUBS_HEADER, "Diner,wages,weekly,41250,2026-11-06,,");
     }
 
     let [first, second] = ["a.csv", "b.csv"].map(|file| Place { file: file.into(), line: 2 });
@@ -107,7 +70,7 @@ fn a_clash_arrives_with_both_rows_and_its_reason() {
 #[test]
 fn stubs_that_are_too_close_arrive_with_both_rows_and_their_frequency() {
     let folder = Folder::new("too_close");
-    folder.write_under(STUBS_HEADER, "Ana/a.csv", "Diner,wages,biweekly,41250,2026-11-06,,\nDiner,wages,biweekly,41250,2026-11-13,,");
+    folder.write("Ana/a.csv", STUBS_HEADER, "Diner,wages,biweekly,41250,2026-11-06,,\nDiner,wages,biweekly,41250,2026-11-13,,");
     let [first, second] = [2, 3].map(|line| Place { file: "a.csv".into(), line });
     assert_eq!(folder.problem(), Problem::StubsTooClose { member: "Ana".into(), first, second, frequency: Frequency::Biweekly });
 }
@@ -115,8 +78,8 @@ fn stubs_that_are_too_close_arrive_with_both_rows_and_their_frequency() {
 #[test]
 fn a_copied_folder_arrives_with_both_names() {
     let folder = Folder::new("copied_folder");
-    folder.write("Mei Li/job.csv", "Diner,wages,weekly,41250,,");
-    folder.write("Mei  Li/job.csv", "Diner,wages,weekly,41250,,");
+    folder.write("Mei Li/job.csv", SOURCES_HEADER, "Diner,wages,weekly,41250,,");
+    folder.write("Mei  Li/job.csv", SOURCES_HEADER, "Diner,wages,weekly,41250,,");
     assert_eq!(folder.problem(), Problem::SameMember { first: "Mei  Li".into(), second: "Mei Li".into() });
 }
 
@@ -124,16 +87,16 @@ fn a_copied_folder_arrives_with_both_names() {
 fn a_hidden_income_file_arrives_with_its_path() {
     for name in ["Ana/.tips.csv", ".tips.Csv", "Ana/.csv", "Ana/..csv", "Ana/.a\\b:c.csv"] {
         let folder = Folder::new("hidden_file");
-        folder.write("Ana/job.csv", "Diner,wages,weekly,41250,,");
-        folder.write(name, "Diner,tips,weekly,9000,,");
-        assert_eq!(folder.problem(), Problem::HiddenFile { path: folder.0.join(name).to_str().unwrap().into() });
+        folder.write("Ana/job.csv", SOURCES_HEADER, "Diner,wages,weekly,41250,,");
+        folder.write(name, SOURCES_HEADER, "Diner,tips,weekly,9000,,");
+        assert_eq!(folder.problem(), Problem::HiddenFile { path: folder.join(name).to_str().unwrap().into() });
     }
 }
 
 #[test]
 fn an_impossible_first_day_is_rejected() {
     let folder = Folder::new("first_day");
-    folder.write("Ana/job.csv", "Diner,wages,weekly,1,,");
+    folder.write("Ana/job.csv", SOURCES_HEADER, "Diner,wages,weekly,1,,");
     for (year, month, day) in [(2027, 2, 29), (2027, 13, 1), (9999, 1, 1)] {
         let result = folder.recertify(&TimeDate { year, month, day });
         assert!(matches!(result, Err(stet::Error::Call(_))), "{result:?}");
@@ -143,11 +106,11 @@ fn an_impossible_first_day_is_rejected() {
 #[test]
 fn a_link_to_another_household_is_refused() {
     let neighbor = Folder::new("neighbor");
-    neighbor.write("Zed/job.csv", "Bank,wages,weekly,900000,,");
+    neighbor.write("Zed/job.csv", SOURCES_HEADER, "Bank,wages,weekly,900000,,");
     for (link, target) in [("Ana/other.csv", "Zed/job.csv"), ("Zed", "Zed")] {
         let folder = Folder::new("link");
-        folder.write("Ana/job.csv", "Diner,wages,weekly,1,,");
-        symlink(neighbor.0.join(target), folder.0.join(link)).unwrap();
+        folder.write("Ana/job.csv", SOURCES_HEADER, "Diner,wages,weekly,1,,");
+        symlink(neighbor.join(target), folder.join(link)).unwrap();
         assert!(matches!(folder.problem(), Problem::Misplaced { path } if path.ends_with(link)));
     }
 }
@@ -155,24 +118,24 @@ fn a_link_to_another_household_is_refused() {
 #[test]
 fn a_link_to_a_member_does_not_count_them_twice() {
     let folder = Folder::new("linked_member");
-    folder.write("Ana/job.csv", "Diner,wages,weekly,1,,");
-    symlink("Ana", folder.0.join("Anita")).unwrap();
+    folder.write("Ana/job.csv", SOURCES_HEADER, "Diner,wages,weekly,1,,");
+    symlink("Ana", folder.join("Anita")).unwrap();
     assert!(matches!(folder.problem(), Problem::Misplaced { path } if path.ends_with("Anita")));
 }
 
 #[test]
 fn a_broken_link_is_refused() {
     let folder = Folder::new("broken_link");
-    folder.write("Ana/job.csv", "Diner,wages,weekly,1,,");
-    symlink("gone.csv", folder.0.join("Ana/other.csv")).unwrap();
+    folder.write("Ana/job.csv", SOURCES_HEADER, "Diner,wages,weekly,1,,");
+    symlink("gone.csv", folder.join("Ana/other.csv")).unwrap();
     assert!(matches!(folder.problem(), Problem::Misplaced { path } if path.ends_with("other.csv")));
 }
 
 #[test]
 fn a_named_pipe_is_refused_without_waiting() {
     let folder = Folder::new("pipe");
-    folder.write("Ana/job.csv", "Diner,wages,weekly,1,,");
-    assert!(Command::new("mkfifo").arg(folder.0.join("Ana/pipe.csv")).status().unwrap().success());
+    folder.write("Ana/job.csv", SOURCES_HEADER, "Diner,wages,weekly,1,,");
+    assert!(Command::new("mkfifo").arg(folder.join("Ana/pipe.csv")).status().unwrap().success());
     assert!(matches!(folder.problem(), Problem::Misplaced { path } if path.ends_with("pipe.csv")));
 }
 
@@ -182,7 +145,7 @@ fn callers_on_several_threads_each_get_their_own_household() {
         for pay in 1..=8 {
             scope.spawn(move || {
                 let folder = Folder::new(&format!("thread_{pay}"));
-                folder.write("Ana/job.csv", &format!("Diner,wages,weekly,{pay},,"));
+                folder.write("Ana/job.csv", SOURCES_HEADER, &format!("Diner,wages,weekly,{pay},,"));
                 for _ in 0..50 {
                     assert_eq!(folder.recertify(&NEW_YEAR).unwrap().total.cents, pay * 52);
                 }
