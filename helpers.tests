@@ -32,7 +32,7 @@ pub fn between(started: Str, ended: Str) -> Period {
   Period { started: Date.parse(started), ended: Date.parse(ended) }
 }
 
-pub fn line(number: Int, file: Str = "a.csv") -> Place { Place { file, line: number } }
+pub fn line(number: Int) -> Place { Place { file: "a.csv", line: number } }
 
 // Adds a last cell, or several, to each row.
 pub fn ending_on(day: Str, rows: [Text]) -> List<Text> { rows.map(row => "{row}{day}") }

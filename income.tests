@@ -118,6 +118,10 @@ test "every other row with dates is prorated" {
   expect home.cents_with(["Fair,wages,weekly,36500,2027-10-01,2027-10-01"]) == 5200
 }
 
+test "a once-a-year payment with only a started is prorated" {
+  expect home.cents_with(["Dividend,dividend,annual,50000,2027-12-01,"]) == 4246
+}
+
 fn counted_by_payday(payday: Str, started: Str, ended: Str) -> Figure {
   period = between(started, ended)
   in_2027(Source { ..diner, period, payday: Date.parse(payday) }).counted

@@ -261,6 +261,12 @@ test "a stub's or an entry's own column can't be there twice" {
   expect parse(columns) fails :bad_file(_, Place { line: 1, .. }, :not_csv(_))
 }
 
+test "a column that's there twice is reported ahead of one that's missing" {
+  twice = each("type", "payday,payday")
+  expect complaint("source,type,frequency,amount_cents,started,{twice}")
+    == "Ana/a.csv, line 1: two columns have the same name"
+}
+
 fn stub_complaint(cells: Str) -> Text {
   complaint("{stubs_header}A,wages,weekly,{cells},,").trim_prefix("Ana/a.csv, line 2: ")
 }
@@ -292,6 +298,54 @@ test entry_complaint {
   "+5,2026-11-06"                    => `entry_cents "+5" isn't whole cents, such as 41250 for $412.50`
   "(5),2026-11-06"                   => `entry_cents "(5)" isn't whole cents, such as 41250 for $412.50`
   "1,"                               => "entered_on is blank"
+}
+
+// Writes one row with this amount, in the kind of file that has `column`.
+fn write_amount(column: Str, cell: Str) {
+  (header, row) = match column {
+    "amount_cents" => (sources_header, "D,wages,weekly,{cell},,")
+    "gross_cents" => (stubs_header, "D,wages,weekly,{cell},2026-11-06,,")
+    else => (ledger_header, "D,wages,{cell},2026-11-06,,")
+  }
+
+  home.write("Ana/a.csv", header, [row])
+}
+
+test "an amount may have leading zeros in each kind of file" {
+  write_amount(each("amount_cents", "gross_cents", "entry_cents"), "0041250")
+  expect home.listed_at("a.csv", 2).source.pay == 41_250
+}
+
+// Two Mistakes can have the same words, and the Rust tool can still tell them apart.
+fn amount_mistake(column: Str, cell: Str) -> (Mistake, Text)? {
+  write_amount(column, cell)
+  _ = home.income() catch :bad_file(_, _, mistake) { return (mistake, "{mistake}") }
+  none
+}
+
+test amount_mistake {
+  "amount_cents", "+5"                    => (:not_cents("+5"), `amount_cents "+5" isn't whole cents, such as 41250 for $412.50`)
+  "gross_cents", "+5"                     => (:not_cents_in("gross_cents", "+5"), `gross_cents "+5" isn't whole cents, such as 41250 for $412.50`)
+  "entry_cents", "+5"                     => (:not_cents_in("entry_cents", "+5"), `entry_cents "+5" isn't whole cents, such as 41250 for $412.50`)
+  "amount_cents", "-99999999999999999999" => (:negative_amount, "amount_cents is negative")
+  "gross_cents", "-99999999999999999999"  => (:negative_stub, "gross_cents is negative")
+  "entry_cents", "-99999999999999999999"  => (:too_large_in("entry_cents"), "entry_cents is too large to annualize")
+  "amount_cents", "-0"                    => (:negative_amount, "amount_cents is negative")
+  "amount_cents", "{max_pay + 1}"         => (:amount_too_large, "amount_cents is too large to annualize")
+  "gross_cents", "{max_pay + 1}"          => (:too_large_in("gross_cents"), "gross_cents is too large to annualize")
+}
+
+test "of a row's several mistakes, the one in the first of the usual columns is reported" {
+  expect parse("{sources_header}D,wages,daily,4.5,soon,") fails :bad_file(
+    _,
+    _,
+    :unknown_frequency("daily"),
+  )
+  expect parse("{stubs_header}D,wages,weekly,45,soon,later,") fails :bad_file(
+    _,
+    _,
+    :not_a_date("paid_on", "soon"),
+  )
 }
 
 // Three weekly jobs of $412.50, with these types and notes.

@@ -1,5 +1,5 @@
 import system { FakeDisk }
-import ./helpers { date, diner_stubs, ending_on, ledger_header, line, stubs_header }
+import ./helpers { date, diner_stubs, ending_on, ledger_header, line, sources_header, stubs_header }
 import ./home
 import ./item { Item }
 import ./pay { Amount, max_pay }
@@ -74,6 +74,14 @@ test "a business that loses money or breaks even counts as zero, and lowers noth
   expect crafts.counted.cents == 0
   expect crafts.full_year.explanation
     == "$500.00 in and {outcome}; $0.00 monthly x 12 = $0.00 a year"
+}
+
+test "a shared ledger in two members' folders counts twice" {
+  for member in ["Ana", "Ben"] {
+    home.write("{member}/books.csv", ledger_header, ["Shop,business,100000,2026-11-05,,"])
+  }
+
+  expect home.cents() == 2_400_000
 }
 
 fn pay_in_one_month(amounts: [Amount]) -> Int {
@@ -177,6 +185,23 @@ test "another member's ledger may have another type" {
   home.write("Ana/books.csv", ledger_header, [sale])
   home.write("Ben/books.csv", ledger_header, [expense])
   expect home.cents() == 3_600_000
+}
+
+test "a ledger may stand beside a whole-source row with its name and another type" {
+  home.write("Ana/job.csv", sources_header, ["Bike repair,sales,monthly,300000,,"])
+  home.write("Ana/books.csv", ledger_header, [expense])
+  expect home.income().members["Ana"].sources.size == 2
+  expect home.listed_at("job.csv", 2).counted.cents == 3_600_000
+  expect home.listed_at("books.csv", 2).counted.cents == 0
+}
+
+test "a second type is reported ahead of dates that don't agree" {
+  home.write("Ana/books.csv", ledger_header, [
+    "Shop,sales,100,2026-11-05,,",
+    "Shop,sales,100,2026-11-06,,2027-06-30",
+    "Shop,expense,-50,2026-11-07,,",
+  ])
+  expect home.complaint() == "Ana/books.csv, line 2 and Ana/books.csv, line 4 {two_types}"
 }
 
 test "entries have to agree on their business's dates" {

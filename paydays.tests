@@ -82,6 +82,11 @@ test "a blank payday is prorated, and an excluded type with a payday counts as z
   }
 }
 
+test "a misspelled payday heading is ignored, so the source is prorated" {
+  home.write("Ana/job.csv", payday_header.replace("payday", "pay day"), ["{february}2026-12-03"])
+  expect home.cents() == 92_054
+}
+
 fn counted_by_paydays(row: Str) -> (Int, Text) {
   counted = income_of(row).counted
   opening = "\"{row.split(',').list()[1]}\" isn't on the exclusion list; "

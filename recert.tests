@@ -2,7 +2,7 @@
 
 import system { FakeDisk }
 import tasks
-import ./helpers { sources_header }
+import ./helpers { diner_stubs, sources_header, stubs_header }
 import ./home
 
 with Fs, Disk, FileInfo, FileControl = FakeDisk.new()
@@ -11,6 +11,12 @@ test "one bad file leaves the household with no total" {
   home.write_three_members()
   home.write("Cal/job.csv", sources_header, ["Shop,wages,weekly,,,"])
   expect home.complaint() == "Cal/job.csv, line 2: amount_cents is blank"
+}
+
+test "every member's files are parsed before anyone's stubs are compared" {
+  home.write("Ana/stubs.csv", stubs_header, [diner_stubs[0], diner_stubs[0]])
+  home.write("Ben/job.csv", sources_header, ["D,wages,weekly,,,"])
+  expect home.complaint() == "Ben/job.csv, line 2: amount_cents is blank"
 }
 
 test "a cell can't add a line to a refusal, or clear the screen" {

@@ -92,6 +92,27 @@ test cents_with_stub {
   "Diner,tips,weekly,5000,2026-11-06,," => 2_396_316
 }
 
+const paychecks: List<Text> = [
+  "Diner,wages,weekly,41250,2026-11-20,,",
+  "Diner,wages,weekly,41250,2026-11-27,,",
+]
+
+test "one overtime stub under its own type is taken as paid every period" {
+  home.write(
+    "Ana/stubs.csv",
+    stubs_header,
+    paychecks + ["Diner,overtime,weekly,20000,2026-11-27,,"],
+  )
+  expect home.cents() == 3_185_000
+}
+
+test "an old stub is averaged in, even one from before its job started" {
+  dates = each(",,", ",2026-01-05,")
+  rows = paychecks + ["Diner,wages,weekly,30000,2019-03-01,,"]
+  home.write("Ana/stubs.csv", stubs_header, rows.map(row => row.replace(",,", dates)))
+  expect home.cents() == 1_950_000
+}
+
 test "two members may have the same stubs" {
   home.write("Ana/stubs.csv", stubs_header, diner_stubs)
   home.write("Ben/stubs.csv", stubs_header, diner_stubs)
@@ -114,6 +135,13 @@ test "stubs are prorated by their job's dates, and checked against a whole-sourc
 
   expect home.cents_with(["Diner,wages,weekly,45000,2027-07-01,"]) == 2_238_994
   expect home.cents_with(["Diner,wages,weekly,45000,2027-06-30,"]) fails :listed_twice("Ana", _, _)
+}
+
+test "a pay period's dates in started and ended are taken for the job's" {
+  home.write("Ana/stubs.csv", stubs_header, [
+    "Diner,wages,weekly,41250,2026-11-20,2026-11-09,2026-11-15",
+  ])
+  expect home.cents() == 0 and home.listed_at("stubs.csv", 2).full_year.cents == 2_145_000
 }
 
 test "stubs of an excluded type count as zero, and still show their full year" {
@@ -180,11 +208,6 @@ test "a copied file of stubs is refused" {
       + "but have the same paid_on, so one may be a copy"
 }
 
-const paychecks: List<Text> = [
-  "Diner,wages,weekly,41250,2026-11-20,,",
-  "Diner,wages,weekly,41250,2026-11-27,,",
-]
-
 const bonus = "Diner,wages,weekly,200000,2026-11-30,,"
 
 fn too_close(frequency: Str) -> Text {
@@ -205,6 +228,24 @@ test "a bonus or a voided stub just after a paycheck is refused, wherever it's w
   home.write("Ana/stubs.csv", stubs_header, paychecks)
   home.write("Ana/bonus.csv", stubs_header, [bonus])
   expect home.complaint() == "Ana/stubs.csv, line 3 and Ana/bonus.csv, line 2 {too_close("weekly")}"
+}
+
+fn complaint_about_november(days: [Text]) -> Text {
+  home.write(
+    "Ana/stubs.csv",
+    stubs_header,
+    days.map(day => "Diner,wages,weekly,41250,2026-11-{day},,"),
+  )
+  home.complaint()
+}
+
+test "a copy is reported ahead of stubs that are too close, and otherwise the earliest pair is" {
+  expect complaint_about_november(["06", "07", "20", "20"])
+    == "Ana/stubs.csv, line 4 and Ana/stubs.csv, line 5 are for one source, "
+      + "but have the same paid_on, so one may be a copy"
+
+  expect complaint_about_november(["20", "21", "08", "06"])
+    == "Ana/stubs.csv, line 5 and Ana/stubs.csv, line 4 {too_close("weekly")}"
 }
 
 test "stubs that are too close are refused even if their type is excluded" {
