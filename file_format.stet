@@ -5,10 +5,10 @@ import csv
 import system
 import time
 import unicode
-import ./gather { Row }
 import ./income { Source }
 import ./item { Item }
 import ./pay { Frequency }
+import ./row { Row }
 import ./spelling
 import ./year { Period }
 

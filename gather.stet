@@ -8,15 +8,9 @@ import ./income { Source }
 import ./item { Item, Kind, Placed, is_group_of }
 import ./ledger
 import ./problem { Place }
+import ./row { Row, Rows }
 import ./spelling
 import ./stubs
-
-pub type WholeSource = Source where it.basis is :whole_source
-
-pub type Row = whole(WholeSource) | item(Item)
-
-// A member's rows, by file name and then line.
-pub type Rows = Map<Place, Row>
 
 // Stubs are for the same job if their names and types match. Entries are for the same business if
 // their names do, so that a second type can't take its money out away from its money in.

@@ -10,12 +10,12 @@ import ./file_format {
   is_good_file, lists, is_csv, rows_in, is_blank_row, names_in, has_each_column_once, cell_in,
   pay_in, signed_cents_in, period_in, row_in, source_in, stub_in, entry_in, could_hide_a_row,
 }
-import ./gather { Row, Rows }
 import ./income { Source }
 import ./item { Item }
 import ./pay { Amount, Frequency, Pay }
 import ./paydays { Cycle }
 import ./problem { Mistake, Place, Problem }
+import ./row { Row, Rows }
 import ./spelling
 import ./year { Period }
 

@@ -9,6 +9,7 @@ import ./household { Household, HouseholdIncome }
 import ./income_file
 import ./problem { Problem }
 import ./repeats
+import ./row { Rows }
 import ./spelling
 import ./year { FirstDay, Year }
 
@@ -95,7 +96,7 @@ fn assess(members: Household, year: Year, exclusions: [Text]) -> HouseholdIncome
 }
 
 // These are just the members that the disk listed, each with the rows of the files that it gave.
-spec fn are_rows_in_folder(members: Map<Text, gather.Rows>, path: Path) -> Bool {
+spec fn are_rows_in_folder(members: Map<Text, Rows>, path: Path) -> Bool {
   any folder.read returned files {
     folder.are_members_in(files, path) and income_file.is_parsed_from(members, files)
   }
