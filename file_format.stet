@@ -42,7 +42,7 @@ pub spec fn rows_in(text: [u8]) -> [[[u8]]] {
   csv.table_of(text, ',').filter(row => not is_blank_row(row))
 }
 
-pub spec fn is_blank_row(row: [[u8]]) -> Bool {
+spec fn is_blank_row(row: [[u8]]) -> Bool {
   every cell in row {
     every char in utf8_chars(cell) { is_blank_char(char) }
   }

@@ -4,7 +4,7 @@ must only panic explicitly
 
 import io
 import system
-import ./income_file { Files }
+import ./member_files { Files }
 import ./problem { Problem }
 
 port HouseholdFolder {

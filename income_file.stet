@@ -1,4 +1,4 @@
-// Reads a member's income files, which are CSV with a source, a pay stub or an entry in each row.
+// Reads an income file, which is CSV with a source, a pay stub or an entry in each row.
 
 must only panic explicitly
 
@@ -7,15 +7,15 @@ import system
 import time { Date }
 import unicode
 import ./file_format {
-  is_good_file, lists, is_csv, rows_in, is_blank_row, names_in, has_each_column_once, cell_in,
-  pay_in, signed_cents_in, period_in, row_in, source_in, stub_in, entry_in, could_hide_a_row,
+  is_good_file, lists, is_csv, rows_in, names_in, has_each_column_once, cell_in, pay_in,
+  signed_cents_in, period_in, row_in, source_in, stub_in, entry_in, could_hide_a_row,
 }
 import ./income { Source }
 import ./item { Item }
 import ./pay { Amount, Frequency, Pay }
 import ./paydays { Cycle }
-import ./problem { Mistake, Place, Problem }
-import ./row { Row, Rows }
+import ./problem { Mistake }
+import ./row { Row }
 import ./spelling
 import ./year { Period }
 
@@ -31,107 +31,14 @@ const stub_columns: [Str; 7] = [
 
 const entry_columns: [Str; 6] = ["source", "type", "entry_cents", "entered_on", "started", "ended"]
 
-// The contents of a member's files, by name.
-pub type Files = Map<Text, List<u8>>
-
-// The same members, each with the rows of their own files, which are all good.
-pub spec fn is_parsed_from(household: Map<Text, Rows>, members: Map<Text, Files>) -> Bool {
-  (every name, _ in household { members.has(name) }) and every name, files in members {
-    household.get(name) is some(placed) and are_good(files) and are_rows_of(placed, files)
-  }
-}
-
-pub spec fn are_good(files: Files) -> Bool {
-  every _, contents in files { is_good_file(contents) }
-}
-
-// Each row of each file is in `placed` once, under that file's name, and nothing else is.
-spec fn are_rows_of(placed: Rows, files: Files) -> Bool {
-  (every place, _ in placed { files.has(place.file) })
-    and every file, contents in files { lists(contents, filed_under(placed, file)) }
-}
-
-spec fn filed_under(placed: Rows, file: Text) -> [Row] {
-  placed.entry_list().filter(entry => entry.key.file == file).map(entry => entry.value)
-}
-
-pub fn parse_household(members: Map<Text, Files>) -> Map<Text, Rows> {
-  claim succeeds == every _, files in members { are_good(files) }
-  claim if succeeds { is_parsed_from(result, members) }
-
-  var household = Map<Text, Rows>()
-  for name, files in members { household[name] = parse_member(name, files) }
-  household
-}
-
-fn parse_member(member: Str, files: Files) -> Rows {
-  claim succeeds == are_good(files)
-  claim if succeeds { are_rows_of(result, files) }
-
-  // A refusal names a file that really is bad.
-  claim if fails {
-    fails Problem.bad_file(name, place, _)
-      and name == member
-      and files.get(place.file) is some(contents)
-      and not is_good_file(contents)
-  }
-
-  var placed = Map<Place, Row>()
-  for file, contents in files {
-    invariant every place, _ in placed { files.has(place.file) and not _rest.has(place.file) }
-
-    // A later file never replaces a row of one that's done.
-    invariant every done, bytes in files {
-      _rest.has(done) or lists(bytes, filed_under(placed, done))
-    }
-
-    rows = parse_file(contents) catch bad {
-      fail Problem.bad_file(member, Place { file, line: bad.line }, bad.mistake)
-    }
-
-    add_rows(edit placed, file, rows)
-  }
-
-  placed
-}
-
-fn add_rows(edit placed: Rows, file: Text, take rows: List<(Int, Row)>) {
-  proved require every place, _ in placed { place.file != file }
-  proved require is_in_line_order(rows)
-  claim filed_under(placed, file) == (old rows).map(row => row.1)
-  claim every other: Text {
-    other == file or filed_under(placed, other) == filed_under(old placed, other)
-  }
-
-  claim every place, _ in placed { place.file == file or (old placed).has(place) }
-
-  for at, (line, row) in take rows {
-    invariant filed_under(placed, file) == (old rows)[..at].map(row => row.1)
-    invariant every other: Text {
-      other == file or filed_under(placed, other) == filed_under(old placed, other)
-    }
-
-    invariant every place, _ in placed {
-      if place.file == file {
-        at > 0 and place.line <= (old rows)[at - 1].0
-      } else {
-        (old placed).has(place)
-      }
-    }
-
-    prove not placed.has(Place { file, line })
-    placed[Place { file, line }] = row
-  }
-}
-
-spec fn is_in_line_order(rows: [(Int, Row)]) -> Bool {
+pub spec fn is_in_line_order(rows: [(Int, Row)]) -> Bool {
   every at in 1..rows.size { rows[at - 1].0 < rows[at].0 }
 }
 
-type BadLine { line: Int, mistake: Mistake }
+pub data BadLine { line: Int, mistake: Mistake }
 
 // Returns each row with the line that it starts on.
-fn parse_file(contents: [u8]) -> List<(Int, Row)> {
+pub fn parse_file(contents: [u8]) -> List<(Int, Row)> {
   claim succeeds == is_good_file(contents)
   claim if succeeds {
     lists(contents, result.map(row => row.1)) and is_in_line_order(result)

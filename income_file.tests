@@ -3,12 +3,16 @@ import ./helpers {
   diner_job, diner_stubs, ledger_header, line, quoted, sources_header, stubs_header,
 }
 import ./home
+import ./member_files { Files, parse_household }
 import ./pay { max_pay }
+import ./problem { Place }
+import ./row { Rows }
 
 with Fs, Disk, FileInfo, FileControl = FakeDisk.new()
 
 fn parse(contents: [u8]) -> Rows {
-  parse_member("Ana", Map.of_pairs([("a.csv", copy contents)]))
+  files: Files = Map.of_pairs([("a.csv", copy contents)])
+  parse_household(Map.of_pairs([("Ana", files)]))["Ana"]
 }
 
 fn complaint(contents: [u8]) -> Text {

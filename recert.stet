@@ -6,7 +6,7 @@ import system
 import ./folder
 import ./gather
 import ./household { Household, HouseholdIncome }
-import ./income_file
+import ./member_files
 import ./problem { Problem }
 import ./repeats
 import ./row { Rows }
@@ -98,20 +98,20 @@ fn assess(members: Household, year: Year, exclusions: [Text]) -> HouseholdIncome
 // These are just the members that the disk listed, each with the rows of the files that it gave.
 spec fn are_rows_in_folder(members: Map<Text, Rows>, path: Path) -> Bool {
   any folder.read returned files {
-    folder.are_members_in(files, path) and income_file.is_parsed_from(members, files)
+    folder.are_members_in(files, path) and member_files.is_parsed_from(members, files)
   }
 }
 
 // These are those members, each with the sources that their rows make.
 spec fn are_in_folder(members: Household, path: Path) -> Bool {
-  any income_file.parse_household returned rows {
+  any member_files.parse_household returned rows {
     are_rows_in_folder(rows, path) and gather.is_gathered_from(members, rows)
   }
 }
 
 // Some job's stubs or business's entries clash, or are too large.
 spec fn has_bad_source(path: Path) -> Bool {
-  any income_file.parse_household returned members {
+  any member_files.parse_household returned members {
     are_rows_in_folder(members, path) and any _, rows in members { not gather.can_gather(rows) }
   }
 }
@@ -119,7 +119,7 @@ spec fn has_bad_source(path: Path) -> Bool {
 spec fn has_bad_file(path: Path) -> Bool {
   any folder.read returned members {
     folder.are_members_in(members, path)
-      and any _, files in members { not income_file.are_good(files) }
+      and any _, files in members { not member_files.are_good(files) }
   }
 }
 
@@ -132,6 +132,6 @@ fn read_household(path: Path) -> Household {
       or has_bad_source(path)
   }
 
-  rows = income_file.parse_household(folder.read(path))
+  rows = member_files.parse_household(folder.read(path))
   gather.gather_household(rows)
 }
