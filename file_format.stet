@@ -1,5 +1,5 @@
 // What an income file means, as README.md and NOTES.md describe it. This is only for claims, and
-// calls no function of income_file.stet, which is proved to agree with it.
+// calls no function of the parser, which is proved to agree with it.
 
 import csv
 import system

@@ -1,0 +1,181 @@
+// Parses the cells of one row into a whole source, a pay stub or a ledger entry.
+
+must only panic explicitly
+
+import time { Date }
+import unicode
+import ./columns { Layout, entry_columns, fits, has_all, source_columns, stub_columns }
+import ./file_format {
+  cell_in, entry_in, pay_in, period_in, row_in, signed_cents_in, source_in, stub_in,
+}
+import ./income { Source }
+import ./item { Item }
+import ./pay { Amount, Frequency, Pay }
+import ./paydays { Cycle }
+import ./problem { Mistake }
+import ./row { Row }
+import ./spelling
+import ./year { Period }
+
+pub data CsvRow { names: [Text], cells: [Text] } where names.size == cells.size
+
+pub fn parse_row(row: CsvRow, layout: Layout) -> Row {
+  proved require fits(layout, row.names)
+  spec parsed = row_in(row.names, row.cells)
+  claim if succeeds { parsed == result } else { parsed is none }
+
+  match layout {
+    :whole_sources => :whole(parse_source(row))
+    :pay_stubs => :item(parse_stub(row))
+    :ledger => :item(parse_entry(row))
+  }
+}
+
+fn parse_source(row: CsvRow) -> Source {
+  proved require has_all(row.names, source_columns)
+  claim if succeeds {
+    source_in(row.names, row.cells) == result
+  } else {
+    source_in(row.names, row.cells) is none
+  }
+
+  name = visible_cell(row, "source")
+  income_type = visible_cell(row, "type")
+  frequency = parse_frequency(required_cell(row, "frequency"))
+  pay = parse_pay(required_cell(row, "amount_cents"))
+  period = parse_period(row)
+  payday = if row.names.has("payday") { parse_date(row, "payday") } else { none }
+  if payday is not none and Cycle.of(frequency) is none {
+    fail Mistake.payday_not_allowed(frequency)
+  }
+
+  Source { name, income_type, pay, frequency, period, payday }
+}
+
+fn parse_stub(row: CsvRow) -> Item {
+  proved require has_all(row.names, stub_columns)
+  spec stub = stub_in(row.names, row.cells)
+  claim if succeeds { stub == result } else { stub is none }
+
+  name = visible_cell(row, "source")
+  income_type = visible_cell(row, "type")
+  frequency = parse_frequency(required_cell(row, "frequency"))
+  cents = parse_gross(required_cell(row, "gross_cents"))
+  day = required_date(row, "paid_on")
+  Item { kind: :stub, name, income_type, frequency, cents, day, period: parse_period(row) }
+}
+
+fn parse_entry(row: CsvRow) -> Item {
+  proved require has_all(row.names, entry_columns)
+  spec entry = entry_in(row.names, row.cells)
+  claim if succeeds { entry == result } else { entry is none }
+
+  name = visible_cell(row, "source")
+  income_type = visible_cell(row, "type")
+  cents = parse_amount(required_cell(row, "entry_cents"), "entry_cents")
+  day = required_date(row, "entered_on")
+  period = parse_period(row)
+  month = day.year_month()
+  if period.started is some(first) and month < first.year_month() {
+    fail Mistake.entered_before_started
+  }
+
+  if period.ended is some(last) and last.year_month() < month { fail Mistake.entered_after_ended }
+  Item { kind: :entry, name, income_type, frequency: :monthly, cents, day, period }
+}
+
+fn cell(row: CsvRow, column: Str) -> Text {
+  proved require row.names.has(column)
+  claim result == cell_in(row.names, row.cells, column)
+
+  at = row.names.find_where(name => name == column) else never
+  unicode.trim(row.cells[at])
+}
+
+fn required_cell(row: CsvRow, column: Str) -> Text {
+  proved require row.names.has(column)
+
+  text = cell(row, column)
+  if text.is_empty() { fail Mistake.blank(column) }
+  text
+}
+
+// A type that only looked blank would match a blank entry in the exclusion list.
+fn visible_cell(row: CsvRow, column: Str) -> Text {
+  proved require row.names.has(column)
+
+  text = required_cell(row, column)
+  if spelling.key(text).is_empty() { fail Mistake.blank(column) }
+  text
+}
+
+fn parse_frequency(text: Str) -> Frequency {
+  frequency_named(text.lower_ascii()) else fail Mistake.unknown_frequency(text)
+}
+
+// "Bimonthly" isn't here, since it means both twice a month and every two months.
+table frequency_named(name: Str) -> Frequency? {
+  "weekly"  => :weekly
+  "biweekly" or "bi-weekly" or "every two weeks" => :biweekly
+  "semimonthly" or "semi-monthly" or "twice a month" => :semimonthly
+  "monthly" => :monthly
+  "annual" or "annually" or "yearly" or "once a year" => :annual
+  else      => none
+}
+
+fn parse_pay(text: Str) -> Pay {
+  claim if succeeds { pay_in(text) == result } else { pay_in(text) is none }
+
+  if text.strip_prefix("-") is some(rest) and is_digits(rest) { fail Mistake.negative_amount }
+  if not is_digits(text) { fail Mistake.not_cents(text) }
+  cents = text.to_int() else fail Mistake.amount_too_large
+  Pay.of(cents) else fail Mistake.amount_too_large
+}
+
+fn parse_gross(text: Str) -> Pay {
+  claim if succeeds { pay_in(text) == result } else { pay_in(text) is none }
+
+  if text.strip_prefix("-") is some(rest) and is_digits(rest) { fail Mistake.negative_stub }
+  Pay(parse_amount(text, "gross_cents"))
+}
+
+fn parse_amount(text: Str, column: Str) -> Amount {
+  claim if succeeds { signed_cents_in(text) == result } else { signed_cents_in(text) is none }
+
+  if not is_digits(text.strip_prefix("-") else text) { fail Mistake.not_cents_in(column, text) }
+  cents = text.to_int() else fail Mistake.too_large_in(column)
+  Amount.of(cents) else fail Mistake.too_large_in(column)
+}
+
+fn is_digits(text: Str) -> Bool {
+  not text.is_empty() and text.bytes.all(byte => byte.is_digit())
+}
+
+fn parse_period(row: CsvRow) -> Period {
+  proved require row.names.has("started") and row.names.has("ended")
+  spec period =
+    period_in(cell_in(row.names, row.cells, "started"), cell_in(row.names, row.cells, "ended"))
+  claim if succeeds { period == result } else { period is none }
+
+  started = parse_date(row, "started")
+  ended = parse_date(row, "ended")
+  if started is some(first) and ended is some(last) and last < first {
+    fail Mistake.ended_before_started
+  }
+
+  Period { started, ended }
+}
+
+fn parse_date(row: CsvRow, column: Str) -> Date? {
+  proved require row.names.has(column)
+
+  text = cell(row, column)
+  if text.is_empty() { return none }
+  Date.parse(text) else fail Mistake.not_a_date(column, text)
+}
+
+fn required_date(row: CsvRow, column: Str) -> Date {
+  proved require row.names.has(column)
+
+  parse_date(row, column) else fail Mistake.blank(column)
+}
