@@ -4,7 +4,7 @@ must only panic explicitly
 
 import time { Date }
 import unicode
-import ./columns { Layout, entry_columns, fits, has_all, source_columns, stub_columns }
+import ./columns { Column, Layout, is_layout_of }
 import ./file_format {
   cell_in, entry_in, pay_in, period_in, row_in, signed_cents_in, source_in, stub_in,
 }
@@ -20,7 +20,7 @@ import ./year { Period }
 pub data CsvRow { names: [Text], cells: [Text] } where names.size == cells.size
 
 pub fn parse_row(row: CsvRow, layout: Layout) -> Row {
-  proved require fits(layout, row.names)
+  proved require is_layout_of(layout, row.names)
   spec parsed = row_in(row.names, row.cells)
   claim if succeeds { parsed == result } else { parsed is none }
 
@@ -32,19 +32,18 @@ pub fn parse_row(row: CsvRow, layout: Layout) -> Row {
 }
 
 fn parse_source(row: CsvRow) -> Source {
-  proved require has_all(row.names, source_columns)
   claim if succeeds {
     source_in(row.names, row.cells) == result
   } else {
     source_in(row.names, row.cells) is none
   }
 
-  name = visible_cell(row, "source")
-  income_type = visible_cell(row, "type")
-  frequency = parse_frequency(required_cell(row, "frequency"))
-  pay = parse_pay(required_cell(row, "amount_cents"))
+  name = visible_cell(row, :source)
+  income_type = visible_cell(row, :income_type)
+  frequency = parse_frequency(required_cell(row, :frequency))
+  pay = parse_pay(required_cell(row, :amount_cents))
   period = parse_period(row)
-  payday = if row.names.has("payday") { parse_date(row, "payday") } else { none }
+  payday = parse_date(row, :payday)
   if payday is not none and Cycle.of(frequency) is none {
     fail Mistake.payday_not_allowed(frequency)
   }
@@ -53,27 +52,25 @@ fn parse_source(row: CsvRow) -> Source {
 }
 
 fn parse_stub(row: CsvRow) -> Item {
-  proved require has_all(row.names, stub_columns)
   spec stub = stub_in(row.names, row.cells)
   claim if succeeds { stub == result } else { stub is none }
 
-  name = visible_cell(row, "source")
-  income_type = visible_cell(row, "type")
-  frequency = parse_frequency(required_cell(row, "frequency"))
-  cents = parse_gross(required_cell(row, "gross_cents"))
-  day = required_date(row, "paid_on")
+  name = visible_cell(row, :source)
+  income_type = visible_cell(row, :income_type)
+  frequency = parse_frequency(required_cell(row, :frequency))
+  cents = parse_gross(required_cell(row, :gross_cents))
+  day = required_date(row, :paid_on)
   Item { kind: :stub, name, income_type, frequency, cents, day, period: parse_period(row) }
 }
 
 fn parse_entry(row: CsvRow) -> Item {
-  proved require has_all(row.names, entry_columns)
   spec entry = entry_in(row.names, row.cells)
   claim if succeeds { entry == result } else { entry is none }
 
-  name = visible_cell(row, "source")
-  income_type = visible_cell(row, "type")
-  cents = parse_amount(required_cell(row, "entry_cents"), "entry_cents")
-  day = required_date(row, "entered_on")
+  name = visible_cell(row, :source)
+  income_type = visible_cell(row, :income_type)
+  cents = parse_amount(required_cell(row, :entry_cents), "entry_cents")
+  day = required_date(row, :entered_on)
   period = parse_period(row)
   month = day.year_month()
   if period.started is some(first) and month < first.year_month() {
@@ -84,28 +81,24 @@ fn parse_entry(row: CsvRow) -> Item {
   Item { kind: :entry, name, income_type, frequency: :monthly, cents, day, period }
 }
 
-fn cell(row: CsvRow, column: Str) -> Text {
-  proved require row.names.has(column)
-  claim result == cell_in(row.names, row.cells, column)
+// An optional column that's left out is blank.
+fn cell(row: CsvRow, column: Column) -> Text {
+  claim result == cell_in(row.names, row.cells, column.heading)
 
-  at = row.names.find_where(name => name == column) else never
+  at = row.names.find_where(name => name == column.heading) else return ""
   unicode.trim(row.cells[at])
 }
 
-fn required_cell(row: CsvRow, column: Str) -> Text {
-  proved require row.names.has(column)
-
+fn required_cell(row: CsvRow, column: Column) -> Text {
   text = cell(row, column)
-  if text.is_empty() { fail Mistake.blank(column) }
+  if text.is_empty() { fail Mistake.blank(column.heading) }
   text
 }
 
 // A type that only looked blank would match a blank entry in the exclusion list.
-fn visible_cell(row: CsvRow, column: Str) -> Text {
-  proved require row.names.has(column)
-
+fn visible_cell(row: CsvRow, column: Column) -> Text {
   text = required_cell(row, column)
-  if spelling.key(text).is_empty() { fail Mistake.blank(column) }
+  if spelling.key(text).is_empty() { fail Mistake.blank(column.heading) }
   text
 }
 
@@ -152,13 +145,12 @@ fn is_digits(text: Str) -> Bool {
 }
 
 fn parse_period(row: CsvRow) -> Period {
-  proved require row.names.has("started") and row.names.has("ended")
   spec period =
     period_in(cell_in(row.names, row.cells, "started"), cell_in(row.names, row.cells, "ended"))
   claim if succeeds { period == result } else { period is none }
 
-  started = parse_date(row, "started")
-  ended = parse_date(row, "ended")
+  started = parse_date(row, :started)
+  ended = parse_date(row, :ended)
   if started is some(first) and ended is some(last) and last < first {
     fail Mistake.ended_before_started
   }
@@ -166,16 +158,12 @@ fn parse_period(row: CsvRow) -> Period {
   Period { started, ended }
 }
 
-fn parse_date(row: CsvRow, column: Str) -> Date? {
-  proved require row.names.has(column)
-
+fn parse_date(row: CsvRow, column: Column) -> Date? {
   text = cell(row, column)
   if text.is_empty() { return none }
-  Date.parse(text) else fail Mistake.not_a_date(column, text)
+  Date.parse(text) else fail Mistake.not_a_date(column.heading, text)
 }
 
-fn required_date(row: CsvRow, column: Str) -> Date {
-  proved require row.names.has(column)
-
-  parse_date(row, column) else fail Mistake.blank(column)
+fn required_date(row: CsvRow, column: Column) -> Date {
+  parse_date(row, column) else fail Mistake.blank(column.heading)
 }

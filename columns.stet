@@ -9,87 +9,56 @@ import ./problem { Mistake }
 
 pub type Layout = whole_sources | pay_stubs | ledger
 
-// The cells of started and ended may be blank, but their columns have to be there. Otherwise a
-// misspelled heading would count a partial-year job in full.
-pub const source_columns: [Str; 6] = [
-  "source", "type", "frequency", "amount_cents", "started", "ended",
-]
+// A file has a required column once, and an optional one at most once.
+pub type Need = required | optional | ignored
 
-pub const stub_columns: [Str; 7] = [
-  "source", "type", "frequency", "gross_cents", "paid_on", "started", "ended",
-]
+// If several columns are missing, the first one here is reported. The cells of started and ended
+// may be blank, but their columns are required. Otherwise a misspelled heading would count a
+// partial-year job in full.
+pub table Column | heading: Str   | whole_sources: Need | pay_stubs: Need | ledger: Need {
+  source         | "source"       | :required           | :required       | :required
+  income_type    | "type"         | :required           | :required       | :required
+  frequency      | "frequency"    | :required           | :required       | :ignored
+  amount_cents   | "amount_cents" | :required           | :ignored        | :ignored
+  gross_cents    | "gross_cents"  | :ignored            | :required       | :ignored
+  entry_cents    | "entry_cents"  | :ignored            | :ignored        | :required
+  paid_on        | "paid_on"      | :ignored            | :required       | :ignored
+  entered_on     | "entered_on"   | :ignored            | :ignored        | :required
+  started        | "started"      | :required           | :required       | :required
+  ended          | "ended"        | :required           | :required       | :required
+  payday         | "payday"       | :optional           | :ignored        | :ignored
+}
 
-pub const entry_columns: [Str; 6] = [
-  "source", "type", "entry_cents", "entered_on", "started", "ended",
-]
+fn Column.need_in(self, layout: Layout) -> Need {
+  match layout {
+    :whole_sources => @whole_sources
+    :pay_stubs => @pay_stubs
+    :ledger => @ledger
+  }
+}
 
 // Returns the kind of file, and the name of each column.
 pub fn parse_header(header: [Text]) -> (Layout, List<Text>) {
   claim succeeds == has_each_column_once(names_in(header))
-  claim if succeeds { result.1 == names_in(header) and fits(result.0, result.1) }
+  claim if succeeds {
+    result.1 == names_in(header) and is_layout_of(result.0, result.1)
+  }
 
   names = header.map(heading => unicode.trim(heading).lower_ascii())
   prove names == names_in(header)
-  proof columns_are_as_specified(names)
   layout = layout_of(names)
-  match layout {
-    :whole_sources => {
-      // The payday column may be left out.
-      if names.count(name => name == "payday") > 1 { fail repeated_column() }
-
-      check_columns(names, source_columns)
-    }
-    :pay_stubs => check_columns(names, stub_columns)
-    :ledger => check_columns(names, entry_columns)
-  }
-
+  check_columns(names, layout)
   (layout, names)
 }
 
-proof fn columns_are_as_specified(names: [Text]) {
-  spec is_good = has_each_column_once(names)
-  claim if names.has("amount_cents") and names.count_of("payday") <= 1 {
-    is_good == has_once(names, source_columns)
+// The kind of file goes by its column of amounts.
+pub spec fn is_layout_of(layout: Layout, names: [Text]) -> Bool {
+  match layout {
+    :whole_sources => names.has("amount_cents")
+    :pay_stubs =>
+      names.has("gross_cents") and not names.has("amount_cents") and not names.has("entry_cents")
+    :ledger => not names.has("amount_cents") and not names.has("gross_cents")
   }
-
-  claim if not names.has("amount_cents") and names.has("gross_cents") {
-    is_good == (has_once(names, stub_columns) and not names.has("entry_cents"))
-  }
-
-  claim if not names.has("amount_cents") and not names.has("gross_cents") {
-    is_good == has_once(names, entry_columns)
-  }
-
-  claim if not names.has("entry_cents") { not has_once(names, entry_columns) }
-
-  prove has_once(names, source_columns)
-    == (names.count_of("source") == 1
-      and names.count_of("type") == 1
-      and names.count_of("frequency") == 1
-      and names.count_of("amount_cents") == 1
-      and names.count_of("started") == 1
-      and names.count_of("ended") == 1)
-  prove has_once(names, stub_columns)
-    == (names.count_of("source") == 1
-      and names.count_of("type") == 1
-      and names.count_of("frequency") == 1
-      and names.count_of("gross_cents") == 1
-      and names.count_of("paid_on") == 1
-      and names.count_of("started") == 1
-      and names.count_of("ended") == 1)
-  prove has_once(names, entry_columns)
-    == (names.count_of("source") == 1
-      and names.count_of("type") == 1
-      and names.count_of("entry_cents") == 1
-      and names.count_of("entered_on") == 1
-      and names.count_of("started") == 1
-      and names.count_of("ended") == 1)
-}
-
-spec fn has_once(names: [Text], columns: [Str]) -> Bool {
-  opaque
-
-  every column in columns { names.count_of(column) == 1 }
 }
 
 fn layout_of(names: [Text]) -> Layout {
@@ -104,29 +73,37 @@ fn layout_of(names: [Text]) -> Layout {
   fail Mistake.no_amount_column
 }
 
-fn check_columns(names: [Text], columns: [Str]) {
-  claim succeeds == has_once(names, columns)
+fn check_columns(names: [Text], layout: Layout) {
+  proved require is_layout_of(layout, names)
+  claim succeeds == has_each_column_once(names)
 
-  if columns.any(column => names.count(name => name == column) > 1) { fail repeated_column() }
+  proof table_is_as_specified(names, layout)
+  if Column.all.any(column => column.is_repeated(names, layout)) {
+    fail Mistake.not_csv("{csv.ErrorKind.duplicate_column.message()}")
+  }
 
-  if columns.first_where(column => not names.has(column)) is some(column) {
-    fail Mistake.missing_column(column)
+  if Column.all.first_where(column => column.is_missing(names, layout)) is some(column) {
+    fail Mistake.missing_column(column.heading)
   }
 }
 
-// The header is that of this kind of file, and has every column that its rows are read from.
-pub spec fn fits(layout: Layout, names: [Text]) -> Bool {
-  match layout {
-    :whole_sources => has_all(names, source_columns)
-    :pay_stubs => has_all(names, stub_columns) and not names.has("amount_cents")
-    :ledger => has_all(names, entry_columns)
-      and not names.has("amount_cents")
-      and not names.has("gross_cents")
+fn Column.is_repeated(self, names: [Text], layout: Layout) -> Bool {
+  @need_in(layout) != :ignored and names.count(name => name == @heading) > 1
+}
+
+fn Column.is_missing(self, names: [Text], layout: Layout) -> Bool {
+  @need_in(layout) == :required and not names.has(@heading)
+}
+
+proof fn table_is_as_specified(names: [Text], layout: Layout) {
+  require is_layout_of(layout, names)
+  claim has_each_column_once(names) == every column in Column.all {
+    match column.need_in(layout) {
+      :required => names.count_of(column.heading) == 1
+      :optional => names.count_of(column.heading) <= 1
+      :ignored => true
+    }
+  } by {
+    cases layout
   }
 }
-
-pub spec fn has_all(names: [Text], columns: [Str]) -> Bool {
-  every column in columns { names.has(column) }
-}
-
-fn repeated_column() -> Mistake { :not_csv("{csv.ErrorKind.duplicate_column.message()}") }
