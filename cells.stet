@@ -41,7 +41,7 @@ fn parse_source(row: CsvRow) -> Source {
   name = visible_cell(row, :source)
   income_type = visible_cell(row, :income_type)
   frequency = parse_frequency(required_cell(row, :frequency))
-  pay = parse_pay(required_cell(row, :amount_cents))
+  pay = parse_pay(required_cell(row, :amount_cents), :amount_cents)
   period = parse_period(row)
   payday = parse_date(row, :payday)
   if payday is not none and Cycle.of(frequency) is none {
@@ -58,7 +58,7 @@ fn parse_stub(row: CsvRow) -> Item {
   name = visible_cell(row, :source)
   income_type = visible_cell(row, :income_type)
   frequency = parse_frequency(required_cell(row, :frequency))
-  cents = parse_gross(required_cell(row, :gross_cents))
+  cents = parse_pay(required_cell(row, :gross_cents), :gross_cents)
   day = required_date(row, :paid_on)
   Item { kind: :stub, name, income_type, frequency, cents, day, period: parse_period(row) }
 }
@@ -69,7 +69,7 @@ fn parse_entry(row: CsvRow) -> Item {
 
   name = visible_cell(row, :source)
   income_type = visible_cell(row, :income_type)
-  cents = parse_amount(required_cell(row, :entry_cents), "entry_cents")
+  cents = parse_amount(required_cell(row, :entry_cents), :entry_cents)
   day = required_date(row, :entered_on)
   period = parse_period(row)
   month = day.year_month()
@@ -116,32 +116,37 @@ table frequency_named(name: Str) -> Frequency? {
   else      => none
 }
 
-fn parse_pay(text: Str) -> Pay {
+// An amount that can't be negative, and can't be written -0 either.
+fn parse_pay(text: Str, column: Column) -> Pay {
   claim if succeeds { pay_in(text) == result } else { pay_in(text) is none }
 
-  if text.strip_prefix("-") is some(rest) and is_digits(rest) { fail Mistake.negative_amount }
-  if not is_digits(text) { fail Mistake.not_cents(text) }
-  cents = text.to_int() else fail Mistake.amount_too_large
-  Pay.of(cents) else fail Mistake.amount_too_large
+  if text.strip_prefix("-") is some(rest) and is_digits(rest) { fail negative(column) }
+  Pay(parse_amount(text, column))
 }
 
-fn parse_gross(text: Str) -> Pay {
-  claim if succeeds { pay_in(text) == result } else { pay_in(text) is none }
-
-  if text.strip_prefix("-") is some(rest) and is_digits(rest) { fail Mistake.negative_stub }
-  Pay(parse_amount(text, "gross_cents"))
-}
-
-fn parse_amount(text: Str, column: Str) -> Amount {
+fn parse_amount(text: Str, column: Column) -> Amount {
   claim if succeeds { signed_cents_in(text) == result } else { signed_cents_in(text) is none }
 
-  if not is_digits(text.strip_prefix("-") else text) { fail Mistake.not_cents_in(column, text) }
-  cents = text.to_int() else fail Mistake.too_large_in(column)
-  Amount.of(cents) else fail Mistake.too_large_in(column)
+  if not is_digits(text.strip_prefix("-") else text) { fail not_cents(column, text) }
+  cents = text.to_int() else fail too_large(column)
+  Amount.of(cents) else fail too_large(column)
 }
 
 fn is_digits(text: Str) -> Bool {
   not text.is_empty() and text.bytes.all(byte => byte.is_digit())
+}
+
+// amount_cents has Mistakes of its own, for the reason that problem.stet gives.
+fn negative(column: Column) -> Mistake {
+  if column == :amount_cents { :negative_amount } else { :negative_stub }
+}
+
+fn not_cents(column: Column, text: Str) -> Mistake {
+  if column == :amount_cents { :not_cents(text) } else { :not_cents_in(column.heading, text) }
+}
+
+fn too_large(column: Column) -> Mistake {
+  if column == :amount_cents { :amount_too_large } else { :too_large_in(column.heading) }
 }
 
 fn parse_period(row: CsvRow) -> Period {

@@ -22,7 +22,8 @@ pub type Mistake =
   | no_sources
   | blank(column: Text)
   | unknown_frequency(cell: Text)
-  // These three are about amount_cents.
+  // These three are about amount_cents. They date from when it was the only column of amounts, and
+  // stay apart from the next three because a Rust tool may match on them.
   | not_cents(cell: Text)
   | negative_amount
   | amount_too_large
