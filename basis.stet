@@ -13,7 +13,7 @@ pub type Basis =
   | stubs(Stubs)
   | ledger(Ledger)
 
-// The pay stubs behind a job, by file name and then line, with their sum and their paydays' range.
+// The pay stubs behind a job, by file name and then line, with their sum and their days' range.
 pub data Stubs { rows: List<Place>, total: Cents, earliest: Date, latest: Date }
 
 // The entries behind a business, by file name and then line, with their sums and their days' range.

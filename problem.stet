@@ -84,6 +84,7 @@ pub table Clash       | wording: Str {
   different_frequency | "don't agree on frequency"
   different_started   | "don't agree on started"
   different_ended     | "don't agree on ended"
+  // This is about two stubs' paid_on, and not the payday column.
   same_payday         | "have the same paid_on, so one may be a copy"
   same_month          | "are in the same month in different files, so one may be a copy"
   // The first row is the earliest entry, and the second is the latest.

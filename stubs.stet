@@ -11,12 +11,6 @@ import ./problem { Place, Problem }
 
 spec fn total_of(group: [Placed]) -> Int { group.sum(stub => stub.item.cents) }
 
-spec fn have_distinct_paydays(group: [Placed]) -> Bool {
-  every at, stub in group {
-    every before in 0..at { group[before].item.day != stub.item.day }
-  }
-}
-
 spec fn days_between(a: Placed, b: Placed) -> Int {
   (a.item.day.day_number() - b.item.day.day_number()).abs()
 }
@@ -41,7 +35,6 @@ spec fn are_spaced(group: [Placed], frequency: Frequency) -> Bool {
 
 pub spec fn are_good(group: [Placed]) -> Bool {
   item.agree(group)
-    and have_distinct_paydays(group)
     and (group.first() is some(first) and are_spaced(group, first.item.frequency))
     and total_of(group) <= Int.max_value()
 }
@@ -76,7 +69,7 @@ pub fn average(member: Str, group: [Placed]) -> Source {
   }
 
   item.check_agreement(member, group)
-  check_paydays(member, group)
+  check_no_copy(member, group)
   first = group[0]
   check_spacing(member, group, first.item.frequency)
   total = Cents.of(group.sum(stub => i128(stub.item.cents)))
@@ -97,13 +90,16 @@ pub fn average(member: Str, group: [Placed]) -> Source {
   }
 }
 
-// A second stub for one payday is probably a copy, and would pull the average toward itself.
-fn check_paydays(member: Str, group: [Placed]) {
-  claim succeeds == have_distinct_paydays(group)
+// `check_spacing` would refuse two stubs with the same paid_on too. This only runs ahead of it so
+// that they're reported first, and as a likely copy.
+fn check_no_copy(member: Str, group: [Placed]) {
+  claim succeeds == every at, stub in group {
+    every before in 0..at { group[before].item.day != stub.item.day }
+  }
 
   var seen = Map<Date, Place>()
   for at, stub in group {
-    // `seen` has just the paydays that are done.
+    // `seen` has just the days that are done.
     invariant every day, _ in seen {
       any done in 0..at { group[done].item.day == day }
     }

@@ -7,7 +7,7 @@ import ./year { Period }
 
 with Fs, Disk, FileInfo, FileControl = FakeDisk.new()
 
-const payday = date("2026-11-06")
+const november_6 = date("2026-11-06")
 
 // One stub for each amount, from line 2 on. Each was paid a week before the one above it.
 fn stubs_of(amounts: [Pay]) -> List<Placed> {
@@ -19,13 +19,13 @@ fn stubs_of(amounts: [Pay]) -> List<Placed> {
       income_type: "wages",
       frequency: :weekly,
       cents: amounts[at],
-      day: payday.plus_days(-7 * at) else panic("a test has few stubs"),
+      day: november_6.plus_days(-7 * at) else panic("a test has few stubs"),
       period: Period {},
     },
   })
 }
 
-test "a job is spelled as its first stub, and keeps the rows and the paydays behind it" {
+test "a job is spelled as its first stub, and keeps the rows and the days behind it" {
   expect average("Ana", stubs_of([41_250, 39_000, 43_000])) == Source {
     name: "Diner",
     income_type: "wages",
@@ -36,7 +36,7 @@ test "a job is spelled as its first stub, and keeps the rows and the paydays beh
       rows: [line(2), line(3), line(4)],
       total: 123_250,
       earliest: date("2026-10-23"),
-      latest: payday,
+      latest: november_6,
     }),
   }
 }
@@ -172,11 +172,11 @@ test "stubs that clash are both named, with the reason" {
   both = "Ana/a.csv, line 2 and Ana/a.csv, line 4 are for one source, but"
   expect complaint_with_last(Item { ..last, frequency: :biweekly })
     == "{both} don't agree on frequency"
-  expect complaint_with_last(Item { ..last, period: Period { started: payday } })
+  expect complaint_with_last(Item { ..last, period: Period { started: november_6 } })
     == "{both} don't agree on started"
-  expect complaint_with_last(Item { ..last, period: Period { ended: payday } })
+  expect complaint_with_last(Item { ..last, period: Period { ended: november_6 } })
     == "{both} don't agree on ended"
-  expect complaint_with_last(Item { ..last, day: payday })
+  expect complaint_with_last(Item { ..last, day: november_6 })
     == "{both} have the same paid_on, so one may be a copy"
 }
 
@@ -285,7 +285,8 @@ test cents_with_second_stub {
   "annual", "2026-07-05"      => 100_000
 }
 
-// Days after `payday`. There are few, so that stubs are often too close or just far enough apart.
+// Days after `november_6`. There are few, so that stubs are often too close or just far enough
+// apart.
 type DaysLater = Int where 0 <= it < 40
 type Schedule = List<DaysLater> where 1 <= it.size <= 5
 
@@ -305,7 +306,7 @@ test "stubs in any order are refused just if two are too close, and those two ar
   var group = stubs_of(List<Pay>.filled(days.size, 100))
   for at, later in days {
     group[at].item.frequency = frequency
-    group[at].item.day = payday.plus_days(later) else panic("a schedule is short")
+    group[at].item.day = november_6.plus_days(later) else panic("a schedule is short")
   }
 
   if days.any(a => days.any(b => 0 < b - a <= limit)) {

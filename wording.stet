@@ -40,8 +40,8 @@ pub spec fn stubs_clause(stubs: Stubs, pay: Int) -> [u8] {
   opaque
 
   count = stubs.rows.size
-  paydays = time.date_text(stubs.earliest) + " to " + time.date_text(stubs.latest)
-  span = counted(count, "stub") + " (" + paydays + ")"
+  days = time.date_text(stubs.earliest) + " to " + time.date_text(stubs.latest)
+  span = counted(count, "stub") + " (" + days + ")"
   money(stubs.total) + " over " + span + " " + average_clause(stubs.total, count, pay)
 }
 
