@@ -1,6 +1,8 @@
 // Gathers a member's rows into sources. A whole-source row is one by itself, and each job's stubs
 // and each business's entries make one.
 
+part proofs/gather
+
 must only panic explicitly
 
 import ./household { Household, Sources }
@@ -14,169 +16,7 @@ import ./stubs
 
 // Stubs are for the same job if their names and types match. Entries are for the same business if
 // their names do, so that a second type can't take its money out away from its money in.
-type Identity = (Kind, Text, Text)
-
-spec fn identity_of(item: Item) -> Identity {
-  opaque
-
-  claim result.0 == item.kind
-
-  match item.kind {
-    :stub => (item.kind, spelling.key(item.name), spelling.key(item.income_type))
-    :entry => (item.kind, spelling.key(item.name), "")
-  }
-}
-
-spec fn belong_together(a: Item, b: Item) -> Bool { identity_of(a) == identity_of(b) }
-
-// All the items that are for the same source as `item`.
-spec fn group_of(item: Item, items: [Placed]) -> [Placed] {
-  opaque
-
-  claim every each in result { items.has(each) and belong_together(each.item, item) }
-  claim every each in items {
-    if belong_together(each.item, item) { result.has(each) }
-  }
-
-  claim result.size <= items.size
-
-  items.filter(each => belong_together(each.item, item))
-}
-
-spec fn starts_group(place: Place, item: Item, items: [Placed]) -> Bool {
-  group_of(item, items).first() is some(first) and first.place == place
-}
-
-spec fn is_good_group(group: [Placed], kind: Kind) -> Bool {
-  opaque
-
-  match kind {
-    :stub => stubs.are_good(group)
-    :entry => ledger.is_good(group)
-  }
-}
-
-spec fn is_made_from(source: Source, group: [Placed], kind: Kind) -> Bool {
-  opaque
-
-  claim if result { rows_behind(source) == group.map(each => each.place) }
-
-  match kind {
-    :stub => stubs.is_average_of(source, group)
-    :entry => ledger.is_net_of(source, group)
-  }
-}
-
-pub spec fn can_gather(rows: Rows) -> Bool {
-  every _, row in rows {
-    if row is :item(item) { is_good_group(group_of(item, items_in(rows)), item.kind) }
-  }
-}
-
-// Each source is listed once, at its first row, and is made from just its own rows.
-spec fn are_sources_of(sources: Sources, rows: Rows) -> Bool {
-  (every place, _ in sources { rows.has(place) }) and every place, row in rows {
-    is_listing_of(sources.get(place), place, row, items_in(rows))
-  }
-}
-
-// Whether `listed` is what belongs at the place of `row`.
-spec fn is_listing_of(listed: Source?, place: Place, row: Row, items: [Placed]) -> Bool {
-  match row {
-    :whole(source) => listed == source
-    :item(item) => {
-      if starts_group(place, item, items) {
-        listed is some(source) and is_made_from(source, group_of(item, items), item.kind)
-      } else {
-        listed is none
-      }
-    }
-  }
-}
-
-spec fn rows_behind(source: Source) -> [Place] {
-  match source.basis {
-    :whole_source => []
-    :stubs(job) => job.rows
-    :ledger(business) => business.rows
-  }
-}
-
-// One source has this row behind it, once, and no other has it at all.
-spec fn is_in_one_source(place: Place, sources: Sources) -> Bool {
-  any at, source in sources {
-    rows_behind(source).count_of(place) == 1
-      and every other_at, other in sources { other_at == at or not rows_behind(other).has(place) }
-  }
-}
-
-// However items are matched, no stub or entry is lost or counted twice.
-pub proof fn each_item_is_in_one_source(sources: Sources, rows: Rows, place: Place, item: Item) {
-  require are_sources_of(sources, rows), rows.get(place) == :item(item)
-  claim is_in_one_source(place, sources)
-
-  spec items = items_in(rows)
-  spec group = group_of(item, items)
-
-  // The source that has this item is the one that's listed at its group's first row.
-  has_a_first_row(item, rows)
-  spec at = group[0].place
-  prove starts_group(at, group[0].item, items)
-  prove sources.get(at) is some(source) and is_made_from(source, group, item.kind)
-  prove group.has(Placed { place, item })
-  prove group.count(each => each.place == place) <= 1 by { unfold group_of(item, items) }
-  prove rows_behind(sources[at]).count_of(place) == 1
-  prove every other_at, other in sources {
-    other_at == at or not rows_behind(other).has(place)
-  } by {
-    if rows_behind(other).has(place) { is_listed_at_first(sources, rows, place, item, other_at) }
-  }
-}
-
-// A source that has an item behind it is the one at the start of that item's group.
-proof fn is_listed_at_first(sources: Sources, rows: Rows, place: Place, item: Item, at: Place) {
-  require are_sources_of(sources, rows), rows.get(place) == :item(item)
-  require sources.get(at) is some(source) and rows_behind(source).has(place)
-
-  spec items = items_in(rows)
-  claim starts_group(at, item, items)
-
-  prove is_listing_of(sources.get(at), at, rows[at], items)
-  if rows[at] is :item(first) {
-    prove any each in group_of(first, items) { each.place == place }
-    share_a_group(item, first, items)
-  }
-}
-
-// A business is the net of all its member's entries that have its name, so none of its money out is
-// left to make a loss somewhere else.
-pub proof fn each_business_is_netted_whole(sources: Sources, rows: Rows, at: Place) {
-  require are_sources_of(sources, rows), sources.has(at), sources[at].basis is :ledger(_)
-
-  spec name = spelling.key(sources[at].name)
-  spec entries =
-    items_in(rows).filter(each => each.item.kind == :entry and spelling.key(each.item.name) == name)
-  claim ledger.is_net_of(sources[at], entries)
-
-  spec items = items_in(rows)
-  prove is_listing_of(sources.get(at), at, rows[at], items)
-  if rows[at] is :item(first) {
-    prove first.kind == :entry and ledger.is_net_of(sources[at], group_of(first, items))
-    prove spelling.key(first.name) == name
-    filter_same(
-      items,
-      each => belong_together(each.item, first),
-      each => each.item.kind == :entry and spelling.key(each.item.name) == name,
-    )
-  }
-}
-
-// The same members, each with the sources that their own rows make.
-pub spec fn is_gathered_from(household: Household, members: Map<Text, Rows>) -> Bool {
-  (every name, _ in household { members.has(name) }) and every name, rows in members {
-    household.get(name) is some(sources) and can_gather(rows) and are_sources_of(sources, rows)
-  }
-}
+type Identity = job(name: Text, income_type: Text) | business(name: Text)
 
 pub fn gather_household(members: Map<Text, Rows>) -> Household {
   claim succeeds == every _, rows in members { can_gather(rows) }
@@ -256,8 +96,11 @@ fn group_items(items: [Placed]) -> Map<Identity, List<Placed>> {
 fn key_of(item: Item) -> Identity {
   claim result == identity_of(item)
 
-  income_type = if item.kind == :stub { spelling.key(item.income_type) } else { "" }
-  (item.kind, spelling.key(item.name), income_type)
+  name = spelling.key(item.name)
+  match item.kind {
+    :stub => :job(name, spelling.key(item.income_type))
+    :entry => :business(name)
+  }
 }
 
 fn combine(member: Str, group: [Placed], kind: Kind) -> Source {
@@ -271,23 +114,97 @@ fn combine(member: Str, group: [Placed], kind: Kind) -> Source {
   }
 }
 
-proof fn share_a_group(a: Item, b: Item, items: [Placed]) {
-  require belong_together(a, b)
-  claim group_of(a, items) == group_of(b, items)
+// The rest of this file is the rules that the code above is proved to follow.
 
-  filter_same(items, each => belong_together(each.item, a), each => belong_together(each.item, b))
+// The same members, each with the sources that their own rows make.
+pub spec fn is_gathered_from(household: Household, members: Map<Text, Rows>) -> Bool {
+  (every name, _ in household { members.has(name) }) and every name, rows in members {
+    household.get(name) is some(sources) and can_gather(rows) and are_sources_of(sources, rows)
+  }
 }
 
-// An item's group starts at a row of the same kind, which has the same group.
-proof fn has_a_first_row(item: Item, rows: Rows) {
-  require any _, row in rows { row == :item(item) }
+pub spec fn can_gather(rows: Rows) -> Bool {
+  every _, row in rows {
+    if row is :item(item) { is_good_group(group_of(item, items_in(rows)), item.kind) }
+  }
+}
 
-  spec items = items_in(rows)
-  spec group = group_of(item, items)
-  claim group.first() is some(first)
-    and rows.get(first.place) == :item(first.item)
-    and first.item.kind == item.kind
-    and group_of(first.item, items) == group
+// Each source is listed once, at its first row, and is made from just its own rows.
+spec fn are_sources_of(sources: Sources, rows: Rows) -> Bool {
+  (every place, _ in sources { rows.has(place) }) and every place, row in rows {
+    is_listing_of(sources.get(place), place, row, items_in(rows))
+  }
+}
 
-  share_a_group(group[0].item, item, items)
+// Whether `listed` is what belongs at the place of `row`.
+spec fn is_listing_of(listed: Source?, place: Place, row: Row, items: [Placed]) -> Bool {
+  match row {
+    :whole(source) => listed == source
+    :item(item) => {
+      if starts_group(place, item, items) {
+        listed is some(source) and is_made_from(source, group_of(item, items), item.kind)
+      } else {
+        listed is none
+      }
+    }
+  }
+}
+
+spec fn identity_of(item: Item) -> Identity {
+  opaque
+
+  claim (result is :job(_, _)) == (item.kind == :stub)
+
+  match item.kind {
+    :stub => :job(spelling.key(item.name), spelling.key(item.income_type))
+    :entry => :business(spelling.key(item.name))
+  }
+}
+
+spec fn belong_together(a: Item, b: Item) -> Bool { identity_of(a) == identity_of(b) }
+
+// All the items that are for the same source as `item`.
+spec fn group_of(item: Item, items: [Placed]) -> [Placed] {
+  opaque
+
+  claim every each in result { items.has(each) and belong_together(each.item, item) }
+  claim every each in items {
+    if belong_together(each.item, item) { result.has(each) }
+  }
+
+  claim result.size <= items.size
+
+  items.filter(each => belong_together(each.item, item))
+}
+
+spec fn starts_group(place: Place, item: Item, items: [Placed]) -> Bool {
+  group_of(item, items).first() is some(first) and first.place == place
+}
+
+spec fn is_good_group(group: [Placed], kind: Kind) -> Bool {
+  opaque
+
+  match kind {
+    :stub => stubs.are_good(group)
+    :entry => ledger.is_good(group)
+  }
+}
+
+spec fn is_made_from(source: Source, group: [Placed], kind: Kind) -> Bool {
+  opaque
+
+  claim if result { rows_behind(source) == group.map(each => each.place) }
+
+  match kind {
+    :stub => stubs.is_average_of(source, group)
+    :entry => ledger.is_net_of(source, group)
+  }
+}
+
+spec fn rows_behind(source: Source) -> [Place] {
+  match source.basis {
+    :whole_source => []
+    :stubs(job) => job.rows
+    :ledger(business) => business.rows
+  }
 }
