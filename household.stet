@@ -66,7 +66,7 @@ pub spec fn total_of(household: Household, year: Year, exclusions: [Text]) -> In
   household.entry_list().sum(entry => member_total(entry.value, year, exclusions))
 }
 
-pub fn assess(household: Household, year: Year, exclusions: [Text]) -> HouseholdIncome {
+pub fn add_up(household: Household, year: Year, exclusions: [Text]) -> HouseholdIncome {
   claim if succeeds { result.is_right(year, exclusions) }
   claim if succeeds { result.accounts_for(household) }
 
@@ -86,7 +86,7 @@ pub fn assess(household: Household, year: Year, exclusions: [Text]) -> Household
       == total
     invariant every _, member in members { member.is_right(year, exclusions) }
 
-    members[name] = assess_member(sources, year, exclusions)
+    members[name] = add_up_member(sources, year, exclusions)
   }
 
   cents = fit(maps.sum(members, member => member.total.cents))
@@ -94,7 +94,7 @@ pub fn assess(household: Household, year: Year, exclusions: [Text]) -> Household
   HouseholdIncome { members, total: Figure { cents, explanation: explain_sum(terms, cents) } }
 }
 
-fn assess_member(sources: Sources, year: Year, exclusions: [Text]) -> MemberIncome {
+fn add_up_member(sources: Sources, year: Year, exclusions: [Text]) -> MemberIncome {
   claim if succeeds { result.is_right(year, exclusions) }
   claim if succeeds { result.accounts_for(sources) }
   spec total = member_total(sources, year, exclusions)

@@ -2,7 +2,7 @@ import ./helpers { line, year_2027 }
 import ./pay { Frequency, Pay, max_pay }
 import ./year { Period }
 
-fn in_2027(household: Household) -> HouseholdIncome { assess(household, year_2027, ["snap"]) }
+fn in_2027(household: Household) -> HouseholdIncome { add_up(household, year_2027, ["snap"]) }
 
 fn source(name: Str, income_type: Str, pay: Pay, frequency: Frequency) -> Source {
   Source { name, income_type, pay, frequency, period: Period {} }

@@ -57,42 +57,15 @@ export fn recertify(
   claim never uses files except [files.read]
 
   year = Year.starting(first_day)
-  assess(read_household(system.any_path(household_folder)), year, exclusions)
+  members = read_household(system.any_path(household_folder))
+  repeats.check(members, year)
+  household.add_up(members, year, exclusions)
 }
 
 // No member is there twice or has a source that's listed twice, and the total fits in 64 bits.
 spec fn is_acceptable(members: Household, year: Year, exclusions: [Text]) -> Bool {
-  repeats.has_distinct_members(members)
-    and (every _, sources in members { repeats.has_no_repeat(sources, year) })
+  repeats.has_none(members, year)
     and household.total_of(members, year, exclusions) <= Int.max_value()
-}
-
-fn assess(members: Household, year: Year, exclusions: [Text]) -> HouseholdIncome {
-  claim succeeds == is_acceptable(members, year, exclusions)
-  claim if succeeds {
-    result.is_right(year, exclusions) and result.accounts_for(members)
-  }
-
-  // A caseworker is sent to two rows, or two folders, that really do repeat each other.
-  claim if fails Problem.listed_twice(name, first, second) {
-    members.get(name) is some(sources) and repeats.is_repeat_at(sources, first, second, year)
-  }
-
-  claim if fails Problem.same_member(first, second) {
-    repeats.are_same_member(members, first, second)
-  }
-
-  if repeats.find_member(members) is some((first, second)) {
-    fail Problem.same_member(first, second)
-  }
-
-  for name, sources in members {
-    if repeats.find(sources, year) is some((first, second)) {
-      fail Problem.listed_twice(name, first, second)
-    }
-  }
-
-  household.assess(members, year, exclusions)
 }
 
 // These are just the members that the disk listed, each with the rows of the files that it gave.

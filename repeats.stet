@@ -1,37 +1,38 @@
-// Finds what would be counted twice: a member whose folder was copied, or a source that a member's
-// files list twice, as a copied file would, or a whole-source row beside the same job's stubs.
+// Refuses what would be counted twice: a member whose folder was copied, or a source that a
+// member's files list twice, as a copied file would, or a whole-source row beside the same job's
+// stubs.
 
 must only panic explicitly
 
 import ./household { Household, Sources }
 import ./income { Source }
-import ./problem { Place }
+import ./problem { Place, Problem }
 import ./spelling
 import ./year { Days, Year }
 
 data Listing { place: Place, days: Days }
 
 // Counting both would count some day's income twice.
-pub spec fn are_repeats(a: Source, b: Source, year: Year) -> Bool {
+spec fn are_repeats(a: Source, b: Source, year: Year) -> Bool {
   spelling.key(a.name) == spelling.key(b.name)
     and spelling.key(a.income_type) == spelling.key(b.income_type)
     and any day in year.first..=year.last { a.period.covers(day) and b.period.covers(day) }
 }
 
-pub spec fn is_repeat_at(sources: Sources, first: Place, second: Place, year: Year) -> Bool {
+spec fn is_repeat_at(sources: Sources, first: Place, second: Place, year: Year) -> Bool {
   first != second
     and sources.get(first) is some(a)
     and sources.get(second) is some(b)
     and are_repeats(a, b, year)
 }
 
-pub spec fn has_no_repeat(sources: Sources, year: Year) -> Bool {
+spec fn has_no_repeat(sources: Sources, year: Year) -> Bool {
   every first, a in sources {
     every second, b in sources { first == second or not are_repeats(a, b, year) }
   }
 }
 
-pub spec fn has_distinct_members(household: Household) -> Bool {
+spec fn has_distinct_members(household: Household) -> Bool {
   every first, _ in household {
     every second, _ in household {
       first == second or spelling.key(first) != spelling.key(second)
@@ -39,15 +40,37 @@ pub spec fn has_distinct_members(household: Household) -> Bool {
   }
 }
 
-pub spec fn are_same_member(household: Household, first: Text, second: Text) -> Bool {
+spec fn are_same_member(household: Household, first: Text, second: Text) -> Bool {
   first != second
     and household.has(first)
     and household.has(second)
     and spelling.key(first) == spelling.key(second)
 }
 
+pub spec fn has_none(household: Household, year: Year) -> Bool {
+  has_distinct_members(household) and every _, sources in household { has_no_repeat(sources, year) }
+}
+
+pub fn check(household: Household, year: Year) {
+  claim succeeds == has_none(household, year)
+
+  // A caseworker is sent to two rows, or two folders, that really do repeat each other.
+  claim if fails Problem.listed_twice(name, first, second) {
+    household.get(name) is some(sources) and is_repeat_at(sources, first, second, year)
+  }
+
+  claim if fails Problem.same_member(first, second) { are_same_member(household, first, second) }
+
+  if find_member(household) is some((first, second)) { fail Problem.same_member(first, second) }
+  for name, sources in household {
+    if find(sources, year) is some((first, second)) {
+      fail Problem.listed_twice(name, first, second)
+    }
+  }
+}
+
 // Returns two members whose names match.
-pub fn find_member(household: Household) -> (Text, Text)? {
+fn find_member(household: Household) -> (Text, Text)? {
   claim if result is some((first, second)) { are_same_member(household, first, second) }
   claim if result is none { has_distinct_members(household) }
 
@@ -76,7 +99,7 @@ spec fn key_of(source: Source) -> (Text, Text) {
 
 // Returns two sources that have the same name and type, and share a day of the year. Those that
 // don't share one are fine, since that's how a raise or a return to a job is written.
-pub fn find(sources: Sources, year: Year) -> (Place, Place)? {
+fn find(sources: Sources, year: Year) -> (Place, Place)? {
   claim if result is some((first, second)) { is_repeat_at(sources, first, second, year) }
   claim if result is none { has_no_repeat(sources, year) }
 
