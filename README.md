@@ -13,7 +13,7 @@ Build the crate, and run the small caller in hosts/rust on the sample household:
 
 It prints a worksheet, with lines like these:
 
-      Main Street Diner (pay-stubs.csv, line 2)
+      Main Street Diner (jobs.csv, line 2)
         $412.50 weekly x 52 = $21,450.00 a year
         "wages" isn't on the exclusion list; $21,450.00 x 181 of 365 days (2027-01-01 to 2027-06-30) = $10,636.84, rounded down
     Household: $27,413.60 (Ana) + $8,400.00 (Luis) = $35,813.60

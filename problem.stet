@@ -6,7 +6,8 @@ import ./pay { Frequency }
 import ./spelling { one_line }
 import ./wording
 
-// Where a source is written: a file in its member's folder, and a line that counts from 1.
+// Where a row is written: a file in its member's folder, and a line that counts from 1.
+// Stubs and entries each have one, and a source is listed at that of its first row.
 pub data Place { file: Text, line: Int }
 
 // What's wrong with a line of an income file.
