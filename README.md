@@ -1,31 +1,65 @@
 # recert
 
-A library that a housing agency's Rust case tool calls to recertify a household's income. It reads
-the household's folder, averages pay stubs, nets ledgers, annualizes each source, prorates those that
-cover part of the year or counts their paydays, and leaves out the excluded types. It returns a total
-for each member and for the household, in whole cents, and each figure has a line that explains it.
+A housing agency has to recertify each household's income every year. This library works that income
+out for the agency's case tool, which is written in Rust.
+
+The tool gives it a household's folder of CSV files, the first day of the year to certify, and a list
+of the types of income to exclude. The library finds what each job, benefit or business pays in a
+full year, counts the part of that which falls in this year, and leaves out the excluded types. It
+returns a total for each member and for the household, in whole cents, and each figure has a line that
+explains it. If it can't understand a file, it says where and returns no total.
 
 ## Try it
-Build the crate, and run the small caller in hosts/rust on the sample household:
+The sample household in examples/rivera has two members and three files. This is
+Ana/award-letters.csv:
+
+    source,type,frequency,amount_cents,started,ended
+    Foster care payment,foster care,monthly,65000,,
+
+This is Ana/jobs.csv, in which one job ends in June and the next starts in July:
+
+    source,type,frequency,amount_cents,started,ended
+    Main Street Diner,wages,weekly,41250,2024-05-06,2027-06-30
+    County Hospital,wages,biweekly,128000,2027-07-01,
+
+This is Luis/lawn-care.csv:
+
+    source,type,frequency,amount_cents,started,ended
+    Lawn care,self-employment,annual,840000,,
+
+You need `stet` and Rust's `cargo`. From the top of this project, build the library as a Rust crate:
 
     stet release recert.stet --lib rust -o dist/rust
+
+Then run the small caller in hosts/rust, which stands in for the case tool. Its arguments are the
+folder, the year's first day and any excluded types:
+
     cargo run --quiet --manifest-path hosts/rust/Cargo.toml -- examples/rivera 2027-01-01 "foster care"
 
-It prints a worksheet, with lines like these:
+It prints this worksheet:
 
+    Ana
+      Foster care payment (award-letters.csv, line 2)
+        $650.00 monthly x 12 = $7,800.00 a year
+        "foster care" is on the exclusion list, so it counts as $0.00
       Main Street Diner (jobs.csv, line 2)
         $412.50 weekly x 52 = $21,450.00 a year
         "wages" isn't on the exclusion list; $21,450.00 x 181 of 365 days (2027-01-01 to 2027-06-30) = $10,636.84, rounded down
+      County Hospital (jobs.csv, line 3)
+        $1,280.00 every two weeks x 26 = $33,280.00 a year
+        "wages" isn't on the exclusion list; $33,280.00 x 184 of 365 days (2027-07-01 to 2027-12-31) = $16,776.76, rounded down
+      Total: $0.00 (Foster care payment) + $10,636.84 (Main Street Diner) + $16,776.76 (County Hospital) = $27,413.60
+    Luis
+      Lawn care (lawn-care.csv, line 2)
+        $8,400.00 once a year x 1 = $8,400.00 a year
+        "self-employment" isn't on the exclusion list; paid all year (2027-01-01 to 2027-12-31), so it counts in full as $8,400.00
+      Total: $8,400.00 (Lawn care) = $8,400.00
     Household: $27,413.60 (Ana) + $8,400.00 (Luis) = $35,813.60
 
-The household in examples/chen has pay stubs and a ledger:
-
-      Corner Bakery (stubs-2026-11.csv, line 2)
-        Stubs: stubs-2026-11.csv, lines 2, 3; stubs-2026-12.csv, line 2
-        $1,232.50 over 3 stubs (2026-11-20 to 2026-12-04) averages $410.83, rounded down; $410.83 weekly x 52 = $21,363.16 a year
+To see pay stubs and a ledger, run it on examples/chen instead.
 
 ## Call it
-Add `stet_recert = { path = "dist/rust" }` to your dependencies.
+Add `stet_recert = { path = "dist/rust" }` to your dependencies, and await `recertify`:
 
 ```rust
 use stet_recert::{recertify, TimeDate};
@@ -51,15 +85,21 @@ Explanations and a `Problem`'s message are safe to print. Names and cells come a
 folder, so pass one through `one_line` before you print it, or it could pass for another line.
 
 ## A household's folder
-It has a folder for each member, which is empty if they have no income. A member's files are UTF-8
-CSV, of three kinds that are told apart by the header.
+A household's folder has a folder for each member, which is empty if they have no income. A member's
+files are CSV in UTF-8, and their names end in `.csv`. A file has whole sources, pay stubs or a
+ledger, and its header says which.
+
+Names that start with a dot are passed over, unless they end in `.csv` and don't start with `._`.
+Those are refused, and so is anything else in the folder, including a link, since it might hold income.
+So that nothing counts twice, a household is also refused if two members' names match, or if two of a
+member's sources have matching names and types and share a day of the year.
 
 Don't type `"` as a ditto mark, since CSV takes everything between two of them for one cell. A cell
 is refused if it has both a line break and enough commas to be a row, which is one fewer than the
 header has columns, or more.
 
 ### Whole sources
-A file with `amount_cents` has these, whatever other columns it has:
+A file with an `amount_cents` column has whole sources, whatever other columns it has:
 
     source,type,frequency,amount_cents,started,ended
     Main Street Diner,wages,weekly,41250,2024-05-06,2027-06-30
@@ -78,13 +118,17 @@ A file with `amount_cents` has these, whatever other columns it has:
 
 A once-a-year row whose `started` and `ended` are the same day is a *single payment*, such as a
 dividend. It counts in full if that day is in the year, and as zero if it isn't. Every other row
-with dates and no `payday` is prorated, including a yearly salary that starts in October.
+with dates and no `payday` is *prorated*, including a benefit, or a yearly salary that starts in
+October. That means that it counts for its share of the year's 365 or 366 days, including its first
+and its last, rounded down to a cent.
 
 A row with a `payday` counts for its pay amount times its paydays in the year, from `started` through
 `ended`:
 
     source,type,frequency,amount_cents,started,ended,payday
     State,ssi,monthly,100000,2027-02-01,2027-02-28,2026-12-03
+
+In 2027, that row counts for one payment:
 
     "ssi" isn't on the exclusion list; $1,000.00 x 1 payday (2027-02-03 to 2027-02-03) = $1,000.00
 
@@ -95,12 +139,12 @@ that's paid at each month's end. Nothing moves for a weekend or a holiday. A `pa
 twice-a-month or once-a-year row is refused, and files of stubs and ledgers ignore the column.
 
 No row counts for more than its full year, so its 53rd weekly, 27th biweekly or 13th monthly payday
-adds nothing:
+adds nothing. A weekly job that's paid on 2027-01-01 is explained like this:
 
     "wages" isn't on the exclusion list; 53 paydays (2027-01-01 to 2027-12-31), capped at a full year: $412.50 x 52 = $21,450.00
 
 ### Pay stubs
-A row is one paycheck:
+In a file of pay stubs, a row is one paycheck:
 
     source,type,frequency,gross_cents,paid_on,started,ended
     Corner Bakery,wages,weekly,41250,2026-11-20,2025-03-03,
@@ -118,7 +162,7 @@ days apart or fewer:
 Stubs that are far apart are accepted, since some may be missing.
 
 ### Ledgers
-A row is money in or, with a minus sign, money out:
+In a ledger, a row is money in or, with a minus sign, money out:
 
     source,type,entry_cents,entered_on,started,ended
     Bike repair,self-employment,250000,2026-09-05,,
@@ -141,41 +185,66 @@ a job or a business is treated as a whole-source row with that amount would be.
 NOTES.md has the finer rules.
 
 ## Limits
-Each of these can give a wrong total with no refusal.
+Each of these can give a wrong total with no refusal. Read those for any file, and then those for
+the kind of file that you have.
+
+### Any file
 - **A misspelled type counts.** There's no list of all types, so `foster_care` counts in full even
   if `foster care` is excluded. The source's explanation begins with its type, so check it there.
 - **A misspelled source is another source.** A stub from `Corner Bakry` is annualized by itself, on
   top of those from `Corner Bakery`.
-- **Stubs that are far enough apart are all taken for regular paychecks.** Stubs 14 days apart that
-  are marked `weekly` count double, and a bonus that's paid far enough from other stubs is still
-  averaged in.
-- **A ledger is always taken as monthly,** so a year's or a quarter's total belongs in a whole-source
-  row.
-- **A ledger's money out is only set against its own entries,** and not against stubs, a whole-source
-  row or entries under another name.
-- **A part month counts as whole.** A ledger from September 30 to October 1 is divided by two months.
-- **A missing month counts as idle.** If October's file is left out, September's and November's
-  entries are still divided by three months.
-- **A seasonal business needs zero entries to mark its idle first and last months.** Otherwise a
-  summer's monthly average is counted twelve times.
+- **A pay period's dates in `started` and `ended` are taken for the job's.** A stub that gives a week
+  in November 2026 there counts as zero in 2027.
+- **A file that's cut short can pass,** since a file needn't end with a line break. If its last cell
+  is 41250 cut to 412, that's what is counted.
+- **Ditto marks in three columns side by side can still hide a row,** since no one cell then has
+  enough commas to be refused.
+
+### A file of whole sources
+- **A misspelled optional heading is ignored.** If `payday` is headed `pay day`, the rows are
+  prorated, so the February benefit above counts as $920.54 and not $1,000.00.
+- **A once-a-year payment with only a `started` is prorated.** A $500.00 dividend that starts on
+  2027-12-01 counts as $42.46. Give it the same day in `ended` to make it a single payment.
 - **A yearly salary row that covers one day is taken for a single payment,** so the whole salary
   counts.
 - **A job that's split into two rows can count for more than its full year,** by an extra payday, or
   if only one row has a `payday`.
 - **A last check that arrives after `ended` isn't counted** for a source with a `payday`, even if
   it's for work that was done before then.
-- **A file that's cut short can pass,** since a file needn't end with a line break. If its last cell
-  is 41250 cut to 412, that's what is counted.
-- **Ditto marks in three columns side by side can still hide a row,** since no one cell then has
-  enough commas to be refused.
+
+### A file of pay stubs
+- **Stubs that are far enough apart are all taken for regular paychecks.** Stubs 14 days apart that
+  are marked `weekly` count double, and a bonus that's paid far enough from other stubs is still
+  averaged in.
+- **One overtime stub under its own type is taken as paid every period.** A single weekly stub of
+  $200.00 with the type `overtime` adds $10,400.00 to the year.
+- **An old stub is averaged in, even one from before `started`.** A stub from 2019 weighs as much as
+  last week's.
+
+### A ledger
+- **A ledger is always taken as monthly,** so a year's or a quarter's total belongs in a whole-source
+  row.
+- **A ledger's money out is only set against its own entries,** and not against stubs, a whole-source
+  row or entries under another name. A whole-source row of `sales` counts in full beside a ledger of
+  `expense` with the same name.
+- **A part month counts as whole.** A ledger from September 30 to October 1 is divided by two months.
+- **A missing month counts as idle.** If October's file is left out, September's and November's
+  entries are still divided by three months.
+- **A seasonal business needs zero entries to mark its idle first and last months.** Otherwise a
+  summer's monthly average is counted twelve times.
+- **A shared ledger in two members' folders counts twice.** Put a couple's business in just one of
+  their folders.
+
+### The folder
 - **A hidden folder isn't looked into,** so `Ana/.old/job.csv` is left out.
 - **The folder has to stay still.** The case tool must keep it from changing during a call, by
   locking it or passing a copy. A file that's moved between members just then can be counted twice
   or not at all.
 
 ## What's proved
-These hold for every call of `recertify` that returns. A *source* here is one whole-source row, a
-member's stubs that have a matching source and type, or their entries that have a matching source.
+Stet's prover has shown that these hold for every call of `recertify` that returns, whatever is in the
+folder. To check that yourself, run `stet prove --thorough`. A *source* here is one whole-source row,
+a member's stubs that have a matching source and type, or their entries that have a matching source.
 
 **The figures**
 - The year runs from the given day up to the day before that date comes round again. It has 366
@@ -226,8 +295,8 @@ member's stubs that have a matching source and type, or their entries that have 
   and not a link.
 
 **A call is refused only for one of these reasons**
-- One that's given above, or something in the folder that isn't a member's folder or a `.csv` file
-  in one.
+- One of the reasons above applies, or the folder has something that isn't a member's folder or a
+  `.csv` file in one.
 - An average is over the limit on a pay amount, or a sum doesn't fit in 64 bits.
 - A file or folder that it asked for couldn't be read, or it reports that it was interrupted.
 
@@ -247,16 +316,19 @@ The library's own arithmetic never overflows, and the compiler checks that it wr
   a line that isn't.
 
 ## What's only tested
-- That line numbers are right, and that a refusal gives the right reason, place and wording.
-- That the row a source is listed at is its first by file name and then line.
-- That the order of rows and files never changes a household's total. That's proved only of each
-  pay amount.
-- That a good household gets its total. The proofs leave two ways to refuse one: asking the disk for
+These are checked by tests, and aren't proved.
+- Line numbers are right, and a refusal gives the right reason, place and wording.
+- The row that a source is listed at is its first by file name and then line.
+- The order of rows and files never changes a household's total. That's proved only of each pay
+  amount.
+- A good household gets its total. The proofs leave two ways to refuse one: asking the disk for
   something that isn't there, and reporting an interruption when there was none.
-- That a name or type matches itself in capitals, by Unicode's default rules or by Turkish ones.
-- That ditto marks in one column never hide a row. The proofs go by the rows that CSV finds.
-- The Rust caller, and the passing of values to and from Rust.
+- A name or type matches itself in capitals, by Unicode's default rules or by Turkish ones. NOTES.md
+  gives one exception, for Greek.
+- Ditto marks in one column never hide a row. The proofs go by the rows that CSV finds.
+- The Rust caller prints the right worksheet, and values pass to and from Rust unchanged.
 
 The tests include a failing disk, calls on several threads at once, generated households compared
 with a calendar, generated stubs and ledgers in two orders, and 100,000 each of sources, stubs and
-entries compared with a plain model. test/hosts.sh runs those that are in Rust.
+entries compared with a plain model. To run them all, including those in Rust, use
+`stet test --thorough --scripts`.
