@@ -4,7 +4,6 @@ import ./helpers { diner_stubs, ledger_header, line, quoted, sources_header, stu
 import ./home
 import ./income { Source }
 import ./member_files { Files, parse_household }
-import ./pay { Frequency }
 import ./problem { Place }
 import ./row { Rows }
 import ./year { Period }

@@ -36,10 +36,8 @@ pub proof fn each_business_is_netted_whole(sources: Sources, rows: Rows, at: Pla
   claim ledger.is_net_of(sources[at], entries)
 
   spec items = items_in(rows)
-  prove is_listing_of(sources.get(at), at, rows[at], items)
   if rows[at] is :item(first) {
     prove first.kind == :entry and ledger.is_net_of(sources[at], group_of(first, items))
-    prove spelling.key(first.name) == name
     filter_same(
       items,
       each => belong_together(each.item, first),
